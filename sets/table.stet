@@ -1,0 +1,102 @@
+// A hash table of members, in a row of buckets that somebody else owns. The number of buckets is a
+// power of two, and at least one slot is always vacant.
+//
+// It uses linear probing, but each member's home is the first slot of a bucket. So buckets fill
+// from the front, and a search takes a whole bucket at a time. A removal moves later members back,
+// and leaves no tombstone to take up room.
+
+import ./bucket { Bucket, bucket_slots, holds, slots_holding, vacant }
+
+// 2^64 divided by the golden ratio, which spreads consecutive members evenly.
+const hash_multiplier: u64 = 0x9e37_79b9_7f4a_7c15
+
+// Where a search ended: at the member's slot, or else at the vacant slot where it belongs.
+data Probe { slot: Size, is_found: Bool }
+
+// How many members a table may hold: 7, 13, 25, 49 and so on. That's about three quarters of its
+// slots, which keeps most searches to one bucket.
+pub inline fn capacity(buckets: Size) -> Size { buckets * 6 + 1 }
+
+pub inline fn has(table: [Bucket], member: u32) -> Bool {
+  var at = home_bucket(table, member)
+  loop {
+    is_found = holds(table[at], member)
+
+    // This is one branch, which is nearly always taken whether or not the member is there.
+    if is_found | (table[at][bucket_slots - 1] == vacant) { return is_found }
+    at = (at + 1) & (table.size - 1)
+  }
+}
+
+// Returns false if the member was there already. The table has to be below its capacity.
+pub inline fn add(edit table: [Bucket], member: u32) -> Bool {
+  found = probe(table, member)
+  set_slot(edit table, found.slot, member)
+  not found.is_found
+}
+
+// Returns false if the member wasn't there.
+pub inline fn remove(edit table: [Bucket], member: u32) -> Bool {
+  found = probe(table, member)
+  if found.is_found { vacate(edit table, found.slot) }
+  found.is_found
+}
+
+// Removes the members that pass the test, and returns how many there were. To save a branch, the
+// test is given vacant slots too, and its answer for those is ignored.
+pub fn remove_where(edit table: [Bucket], is_unwanted: fn(u32) -> Bool) -> Size {
+  var removed = 0
+  for slot in 0..table.size * bucket_slots {
+    // A removal can move another unwanted member into this slot.
+    while (slot_at(table, slot) != vacant) & is_unwanted(slot_at(table, slot)) {
+      vacate(edit table, slot)
+      removed += 1
+    }
+  }
+
+  removed
+}
+
+inline fn probe(table: [Bucket], member: u32) -> Probe {
+  var at = home_bucket(table, member)
+  loop {
+    matches = slots_holding(table[at], member)
+    stops = matches | slots_holding(table[at], vacant)
+    if stops != 0 {
+      return Probe { slot: at * bucket_slots + stops.trailing_zeros(), is_found: matches != 0 }
+    }
+
+    at = (at + 1) & (table.size - 1)
+  }
+}
+
+// Empties a slot. A search stops at a vacant slot, so each later member whose search passes the
+// hole is moved back into it.
+fn vacate(edit table: [Bucket], slot: Size) {
+  last_slot = table.size * bucket_slots - 1
+  var hole = slot, next = (slot + 1) & last_slot
+  while slot_at(table, next) != vacant {
+    member = slot_at(table, next)
+    home = home_bucket(table, member) * bucket_slots
+    if ((next - home) & last_slot) >= ((next - hole) & last_slot) {
+      set_slot(edit table, hole, member)
+      hole = next
+    }
+
+    next = (next + 1) & last_slot
+  }
+
+  set_slot(edit table, hole, vacant)
+}
+
+inline fn home_bucket(table: [Bucket], member: u32) -> Size {
+  Int((u64(member) *% hash_multiplier).mul_high(u64(table.size)))
+}
+
+inline fn slot_at(table: [Bucket], slot: Size) -> u32 {
+  table[slot / bucket_slots][slot % bucket_slots]
+}
+
+inline fn set_slot(edit table: [Bucket], slot: Size, value: u32) {
+  table[slot / bucket_slots][slot % bucket_slots] = value
+}
