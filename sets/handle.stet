@@ -85,6 +85,10 @@ pub inline fn Handle.place(self) -> Place {
   Place { class, number: Int(position >> size_bits), size: Int(low_bits(position, size_bits)) }
 }
 
+pub inline fn Handle.size(self) -> Size {
+  if @is_inline() { @inline_size() } else { @place().size }
+}
+
 inline fn low_bits(bits: u64, count: Int) -> u64 {
   require 0 <= count < 64
 
