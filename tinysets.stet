@@ -5,6 +5,7 @@ pub module
 import ./catalog { Catalog }
 import ./sets/handle { Handle }
 import ./sets/pool { Pool }
+import ./sets/table
 
 // Both are plain numbers that can go in a link or a database, as `Int(story)`, and come back, as
 // `Story(n)`. Every call checks the ones that it's given. Each kind is numbered from 1.
@@ -24,7 +25,9 @@ Problem is Shown {
   }
 }
 
-type Marks { opened: Handle }
+// One reader's marks. The stories up to the cutoff are read and the later ones are unread, apart
+// from the exceptions, which are the other way around. The cutoff starts at 0.
+type Marks { exceptions: Handle = Handle.empty(), cutoff: u32 = 0 }
 
 // The stories of one news site, and every reader's marks on them.
 pub type ReadMarks { catalog: Catalog, readers: List<Marks>, pool: Pool }
@@ -35,7 +38,7 @@ pub fn ReadMarks.new() -> ReadMarks {
 
 // Adds a reader, who hasn't read anything.
 pub fn ReadMarks.add_reader(edit self) -> Reader {
-  @readers.push(Marks { opened: Handle.empty() })
+  @readers.push(Marks {})
   Reader(@readers.size)
 }
 
@@ -46,21 +49,57 @@ pub fn ReadMarks.publish(edit self) -> Story fails Problem {
 }
 
 pub fn ReadMarks.mark_read(edit self, reader: Reader, story: Story) fails Problem {
-  at = @position_of(reader)
-  @pool.add(edit @readers[at].opened, @number_of(story))
+  @mark(reader, story, is_read: true)
 }
 
 pub fn ReadMarks.mark_unread(edit self, reader: Reader, story: Story) fails Problem {
+  @mark(reader, story, is_read: false)
+}
+
+// Marks every story that has been published so far as read, and empties the reader's set.
+pub fn ReadMarks.mark_all_read(edit self, reader: Reader) fails Problem {
+  edit marks = @readers[@position_of(reader)]
+  @pool.clear(edit marks.exceptions)
+  marks.cutoff = @catalog.newest
+}
+
+// Marks a story and all the older ones as read, and leaves the newer ones as they are. Give it the
+// newest story that the reader was shown, so that one published since then stays unread.
+pub fn ReadMarks.mark_read_through(edit self, reader: Reader, story: Story) fails Problem {
   at = @position_of(reader)
-  @pool.remove(edit @readers[at].opened, @number_of(story))
+  number = @number_of(story)
+  edit marks = @readers[at]
+  @pool.remove_where(edit marks.exceptions, exception => exception <= number)
+  marks.cutoff = max(marks.cutoff, number)
 }
 
 pub fn ReadMarks.is_unread(self, reader: Reader, story: Story) -> Bool fails Problem {
-  not @pool.has(@readers[@position_of(reader)].opened, @number_of(story))
+  marks = @readers[@position_of(reader)]
+  number = @number_of(story)
+  (number <= marks.cutoff) == @pool.has(marks.exceptions, number)
 }
 
 pub fn ReadMarks.unread_count(self, reader: Reader) -> Size fails Problem {
-  @catalog.live_after(0) - @readers[@position_of(reader)].opened.size()
+  marks = @readers[@position_of(reader)]
+  marked_unread = if marks.cutoff == 0 {
+    0
+  } else {
+    @pool.view(marks.exceptions, set => table.count_up_to(set, marks.cutoff))
+  }
+
+  marked_read = marks.exceptions.size() - marked_unread
+  @catalog.live_after(marks.cutoff) - marked_read + marked_unread
+}
+
+inline fn ReadMarks.mark(edit self, reader: Reader, story: Story, is_read: Bool) fails Problem {
+  at = @position_of(reader)
+  number = @number_of(story)
+  edit marks = @readers[at]
+  if is_read == (number <= marks.cutoff) {
+    @pool.remove(edit marks.exceptions, number)
+  } else {
+    @pool.add(edit marks.exceptions, number)
+  }
 }
 
 inline fn ReadMarks.position_of(self, reader: Reader) -> Size fails Problem {

@@ -9,6 +9,10 @@ fn site(stories: Size) -> ReadMarks {
   marks
 }
 
+fn ReadMarks.unread_numbers(self, reader: Reader) -> List<Int> {
+  List.filled_by(@catalog.newest, i => i + 1).filter(number => @is_unread(reader, Story(number)))
+}
+
 test "readers and stories are numbered from 1" {
   var marks = ReadMarks.new()
   expect marks.add_reader() == ann and marks.add_reader() == bo
@@ -28,11 +32,52 @@ test "a story is read only for the reader who opened it" {
   expect marks.is_unread(ann, Story(2)) and marks.unread_count(ann) == 3
 }
 
+test "marking everything as read leaves a cutoff and an empty set" {
+  var marks = site(100)
+  for number in 1..=40 { marks.mark_read(ann, Story(number)) }
+  marks.mark_all_read(ann)
+  expect marks.readers[0] == Marks { cutoff: 100 }
+  expect marks.unread_count(ann) == 0 and marks.unread_count(bo) == 100
+
+  _ = marks.publish()
+  expect marks.unread_numbers(ann) == [101] and marks.unread_count(ann) == 1
+}
+
+test "the count has the stories that were marked unread after a cutoff" {
+  var marks = site(100)
+  marks.mark_all_read(ann)
+  for _ in 0..3 { _ = marks.publish() }
+  marks.mark_read(ann, Story(101))
+
+  // The cutoff is itself one of them, and they're in the handle or in a table.
+  reopened = each(1, 2, 7, 50, 100)
+  for back in 0..reopened { marks.mark_unread(ann, Story(100 - back)) }
+  expect marks.unread_count(ann) == reopened + 2
+  marks.mark_read(ann, Story(100))
+  expect marks.unread_count(ann) == reopened + 1
+  marks.mark_all_read(ann)
+  expect marks.unread_count(ann) == 0
+}
+
+test "marking through a story leaves the newer ones as they were" {
+  var marks = site(8)
+  for number in [2, 7] { marks.mark_read(ann, Story(number)) }
+  marks.mark_read_through(ann, Story(5))
+  expect marks.unread_numbers(ann) == [6, 8]
+
+  // An old page's button doesn't take the cutoff back.
+  for number in [1, 3, 4] { marks.mark_unread(ann, Story(number)) }
+  marks.mark_read_through(ann, Story(3))
+  expect marks.unread_numbers(ann) == [4, 6, 8] and marks.unread_count(ann) == 3
+}
+
 test "an unknown reader is refused" {
   var marks = site(3)
   stranger = Reader(each(Int.min_value(), -1, 0, 3, Int.max_value()))
   expect marks.mark_read(stranger, Story(1)) fails :unknown_reader(_)
   expect marks.mark_unread(stranger, Story(1)) fails :unknown_reader(_)
+  expect marks.mark_all_read(stranger) fails :unknown_reader(_)
+  expect marks.mark_read_through(stranger, Story(1)) fails :unknown_reader(_)
   expect marks.is_unread(stranger, Story(1)) fails :unknown_reader(_)
   expect marks.unread_count(stranger) fails :unknown_reader(_)
   expect marks == site(3)
@@ -43,6 +88,7 @@ test "an unknown story is refused" {
   unknown = Story(each(Int.min_value(), -1, 0, 4, (1 << 32) + 1, Int.max_value()))
   expect marks.mark_read(ann, unknown) fails :unknown_story(_)
   expect marks.mark_unread(ann, unknown) fails :unknown_story(_)
+  expect marks.mark_read_through(ann, unknown) fails :unknown_story(_)
   expect marks.is_unread(ann, unknown) fails :unknown_story(_)
   expect marks == site(3)
 }

@@ -73,6 +73,11 @@ pub inline fn Pool.remove_where(edit self, edit set: Handle, is_unwanted: fn(u32
   }
 }
 
+pub inline fn Pool.clear(edit self, edit set: Handle) {
+  if not set.is_inline() { @release(set.place()) }
+  set = Handle.empty()
+}
+
 // Takes the members in a mask's slots out of a set that's inside its handle.
 inline fn without_slots(set: Handle, mask: u32) -> Handle {
   if mask == 0 { return set }

@@ -87,7 +87,11 @@ test "sets that share a pool agree with separate Sets" (seed: u64) {
         pool.remove_where(edit sets[at], other => other <= member)
         models[at].retain(other => other > member)
       }
-      1..=9 => {
+      1 => if rng.chance(0.2) {
+        pool.clear(edit sets[at])
+        models[at] = Set()
+      }
+      2..=9 => {
         pool.remove(edit sets[at], member)
         _ = models[at].swap_remove(member)
       }

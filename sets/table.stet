@@ -28,6 +28,18 @@ pub inline fn has(table: [Bucket], member: u32) -> Bool {
   }
 }
 
+// Counts the members that are no larger than the limit.
+pub inline fn count_up_to(table: [Bucket], limit: u32) -> Size {
+  var count: u32 = 0
+  for bucket in table {
+    // Taking 1 turns a vacant slot into the largest u32, which is never below the limit. The count
+    // can't wrap, since the members are different u32s.
+    for member in bucket { count +%= u32(member -% 1 < limit) }
+  }
+
+  count
+}
+
 // Returns false if the member was there already. The table has to be below its capacity.
 pub inline fn add(edit table: [Bucket], member: u32) -> Bool {
   found = probe(table, member)

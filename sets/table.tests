@@ -55,8 +55,15 @@ test "a table agrees with a Set, even when its members collide" (seed: u64) {
     }
 
     expect has(table, member) == model.has(member)
+    expect count_up_to(table, member) == model.count(other => other <= member)
   }
 
   expect candidates.all(member => has(table, member) == model.has(member))
   expect sorted_members(table) == model.keys().sorted()
+}
+
+test "vacant slots are never counted" {
+  table: [Bucket] = [[1, 0xffff_ffff, 0, 0, 0, 0, 0, 0]]
+  expect count_up_to(table, 0) == 0 and count_up_to(table, 0xffff_fffe) == 1
+  expect count_up_to(table, 0xffff_ffff) == 2
 }
