@@ -26,8 +26,14 @@ Problem is Shown {
 }
 
 // One reader's marks. The stories up to the cutoff are read and the later ones are unread, apart
-// from the exceptions, which are the other way around. The cutoff starts at 0.
-type Marks { exceptions: Handle = Handle.empty(), cutoff: u32 = 0 }
+// from the exceptions, which are the other way around.
+type Marks {
+  exceptions: Handle = Handle.empty(),
+  cutoff: u32 = 0,
+
+  // How many stories had been retired when the exceptions were last cleared of them.
+  retirements_seen: u32 = 0,
+}
 
 // The stories of one news site, and every reader's marks on them.
 pub type ReadMarks { catalog: Catalog, readers: List<Marks>, pool: Pool }
@@ -46,6 +52,12 @@ pub fn ReadMarks.add_reader(edit self) -> Reader {
 pub fn ReadMarks.publish(edit self) -> Story fails Problem {
   number = @catalog.publish() else fail :out_of_story_numbers
   Story(Int(number))
+}
+
+// Takes a story off the site for good. It's no longer unread for anyone, and marking or retiring it
+// again has no effect. This visits no reader: the story leaves each set when that's next touched.
+pub fn ReadMarks.retire(edit self, story: Story) fails Problem {
+  @catalog.retire(@number_of(story))
 }
 
 pub fn ReadMarks.mark_read(edit self, reader: Reader, story: Story) fails Problem {
@@ -68,19 +80,24 @@ pub fn ReadMarks.mark_all_read(edit self, reader: Reader) fails Problem {
 pub fn ReadMarks.mark_read_through(edit self, reader: Reader, story: Story) fails Problem {
   at = @position_of(reader)
   number = @number_of(story)
+  @clear_retired(at)
   edit marks = @readers[at]
   @pool.remove_where(edit marks.exceptions, exception => exception <= number)
   marks.cutoff = max(marks.cutoff, number)
 }
 
+// This is the one call on a reader that only looks, and so leaves retired stories in their set.
 pub fn ReadMarks.is_unread(self, reader: Reader, story: Story) -> Bool fails Problem {
   marks = @readers[@position_of(reader)]
   number = @number_of(story)
-  (number <= marks.cutoff) == @pool.has(marks.exceptions, number)
+  not @catalog.is_retired(number)
+    and (number <= marks.cutoff) == @pool.has(marks.exceptions, number)
 }
 
-pub fn ReadMarks.unread_count(self, reader: Reader) -> Size fails Problem {
-  marks = @readers[@position_of(reader)]
+pub fn ReadMarks.unread_count(edit self, reader: Reader) -> Size fails Problem {
+  at = @position_of(reader)
+  @clear_retired(at)
+  marks = @readers[at]
   marked_unread = if marks.cutoff == 0 {
     0
   } else {
@@ -94,12 +111,32 @@ pub fn ReadMarks.unread_count(self, reader: Reader) -> Size fails Problem {
 inline fn ReadMarks.mark(edit self, reader: Reader, story: Story, is_read: Bool) fails Problem {
   at = @position_of(reader)
   number = @number_of(story)
+
+  // This comes first, so that a retired story's slot is free before the set can outgrow its table.
+  @clear_retired(at)
+  if @catalog.is_retired(number) { return }
+
   edit marks = @readers[at]
   if is_read == (number <= marks.cutoff) {
     @pool.remove(edit marks.exceptions, number)
   } else {
     @pool.add(edit marks.exceptions, number)
   }
+}
+
+inline fn ReadMarks.clear_retired(edit self, at: Size) {
+  edit marks = @readers[at]
+  missed = @catalog.retired[marks.retirements_seen..]
+  if missed.is_empty() { return }
+
+  // Take the shorter way: look up each story that was retired, or check each one in the set.
+  if missed.size * 2 < marks.exceptions.size() {
+    for story in missed { @pool.remove(edit marks.exceptions, story) }
+  } else {
+    @pool.remove_where(edit marks.exceptions, story => @catalog.is_retired(story))
+  }
+
+  marks.retirements_seen = u32(@catalog.retired.size)
 }
 
 inline fn ReadMarks.position_of(self, reader: Reader) -> Size fails Problem {

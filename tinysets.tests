@@ -13,6 +13,8 @@ fn ReadMarks.unread_numbers(self, reader: Reader) -> List<Int> {
   List.filled_by(@catalog.newest, i => i + 1).filter(number => @is_unread(reader, Story(number)))
 }
 
+fn ReadMarks.set_of(self, reader: Reader) -> Handle { @readers[Int(reader) - 1].exceptions }
+
 test "readers and stories are numbered from 1" {
   var marks = ReadMarks.new()
   expect marks.add_reader() == ann and marks.add_reader() == bo
@@ -71,6 +73,56 @@ test "marking through a story leaves the newer ones as they were" {
   expect marks.unread_numbers(ann) == [4, 6, 8] and marks.unread_count(ann) == 3
 }
 
+test "a retired story isn't unread for anyone, however it was or is marked" {
+  var marks = site(2)
+  if each(false, true) { marks.mark_all_read(ann) }
+  marks.mark_unread(ann, Story(2))
+  marks.mark(ann, Story(1), is_read: each(false, true))
+  marks.retire(Story(1))
+  expect marks.unread_numbers(ann) == [2] and marks.unread_count(ann) == 1
+
+  marks.retire(Story(1))
+  marks.mark(ann, Story(1), is_read: each(false, true))
+  expect marks.unread_numbers(ann) == [2] and marks.unread_count(ann) == 1
+  expect marks.unread_numbers(bo) == [2] and marks.unread_count(bo) == 1
+}
+
+test "retired stories stay in a set until it's touched" {
+  var marks = site(100)
+  (opened, retired) = each((4, 1), (4, 3), (90, 2), (90, 80))
+  for reader in [ann, bo] {
+    for number in 11..11 + opened { marks.mark_read(reader, Story(number)) }
+  }
+
+  for number in 11..11 + retired { marks.retire(Story(number)) }
+  expect marks.set_of(ann).size() == opened
+
+  // None of these adds a story or takes one out by itself.
+  match each(0..4) {
+    0 => marks.mark_read(ann, Story(11))
+    1 => marks.mark_unread(ann, Story(1))
+    2 => marks.mark_read_through(ann, Story(1))
+    else => _ = marks.unread_count(ann)
+  }
+
+  expect marks.set_of(ann).size() == opened - retired and marks.set_of(bo).size() == opened
+}
+
+test "a full set stays where it is if a retired story makes room" {
+  var marks = site(200)
+  full = each(6, 7, 13, 25, 49, 97)
+  for number in 1..=full { marks.mark_read(ann, Story(number)) }
+  before = marks.set_of(ann)
+
+  marks.retire(Story(1))
+  marks.mark_read(ann, Story(199))
+  expect marks.set_of(ann).size() == full
+  expect if full == 6 { marks.set_of(ann).is_inline() } else { marks.set_of(ann) == before }
+
+  marks.mark_read(ann, Story(200))
+  expect marks.set_of(ann).place().class == if full == 6 { 0 } else { before.place().class + 1 }
+}
+
 test "an unknown reader is refused" {
   var marks = site(3)
   stranger = Reader(each(Int.min_value(), -1, 0, 3, Int.max_value()))
@@ -89,6 +141,7 @@ test "an unknown story is refused" {
   expect marks.mark_read(ann, unknown) fails :unknown_story(_)
   expect marks.mark_unread(ann, unknown) fails :unknown_story(_)
   expect marks.mark_read_through(ann, unknown) fails :unknown_story(_)
+  expect marks.retire(unknown) fails :unknown_story(_)
   expect marks.is_unread(ann, unknown) fails :unknown_story(_)
   expect marks == site(3)
 }
