@@ -3,6 +3,7 @@
 pub module
 
 import ./catalog { Catalog }
+import ./sets/bucket { Bucket }
 import ./sets/handle { Handle }
 import ./sets/pool { Pool }
 import ./sets/table
@@ -90,8 +91,7 @@ pub fn ReadMarks.mark_read_through(edit self, reader: Reader, story: Story) fail
 pub fn ReadMarks.is_unread(self, reader: Reader, story: Story) -> Bool fails Problem {
   marks = @readers[@position_of(reader)]
   number = @number_of(story)
-  not @catalog.is_retired(number)
-    and (number <= marks.cutoff) == @pool.has(marks.exceptions, number)
+  @pool.view(marks.exceptions, set => is_unread_in(@catalog, set, marks.cutoff, number))
 }
 
 pub fn ReadMarks.unread_count(edit self, reader: Reader) -> Size fails Problem {
@@ -106,6 +106,32 @@ pub fn ReadMarks.unread_count(edit self, reader: Reader) -> Size fails Problem {
 
   marked_read = marks.exceptions.size() - marked_unread
   @catalog.live_after(marks.cutoff) - marked_read + marked_unread
+}
+
+// Returns the stories of a page that are unread, in the page's order.
+pub fn ReadMarks.filter_unread(edit self, reader: Reader, page: [Story]) -> List<Story>
+    fails Problem {
+  at = @position_of(reader)
+  for story in page { _ = @number_of(story) }
+  @clear_retired(at)
+  marks = @readers[at]
+
+  // Each story is written to the next place, which only an unread one keeps. A branch would often
+  // be mispredicted.
+  var unread = copy page, count = 0
+  @pool.view(marks.exceptions, set => {
+    for story in page {
+      unread[count] = story
+      count += Int(is_unread_in(@catalog, set, marks.cutoff, u32(Int(story))))
+    }
+  })
+
+  unread.truncate(count)
+  unread
+}
+
+inline fn is_unread_in(catalog: Catalog, exceptions: [Bucket], cutoff: u32, story: u32) -> Bool {
+  ((story <= cutoff) == table.has(exceptions, story)) & (not catalog.is_retired(story))
 }
 
 inline fn ReadMarks.mark(edit self, reader: Reader, story: Story, is_read: Bool) fails Problem {

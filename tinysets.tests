@@ -98,10 +98,11 @@ test "retired stories stay in a set until it's touched" {
   expect marks.set_of(ann).size() == opened
 
   // None of these adds a story or takes one out by itself.
-  match each(0..4) {
+  match each(0..5) {
     0 => marks.mark_read(ann, Story(11))
     1 => marks.mark_unread(ann, Story(1))
     2 => marks.mark_read_through(ann, Story(1))
+    3 => _ = marks.filter_unread(ann, [])
     else => _ = marks.unread_count(ann)
   }
 
@@ -123,6 +124,29 @@ test "a full set stays where it is if a retired story makes room" {
   expect marks.set_of(ann).place().class == if full == 6 { 0 } else { before.place().class + 1 }
 }
 
+test "a page keeps its order and its repeats, and loses read and retired stories" {
+  var marks = site(6)
+  marks.mark_read_through(ann, Story(3))
+  marks.mark_unread(ann, Story(2))
+  marks.mark_read(ann, Story(5))
+  marks.retire(Story(4))
+  page = [6, 1, 2, 5, 4, 6, 3].map(number => Story(number))
+  expect marks.filter_unread(ann, page) == [Story(6), Story(2), Story(6)]
+  expect marks.filter_unread(bo, page) == page.filter(story => story != Story(4))
+  expect marks.filter_unread(ann, []).is_empty()
+}
+
+test "a refused call doesn't even clear out retired stories" {
+  var marks = site(3)
+  marks.mark_read(ann, Story(1))
+  marks.retire(Story(1))
+  before = marks
+  expect marks.filter_unread(ann, [Story(2), Story(4)]) fails :unknown_story(_)
+  expect marks.mark_read(ann, Story(4)) fails :unknown_story(_)
+  expect marks.mark_read_through(ann, Story(4)) fails :unknown_story(_)
+  expect marks == before
+}
+
 test "an unknown reader is refused" {
   var marks = site(3)
   stranger = Reader(each(Int.min_value(), -1, 0, 3, Int.max_value()))
@@ -131,6 +155,7 @@ test "an unknown reader is refused" {
   expect marks.mark_all_read(stranger) fails :unknown_reader(_)
   expect marks.mark_read_through(stranger, Story(1)) fails :unknown_reader(_)
   expect marks.is_unread(stranger, Story(1)) fails :unknown_reader(_)
+  expect marks.filter_unread(stranger, []) fails :unknown_reader(_)
   expect marks.unread_count(stranger) fails :unknown_reader(_)
   expect marks == site(3)
 }
@@ -142,6 +167,7 @@ test "an unknown story is refused" {
   expect marks.mark_unread(ann, unknown) fails :unknown_story(_)
   expect marks.mark_read_through(ann, unknown) fails :unknown_story(_)
   expect marks.retire(unknown) fails :unknown_story(_)
+  expect marks.filter_unread(ann, [unknown]) fails :unknown_story(_)
   expect marks.is_unread(ann, unknown) fails :unknown_story(_)
   expect marks == site(3)
 }

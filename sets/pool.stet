@@ -20,10 +20,6 @@ pub inline fn Pool.view<R: Owned>(self, set: Handle, look: fn([Bucket]) -> R) ->
   if set.is_inline() { look([set.unpack()]) } else { look(@table_at(set.place())) }
 }
 
-pub inline fn Pool.has(self, set: Handle, member: u32) -> Bool {
-  @view(set, buckets => table.has(buckets, member))
-}
-
 pub inline fn Pool.add(edit self, edit set: Handle, member: u32) {
   require member != vacant
 

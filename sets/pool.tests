@@ -4,6 +4,10 @@ fn Pool.sorted_members(self, set: Handle) -> List<u32> {
   @view(set, buckets => buckets.flat_map(bucket => bucket.filter(it => it != vacant))).sorted()
 }
 
+fn Pool.has(self, set: Handle, member: u32) -> Bool {
+  @view(set, buckets => table.has(buckets, member))
+}
+
 // Every table is either free and vacant, or belongs to just one of the sets.
 fn Pool.is_shared_out_among(self, sets: [Handle]) -> Bool {
   places = sets.filter(set => not set.is_inline()).map(set => set.place())
