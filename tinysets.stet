@@ -5,7 +5,7 @@ pub module
 import ./catalog { Catalog }
 import ./sets/bucket { Bucket }
 import ./sets/handle { Handle }
-import ./sets/pool { Pool }
+import ./sets/pool { Pool, table_capacity }
 import ./sets/table
 
 // Both are plain numbers that can go in a link or a database, as `Int(story)`, and come back, as
@@ -25,6 +25,10 @@ Problem is Shown {
     }
   }
 }
+
+// How a reader's set is stored. Its size counts any retired stories that are still in it. Its
+// table's capacity is 0 while it's inside its handle.
+pub data SetUsage { size: Size, table_capacity: Size }
 
 // One reader's marks. The stories up to the cutoff are read and the later ones are unread, apart
 // from the exceptions, which are the other way around.
@@ -87,7 +91,7 @@ pub fn ReadMarks.mark_read_through(edit self, reader: Reader, story: Story) fail
   marks.cutoff = max(marks.cutoff, number)
 }
 
-// This is the one call on a reader that only looks, and so leaves retired stories in their set.
+// This only looks, so it leaves any retired stories in the reader's set.
 pub fn ReadMarks.is_unread(self, reader: Reader, story: Story) -> Bool fails Problem {
   marks = @readers[@position_of(reader)]
   number = @number_of(story)
@@ -129,6 +133,15 @@ pub fn ReadMarks.filter_unread(edit self, reader: Reader, page: [Story]) -> List
   unread.truncate(count)
   unread
 }
+
+// This only looks, so it leaves any retired stories in the reader's set.
+pub fn ReadMarks.set_usage(self, reader: Reader) -> SetUsage fails Problem {
+  set = @readers[@position_of(reader)].exceptions
+  SetUsage { size: set.size(), table_capacity: table_capacity(set) }
+}
+
+// The bytes that the shared slabs take, including tables that are waiting to be used again.
+pub fn ReadMarks.slab_bytes(self) -> Size { @pool.slab_bytes() }
 
 inline fn is_unread_in(catalog: Catalog, exceptions: [Bucket], cutoff: u32, story: u32) -> Bool {
   ((story <= cutoff) == table.has(exceptions, story)) & (not catalog.is_retired(story))

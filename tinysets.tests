@@ -147,6 +147,19 @@ test "a refused call doesn't even clear out retired stories" {
   expect marks == before
 }
 
+test "only a set that outgrows its handle takes memory from the slabs" {
+  var marks = site(7)
+  for number in 1..=6 { marks.mark_read(ann, Story(number)) }
+  expect marks.set_usage(ann) == SetUsage { size: 6, table_capacity: 0 } and marks.slab_bytes() == 0
+  marks.mark_read(ann, Story(7))
+  expect marks.set_usage(ann) == SetUsage { size: 7, table_capacity: 7 }
+  expect marks.slab_bytes() == 32
+
+  marks.mark_all_read(ann)
+  for number in 1..=7 { marks.mark_read(bo, Story(number)) }
+  expect marks.slab_bytes() == 32 and marks.unread_count(ann) == 0
+}
+
 test "an unknown reader is refused" {
   var marks = site(3)
   stranger = Reader(each(Int.min_value(), -1, 0, 3, Int.max_value()))
@@ -156,6 +169,7 @@ test "an unknown reader is refused" {
   expect marks.mark_read_through(stranger, Story(1)) fails :unknown_reader(_)
   expect marks.is_unread(stranger, Story(1)) fails :unknown_reader(_)
   expect marks.filter_unread(stranger, []) fails :unknown_reader(_)
+  expect marks.set_usage(stranger) fails :unknown_reader(_)
   expect marks.unread_count(stranger) fails :unknown_reader(_)
   expect marks == site(3)
 }

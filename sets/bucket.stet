@@ -4,6 +4,7 @@
 // Members are never 0, so that zeroed memory is an empty set.
 pub const vacant: u32 = 0
 pub const bucket_slots = 8
+pub const bucket_bytes = 4 * bucket_slots
 
 // The members come first, and then the vacant slots.
 pub type Bucket = [u32; bucket_slots]

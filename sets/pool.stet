@@ -4,7 +4,7 @@
 // A handle owns its table, so there must be only one copy of it, and it's only good for its own
 // pool. That's why this module isn't part of the package's interface.
 
-import ./bucket { Bucket, empty_bucket, holds, slots_holding, vacant }
+import ./bucket { Bucket, bucket_bytes, empty_bucket, holds, slots_holding, vacant }
 import ./handle { Class, Handle, Place, max_class, max_inline }
 import ./table
 
@@ -14,6 +14,13 @@ type Slab { buckets: List<Bucket> = [], free: List<Size> = [] }
 pub type Pool { slabs: List<Slab> }
 
 pub fn Pool.new() -> Pool { Pool { slabs: List.filled(max_class + 1, Slab {}) } }
+
+pub fn Pool.slab_bytes(self) -> Size { @slabs.sum(slab => slab.buckets.size) * bucket_bytes }
+
+// How many members there's room for in a set's table, or 0 if it has none.
+pub fn table_capacity(set: Handle) -> Size {
+  if set.is_inline() { 0 } else { capacity(set.place().class) }
+}
 
 // Lends a set to `look` as a table. One that's inside its handle makes a table of one bucket.
 pub inline fn Pool.view<R: Owned>(self, set: Handle, look: fn([Bucket]) -> R) -> R {

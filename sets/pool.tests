@@ -27,27 +27,22 @@ fn Pool.is_shared_out_among(self, sets: [Handle]) -> Bool {
   true
 }
 
-// How many members there's room for in a set's table, or 0 if it has none.
-fn room(set: Handle) -> Size {
-  if set.is_inline() { 0 } else { capacity(set.place().class) }
-}
-
 test "a set moves up only when it's full, and comes back to its handle" {
   var pool = Pool.new(), set = Handle.empty(), moves = List<(Int, Int)>()
   for member in 1..=50 {
-    before = room(set)
+    before = table_capacity(set)
     pool.add(edit set, u32(member))
     pool.add(edit set, u32(member))
-    if room(set) != before { moves.push((set.size(), room(set))) }
+    if table_capacity(set) != before { moves.push((set.size(), table_capacity(set))) }
   }
 
   expect moves == [(7, 7), (8, 13), (14, 25), (26, 49), (50, 97)]
 
   moves.clear()
   for member in 1..=50 {
-    before = room(set)
+    before = table_capacity(set)
     pool.remove(edit set, u32(member))
-    if room(set) != before { moves.push((set.size(), room(set))) }
+    if table_capacity(set) != before { moves.push((set.size(), table_capacity(set))) }
   }
 
   expect moves == [(32, 49), (16, 25), (8, 13), (6, 0)]
@@ -58,7 +53,7 @@ test "a large member can push a small set out of its handle, until it's removed"
   var pool = Pool.new(), set = Handle.empty()
   pool.add(edit set, 1)
   pool.add(edit set, 0xffff_ffff)
-  expect room(set) == 7 and pool.sorted_members(set) == [1, 0xffff_ffff]
+  expect table_capacity(set) == 7 and pool.sorted_members(set) == [1, 0xffff_ffff]
   pool.remove(edit set, 1)
   expect set.is_inline() and pool.sorted_members(set) == [0xffff_ffff]
 }
