@@ -2,6 +2,7 @@
 
 pub module
 
+import hint
 import ./catalog { Catalog }
 import ./sets/bucket { Bucket }
 import ./sets/handle { Handle }
@@ -164,9 +165,13 @@ inline fn ReadMarks.mark(edit self, reader: Reader, story: Story, is_read: Bool)
 }
 
 inline fn ReadMarks.clear_retired(edit self, at: Size) {
+  if @readers[at].retirements_seen < @catalog.retired.size { @catch_up(at) }
+}
+
+fn ReadMarks.catch_up(edit self, at: Size) {
+  hint.no_inline()  // Most calls have nothing to catch up on, and are faster without this code.
   edit marks = @readers[at]
   missed = @catalog.retired[marks.retirements_seen..]
-  if missed.is_empty() { return }
 
   // Take the shorter way: look up each story that was retired, or check each one in the set.
   if missed.size * 2 < marks.exceptions.size() {

@@ -2,7 +2,7 @@
 //
 //   bits 63..60   bits 59..0
 //   0 to 6        that many members, which share the 60 bits equally
-//   15            a table's class in 6 bits, and then its first slot plus its size in 54
+//   15            a table's class in 5 bits, and then its first slot plus its size in 55
 //
 // A table starts at a multiple of its own length and is never full, so its size fits in the low
 // bits of its first slot's position.
@@ -16,7 +16,8 @@ pub const max_class = 30
 
 const tag_shift = 60
 const table_tag: u64 = 15
-const class_shift = 54
+const class_shift = 55
+const class_mask: u64 = 31
 
 pub type InlineSize = Int where 0 <= it <= max_inline
 pub type Class = Int where 0 <= it <= max_class
@@ -79,14 +80,18 @@ pub inline fn Handle.at(place: Place) -> Handle {
 pub inline fn Handle.place(self) -> Place {
   require not @is_inline()
 
-  class = Int(low_bits(@bits, tag_shift) >> class_shift)
+  class = Int((@bits >> class_shift) & class_mask)
   size_bits = class + 3
   position = low_bits(@bits, class_shift)
   Place { class, number: Int(position >> size_bits), size: Int(low_bits(position, size_bits)) }
 }
 
+// This works out both answers and picks one. A branch would wait for the handle to come from
+// memory, and then often be wrong.
 pub inline fn Handle.size(self) -> Size {
-  if @is_inline() { @inline_size() } else { @place().size }
+  tag = @bits >> tag_shift
+  table_size = low_bits(@bits, Int((@bits >> class_shift) & class_mask) + 3)
+  Int(if tag <= max_inline { tag } else { table_size })
 }
 
 inline fn low_bits(bits: u64, count: Int) -> u64 {

@@ -28,6 +28,7 @@ test "any one member fits, and seven never do" {
 test "a table's place comes back" {
   class = each(0..=max_class)
   slots = 8 << class
-  place = Place { class, number: each(0, 1, (1 << 54) / slots - 1), size: each(0, 1, slots - 1) }
+  place = Place { class, number: each(0, 1, (1 << 55) / slots - 1), size: each(0, 1, slots - 1) }
   expect not Handle.at(place).is_inline() and Handle.at(place).place() == place
+  expect Handle.at(place).size() == place.size
 }

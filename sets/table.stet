@@ -5,7 +5,7 @@
 // from the front, and a search takes a whole bucket at a time. A removal moves later members back,
 // and leaves no tombstone to take up room.
 
-import ./bucket { Bucket, bucket_slots, holds, slots_holding, vacant }
+import ./bucket { Bucket, bucket_slots, slots_holding, vacant }
 
 // 2^64 divided by the golden ratio, which spreads consecutive members evenly.
 const hash_multiplier: u64 = 0x9e37_79b9_7f4a_7c15
@@ -17,16 +17,7 @@ data Probe { slot: Size, is_found: Bool }
 // slots, which keeps most searches to one bucket.
 pub inline fn capacity(buckets: Size) -> Size { buckets * 6 + 1 }
 
-pub inline fn has(table: [Bucket], member: u32) -> Bool {
-  var at = home_bucket(table, member)
-  loop {
-    is_found = holds(table[at], member)
-
-    // This is one branch, which is nearly always taken whether or not the member is there.
-    if is_found | (table[at][bucket_slots - 1] == vacant) { return is_found }
-    at = (at + 1) & (table.size - 1)
-  }
-}
+pub inline fn has(table: [Bucket], member: u32) -> Bool { probe(table, member).is_found }
 
 // Counts the members that are no larger than the limit.
 pub inline fn count_up_to(table: [Bucket], limit: u32) -> Size {
@@ -73,6 +64,9 @@ inline fn probe(table: [Bucket], member: u32) -> Probe {
   var at = home_bucket(table, member)
   loop {
     matches = slots_holding(table[at], member)
+
+    // The first bucket nearly always stops the search, whether or not the member is there, so this
+    // branch is well predicted.
     stops = matches | slots_holding(table[at], vacant)
     if stops != 0 {
       return Probe { slot: at * bucket_slots + stops.trailing_zeros(), is_found: matches != 0 }
