@@ -63,19 +63,31 @@ pub fn ReadMarks.publish(edit self) -> Story fails Problem {
 // Takes a story off the site for good. It's no longer unread for anyone, and marking or retiring it
 // again has no effect. This visits no reader: the story leaves each set when that's next touched.
 pub fn ReadMarks.retire(edit self, story: Story) fails Problem {
+  claim fails == not (old self).has_story(story)
+  claim if fails { identical(self, old self) }
+
   @catalog.retire(@number_of(story))
 }
 
 pub fn ReadMarks.mark_read(edit self, reader: Reader, story: Story) fails Problem {
+  claim fails == not ((old self).has_reader(reader) and (old self).has_story(story))
+  claim if fails { identical(self, old self) }
+
   @mark(reader, story, is_read: true)
 }
 
 pub fn ReadMarks.mark_unread(edit self, reader: Reader, story: Story) fails Problem {
+  claim fails == not ((old self).has_reader(reader) and (old self).has_story(story))
+  claim if fails { identical(self, old self) }
+
   @mark(reader, story, is_read: false)
 }
 
 // Marks every story that has been published so far as read, and empties the reader's set.
 pub fn ReadMarks.mark_all_read(edit self, reader: Reader) fails Problem {
+  claim fails == not (old self).has_reader(reader)
+  claim if fails { identical(self, old self) }
+
   edit marks = @readers[@position_of(reader)]
   @pool.clear(edit marks.exceptions)
   marks.cutoff = @catalog.newest
@@ -84,6 +96,9 @@ pub fn ReadMarks.mark_all_read(edit self, reader: Reader) fails Problem {
 // Marks a story and all the older ones as read, and leaves the newer ones as they are. Give it the
 // newest story that the reader was shown, so that one published since then stays unread.
 pub fn ReadMarks.mark_read_through(edit self, reader: Reader, story: Story) fails Problem {
+  claim fails == not ((old self).has_reader(reader) and (old self).has_story(story))
+  claim if fails { identical(self, old self) }
+
   at = @position_of(reader)
   number = @number_of(story)
   @clear_retired(at)
@@ -94,12 +109,17 @@ pub fn ReadMarks.mark_read_through(edit self, reader: Reader, story: Story) fail
 
 // This only looks, so it leaves any retired stories in the reader's set.
 pub fn ReadMarks.is_unread(self, reader: Reader, story: Story) -> Bool fails Problem {
+  claim fails == not (@has_reader(reader) and @has_story(story))
+
   marks = @readers[@position_of(reader)]
   number = @number_of(story)
   @pool.view(marks.exceptions, set => is_unread_in(@catalog, set, marks.cutoff, number))
 }
 
 pub fn ReadMarks.unread_count(edit self, reader: Reader) -> Size fails Problem {
+  claim fails == not (old self).has_reader(reader)
+  claim if fails { identical(self, old self) }
+
   at = @position_of(reader)
   @clear_retired(at)
   marks = @readers[at]
@@ -116,6 +136,9 @@ pub fn ReadMarks.unread_count(edit self, reader: Reader) -> Size fails Problem {
 // Returns the stories of a page that are unread, in the page's order.
 pub fn ReadMarks.filter_unread(edit self, reader: Reader, page: [Story]) -> List<Story>
     fails Problem {
+  claim fails == not ((old self).has_reader(reader) and page.all(it => (old self).has_story(it)))
+  claim if fails { identical(self, old self) }
+
   at = @position_of(reader)
   for story in page { _ = @number_of(story) }
   @clear_retired(at)
@@ -192,3 +215,6 @@ inline fn ReadMarks.number_of(self, story: Story) -> u32 fails Problem {
   if not 1 <= Int(story) <= @catalog.newest { fail :unknown_story(story) }
   u32(Int(story))
 }
+
+spec fn ReadMarks.has_reader(self, reader: Reader) -> Bool { 1 <= Int(reader) <= @readers.size }
+spec fn ReadMarks.has_story(self, story: Story) -> Bool { 1 <= Int(story) <= @catalog.newest }

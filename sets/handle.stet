@@ -7,7 +7,7 @@
 // A table starts at a multiple of its own length and is never full, so its size fits in the low
 // bits of its first slot's position.
 
-import ./bucket { Bucket, empty_bucket }
+import ./bucket { Bucket, bucket_slots, empty_bucket, vacant }
 
 pub const max_inline = 6
 
@@ -38,6 +38,19 @@ pub inline fn Handle.is_inline(self) -> Bool { (@bits >> tag_shift) <= max_inlin
 
 // Packs a bucket that has `size` members, or returns none if they're too many or too large.
 pub inline fn Handle.pack(members: Bucket, size: Size) -> Handle? {
+  spec is_bucket_of_size = every slot in 0..bucket_slots {
+    (members[slot] != vacant) == (slot < size)
+  }
+
+  tested claim if is_bucket_of_size {
+    (result is not none)
+      == (size <= 6 and every slot in 0..size { members[slot] < 1 << (60 / size) })
+  }
+
+  tested claim if is_bucket_of_size and result is some(handle) {
+    handle.is_inline() and handle.size() == size and handle.unpack() == members
+  }
+
   if size > max_inline { return none }
 
   // The vacant slots are zeros, so taking them too changes nothing, and saves a branch on the size.
@@ -98,4 +111,13 @@ inline fn low_bits(bits: u64, count: Int) -> u64 {
   require 0 <= count < 64
 
   bits & ((u64(1) << count) - 1)
+}
+
+// A handle gives back the place that it was given, so it can't be mistaken for another table's.
+pub proof fn place_comes_back(place: Place) {
+  require place.size < bucket_slots << place.class
+  require place.number < (1 << 52) >> place.class
+
+  claim not Handle.at(place).is_inline()
+  claim Handle.at(place).place() == place and Handle.at(place).size() == place.size
 }
