@@ -2,15 +2,14 @@
 
 pub module
 
-import hint
 import ./catalog { Catalog }
 import ./sets/bucket { Bucket }
 import ./sets/handle { Handle }
 import ./sets/pool { Pool, table_capacity }
 import ./sets/table
 
-// Both are plain numbers that can go in a link or a database, as `Int(story)`, and come back, as
-// `Story(n)`. Every call checks the ones that it's given. Each kind is numbered from 1.
+// Readers and stories are numbers that can go in a link or a database, as `Int(story)`, and come
+// back, as `Story(n)`. Every call checks the ones that it's given. Each kind is numbered from 1.
 pub type Reader = distinct Int
 pub type Story = distinct Int
 
@@ -116,6 +115,8 @@ pub fn ReadMarks.is_unread(self, reader: Reader, story: Story) -> Bool fails Pro
   @pool.view(marks.exceptions, set => is_unread_in(@catalog, set, marks.cutoff, number))
 }
 
+// Takes constant time, apart from clearing out retired stories, unless the reader has a cutoff.
+// Then it scans their set, since a stored count would add to the memory of every reader.
 pub fn ReadMarks.unread_count(edit self, reader: Reader) -> Size fails Problem {
   claim fails == not (old self).has_reader(reader)
   claim if fails { identical(self, old self) }
@@ -191,8 +192,8 @@ inline fn ReadMarks.clear_retired(edit self, at: Size) {
   if @readers[at].retirements_seen < @catalog.retired.size { @catch_up(at) }
 }
 
+// This is apart from `clear_retired`, and not inline, since most calls have nothing to catch up on.
 fn ReadMarks.catch_up(edit self, at: Size) {
-  hint.no_inline()  // Most calls have nothing to catch up on, and are faster without this code.
   edit marks = @readers[at]
   missed = @catalog.retired[marks.retirements_seen..]
 
