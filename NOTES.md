@@ -13,3 +13,11 @@
 5. A retired story is never counted or shown as unread, and is cleared out of my set the next time that it's touched.
 6. My set moves to a larger table only if it still doesn't fit once retired stories are removed.
 7. A set that's small enough for its eight-byte handle takes no other memory.
+
+## Other rules
+- Marking a retired story, or retiring it again, succeeds and has no effect, since it may have been retired while a page was open.
+- `is_unread` and `set_usage` only look. They don't count as touching a set.
+- A story that's on a page twice is in the filtered page twice.
+- One unknown story makes a whole page fail. If the reader is unknown too, the failure names the reader.
+- A cutoff never moves back. Marking through an older story only clears the unread marks up to that story.
+- Readers can't be removed, so a number never passes to someone else. Marking everything as read frees a departed reader's table.
