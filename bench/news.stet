@@ -1,0 +1,112 @@
+// Times two years of a busy news page, as TICKET.md describes them. The answers go to standard
+// output, so that two builds can be compared, and the time and memory to standard error.
+
+import random
+import tinysets { ReadMarks, Reader, Story }
+
+const days = 730
+const stories_a_day = 40
+const page_size = 30
+const visits_per_reader = 6
+
+// One reader in this many is keen. Between them they make half of the visits.
+const keen_stride = 50
+
+// A story that's retired early is one of this many newest.
+const recent_stories = 500
+
+// How many stories a visit opens, with equal odds for each entry.
+const openings = [0, 0, 0, 0, 0, 0, 0, 0, 0, 1, 1, 1, 1, 1, 1, 1, 1, 2, 2, 3]
+
+type Site {
+  marks: ReadMarks = ReadMarks.new(),
+  readers: Size,
+  rng: random.Rng = random.new(1),
+
+  // The stories that aren't retired, newest first, and the pages that are made from them.
+  live: Deque<Story> = Deque(),
+  front_page: List<Story> = [],
+  older_page: List<Story> = [],
+
+  // The totals of the answers.
+  counted: Int = 0,
+  shown: Int = 0,
+}
+
+fn Site.new(readers: Size, earlier_stories: Size) -> Site {
+  var site = Site { readers }
+  for _ in 0..readers { _ = site.marks.add_reader() }
+  for _ in 0..earlier_stories { site.marks.retire(site.marks.publish()) }
+  for _ in 0..20_000 { site.live.push_front(site.marks.publish()) }
+  site
+}
+
+fn Site.page(self, number: Size) -> List<Story> {
+  List.filled_by(page_size, at => @live[number * page_size + at])
+}
+
+fn Site.replace_story(edit self) {
+  @live.push_front(@marks.publish())
+  at = if @rng.below(10) == 0 { @rng.below(recent_stories) } else { @live.size - 1 }
+  @marks.retire(@live.remove(at))
+  @front_page = @page(0)
+}
+
+fn Site.draw_reader(edit self) -> Reader {
+  group = @rng.below(@readers / keen_stride)
+  place = @rng.below(2) * (1 + @rng.below(keen_stride - 1))
+  Reader(1 + group * keen_stride + place)
+}
+
+fn Site.visit(edit self) {
+  reader = @draw_reader()
+  is_older = @rng.below(10) == 0
+  if is_older {
+    @older_page = @page(@rng.between(1, @live.size / page_size - 1))
+  }
+
+  page = if is_older { @older_page[..] } else { @front_page[..] }
+
+  @counted += @marks.unread_count(reader)
+  @shown += @marks.filter_unread(reader, page).size
+  for _ in 0..openings[@rng.below(openings.size)] {
+    @marks.mark_read(reader, page[@rng.below(page_size)])
+  }
+
+  match @rng.below(100) {
+    0 => @marks.mark_all_read(reader)
+    1 => @marks.mark_read_through(reader, page[0])
+    2 | 3 => @marks.mark_unread(reader, page[@rng.below(page_size)])
+    else => {}
+  }
+}
+
+fn run(readers: Size, earlier_stories: Size) {
+  start = Clock.monotonic()
+  var site = Site.new(readers, earlier_stories)
+  visits = readers * visits_per_reader
+  changes = days * stories_a_day
+  for change in 0..changes {
+    site.replace_story()
+    for _ in visits * change / changes..visits * (change + 1) / changes { site.visit() }
+  }
+
+  elapsed = Clock.monotonic() - start
+  Console.print("{visits} visits counted {site.counted} unread stories, and showed {site.shown}")
+  Log.line("{elapsed.ms()} ms, {elapsed.micros() * 1000 / visits} ns a visit")
+  Log.line("slabs: {site.marks.slab_bytes() / 1000} kB")
+}
+
+fn main() -> u8 {
+  match Env.args() {
+    [] => run(5_000_000, earlier_stories: 0)
+    ["small"] => run(50_000, earlier_stories: 0)
+    ["old-site"] => run(5_000_000, earlier_stories: 500_000)
+    else => {
+      Log.line("usage: news [small | old-site]")
+      return 2
+    }
+  }
+
+  0
+}
