@@ -59,6 +59,16 @@ pub inline fn Catalog.is_retired(self, story: u32) -> Bool {
   ((@words[story / word_bits] >> (story % word_bits)) & 1) == 1
 }
 
+// Returns a bit for each of 64 stories that have been published, which is set if it's retired.
+pub inline fn Catalog.retired_from(self, start: u32) -> u64 {
+  shift = start % word_bits
+  low = @words[start / word_bits]
+  high = @words[(Int(start) + word_bits - 1) / word_bits]
+
+  // If the stories are all in one word, both halves are that word.
+  (low >> shift) | (high <<% ((word_bits - shift) % word_bits))
+}
+
 // Counts the stories that are newer than the cutoff and aren't retired.
 pub inline fn Catalog.live_after(self, cutoff: u32) -> Size {
   require cutoff <= @newest

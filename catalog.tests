@@ -44,3 +44,14 @@ test "whole blocks can be retired" {
   for story in 1..=8999 { catalog.retire(u32(story)) }
   for cutoff in 0..=8999 { expect catalog.live_after(u32(cutoff)) == 1 }
 }
+
+test "a mask of retired stories can start anywhere in a word" {
+  var catalog = Catalog.new()
+  for _ in 1..=191 { _ = catalog.publish() }
+  for story in [1, 63, 64, 65, 100, 127, 128, 191] { catalog.retire(u32(story)) }
+  start = each(1..=128)
+  for bit in 0..64 {
+    expect (((catalog.retired_from(u32(start)) >> bit) & 1) == 1)
+      == catalog.retired.has(u32(start + bit))
+  }
+}

@@ -7,6 +7,7 @@ import ./sets/bucket { Bucket }
 import ./sets/handle { Handle }
 import ./sets/pool { Pool, table_capacity }
 import ./sets/table
+import ./window
 
 // Readers and stories are numbers that can go in a link or a database, as `Int(story)`, and come
 // back, as `Story(n)`. Every call checks the ones that it's given. Each kind is numbered from 1.
@@ -62,30 +63,30 @@ pub fn ReadMarks.publish(edit self) -> Story fails Problem {
 // Takes a story off the site for good. It's no longer unread for anyone, and marking or retiring it
 // again has no effect. This visits no reader: the story leaves each set when that's next touched.
 pub fn ReadMarks.retire(edit self, story: Story) fails Problem {
-  claim fails == not (old self).has_story(story)
-  claim if fails { identical(self, old self) }
+  tested claim fails == not (old self).has_story(story)
+  tested claim if fails { identical(self, old self) }
 
   @catalog.retire(@number_of(story))
 }
 
 pub fn ReadMarks.mark_read(edit self, reader: Reader, story: Story) fails Problem {
-  claim fails == not ((old self).has_reader(reader) and (old self).has_story(story))
-  claim if fails { identical(self, old self) }
+  tested claim fails == not ((old self).has_reader(reader) and (old self).has_story(story))
+  tested claim if fails { identical(self, old self) }
 
   @mark(reader, story, is_read: true)
 }
 
 pub fn ReadMarks.mark_unread(edit self, reader: Reader, story: Story) fails Problem {
-  claim fails == not ((old self).has_reader(reader) and (old self).has_story(story))
-  claim if fails { identical(self, old self) }
+  tested claim fails == not ((old self).has_reader(reader) and (old self).has_story(story))
+  tested claim if fails { identical(self, old self) }
 
   @mark(reader, story, is_read: false)
 }
 
 // Marks every story that has been published so far as read, and empties the reader's set.
 pub fn ReadMarks.mark_all_read(edit self, reader: Reader) fails Problem {
-  claim fails == not (old self).has_reader(reader)
-  claim if fails { identical(self, old self) }
+  tested claim fails == not (old self).has_reader(reader)
+  tested claim if fails { identical(self, old self) }
 
   edit marks = @readers[@position_of(reader)]
   @pool.clear(edit marks.exceptions)
@@ -95,8 +96,8 @@ pub fn ReadMarks.mark_all_read(edit self, reader: Reader) fails Problem {
 // Marks a story and all the older ones as read, and leaves the newer ones as they are. Give it the
 // newest story that the reader was shown, so that one published since then stays unread.
 pub fn ReadMarks.mark_read_through(edit self, reader: Reader, story: Story) fails Problem {
-  claim fails == not ((old self).has_reader(reader) and (old self).has_story(story))
-  claim if fails { identical(self, old self) }
+  tested claim fails == not ((old self).has_reader(reader) and (old self).has_story(story))
+  tested claim if fails { identical(self, old self) }
 
   at = @position_of(reader)
   number = @number_of(story)
@@ -108,7 +109,7 @@ pub fn ReadMarks.mark_read_through(edit self, reader: Reader, story: Story) fail
 
 // This only looks, so it leaves any retired stories in the reader's set.
 pub fn ReadMarks.is_unread(self, reader: Reader, story: Story) -> Bool fails Problem {
-  claim fails == not (@has_reader(reader) and @has_story(story))
+  tested claim fails == not (@has_reader(reader) and @has_story(story))
 
   marks = @readers[@position_of(reader)]
   number = @number_of(story)
@@ -118,8 +119,8 @@ pub fn ReadMarks.is_unread(self, reader: Reader, story: Story) -> Bool fails Pro
 // Takes constant time, apart from clearing out retired stories, unless the reader has a cutoff.
 // Then it scans their set, since a stored count would add to the memory of every reader.
 pub fn ReadMarks.unread_count(edit self, reader: Reader) -> Size fails Problem {
-  claim fails == not (old self).has_reader(reader)
-  claim if fails { identical(self, old self) }
+  tested claim fails == not (old self).has_reader(reader)
+  tested claim if fails { identical(self, old self) }
 
   at = @position_of(reader)
   @clear_retired(at)
@@ -137,26 +138,46 @@ pub fn ReadMarks.unread_count(edit self, reader: Reader) -> Size fails Problem {
 // Returns the stories of a page that are unread, in the page's order.
 pub fn ReadMarks.filter_unread(edit self, reader: Reader, page: [Story]) -> List<Story>
     fails Problem {
-  claim fails == not ((old self).has_reader(reader) and page.all(it => (old self).has_story(it)))
-  claim if fails { identical(self, old self) }
+  tested claim fails
+    == not ((old self).has_reader(reader) and page.all(it => (old self).has_story(it)))
+  tested claim if fails { identical(self, old self) }
 
   at = @position_of(reader)
+  start = window.likely_start(page, @catalog.newest) else return @filter_scattered(at, page)
+  on_page = window.page_mask(page, start)
+  if on_page == 0 { return @filter_scattered(at, page) }
+
+  @clear_retired(at)
+  marks = @readers[at]
+  exceptions = @pool.view(marks.exceptions, set => table.mask_from(set, start))
+  unread =
+    (window.after(marks.cutoff, start) ^ exceptions) & ~@catalog.retired_from(start) & on_page
+  if unread == on_page { return copy page }
+  if unread == 0 { return [] }
+  stories_where(page, story => (unread & window.bit_of(story, start)) != 0)
+}
+
+// Filters a page that isn't within a window, by looking up each of its stories.
+fn ReadMarks.filter_scattered(edit self, at: Size, page: [Story]) -> List<Story> fails Problem {
   for story in page { _ = @number_of(story) }
   @clear_retired(at)
   marks = @readers[at]
-
-  // Each story is written to the next place, which only an unread one keeps. A branch would often
-  // be mispredicted.
-  var unread = copy page, count = 0
   @pool.view(marks.exceptions, set => {
-    for story in page {
-      unread[count] = story
-      count += Int(is_unread_in(@catalog, set, marks.cutoff, u32(Int(story))))
-    }
+    stories_where(page, story => is_unread_in(@catalog, set, marks.cutoff, story))
   })
+}
 
-  unread.truncate(count)
-  unread
+// Each story is written to the next place, which only a wanted one keeps. A branch would often be
+// mispredicted.
+inline fn stories_where(page: [Story], is_wanted: fn(u32) -> Bool) -> List<Story> {
+  var wanted = copy page, count = 0
+  for story in page {
+    wanted[count] = story
+    count += Int(is_wanted(u32(Int(story))))
+  }
+
+  wanted.truncate(count)
+  wanted
 }
 
 // This only looks, so it leaves any retired stories in the reader's set.

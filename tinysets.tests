@@ -136,6 +136,28 @@ test "a page keeps its order and its repeats, and loses read and retired stories
   expect marks.filter_unread(ann, []).is_empty()
 }
 
+test "a long page is filtered in any order, however far apart its stories are" {
+  var marks = site(300)
+  marks.mark_read_through(ann, Story(each(1, 110, 300)))
+  for number in [100, 104, 140, 300] { marks.mark(ann, Story(number), is_read: number != 104) }
+  marks.retire(Story(120))
+
+  var numbers = List.filled_by(30, at => 100 + at)
+  numbers[each(0, 15, 29)] = each(1, 99, 104, 140, 163, 164, 300)
+  if each(false, true) { numbers.reverse() }
+  page = numbers.map(number => Story(number))
+  expect marks.filter_unread(ann, page) == page.filter(story => marks.is_unread(ann, story))
+}
+
+test "an unknown story is refused wherever it is on a long page" {
+  var marks = site(100)
+  var page = List.filled_by(30, back => Story(100 - back))
+  unknown = Story(each(Int.min_value(), 0, 101, (1 << 32) + 90, Int.max_value()))
+  page[each(0, 7, 8, 23, 29)] = unknown
+  expect marks.filter_unread(ann, page) fails :unknown_story(_)
+  expect marks == site(100)
+}
+
 test "a refused call doesn't even clear out retired stories" {
   var marks = site(3)
   marks.mark_read(ann, Story(1))

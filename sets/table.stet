@@ -6,6 +6,7 @@
 // and leaves no tombstone to take up room.
 
 import ./bucket { Bucket, bucket_slots, slots_holding, vacant }
+import ../window { bit_of, window_size }
 
 // 2^64 divided by the golden ratio, which spreads consecutive members evenly.
 const hash_multiplier: u64 = 0x9e37_79b9_7f4a_7c15
@@ -29,6 +30,25 @@ pub inline fn count_up_to(table: [Bucket], limit: u32) -> Size {
   }
 
   count
+}
+
+// Returns a mask of the members that are in a window. It takes the shorter way: looking up each of
+// the window's stories, or reading the whole table.
+pub fn mask_from(table: [Bucket], start: u32) -> u64 {
+  var mask: u64 = 0
+  if table.size > window_size {
+    for bit in 0..window_size { mask |= u64(has(table, start + u32(bit))) << bit }
+  } else {
+    for bucket in table {
+      var is_near = false
+      for member in bucket { is_near |= member -% start < window_size }
+      if is_near {
+        for member in bucket { mask |= bit_of(member, start) }
+      }
+    }
+  }
+
+  mask
 }
 
 // Returns false if the member was there already. The table has to be below its capacity.

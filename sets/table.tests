@@ -67,3 +67,11 @@ test "vacant slots are never counted" {
   expect count_up_to(table, 0) == 0 and count_up_to(table, 0xffff_fffe) == 1
   expect count_up_to(table, 0xffff_ffff) == 2
 }
+
+test "a window's mask has just its members, in a small table or a large one" {
+  var table = List.filled(each(1, 64, 128), empty_bucket)
+  for member in [1, 99, 100, 102, 163, 164, 0xffff_ffff] { _ = add(edit table, u32(member)) }
+  expect mask_from(table, 100) == 0b101 | (u64(1) << 63)
+  expect mask_from(table, 1) == 1 and mask_from(table, 200) == 0
+  expect mask_from(table, 0xffff_ffc0) == u64(1) << 63
+}

@@ -1,0 +1,65 @@
+// A page's stories are nearly always close together, so it can be filtered with masks that have a
+// bit for each of 64 consecutive stories. Those stories are called a window.
+
+import ./tinysets { Story }
+
+pub const window_size = 64
+
+const lanes = 8
+
+// Returns the first story of a window that the page is likely to be in, if it's sorted either way.
+// Every story in that window has been published.
+pub inline fn likely_start(page: [Story], newest: u32) -> u32? {
+  if page.size < lanes or newest < window_size { return none }
+
+  start = min(min(Int(page[0]), Int(page[page.size - 1])), Int(newest) - (window_size - 1))
+  if start < 1 { none } else { u32(start) }
+}
+
+// Returns a mask of the page's stories, or 0 if any of them is outside the window.
+pub simd fn page_mask(page: [Story], start: u32) -> u64 {
+  require page.size >= lanes
+
+  var masks = [u64(0); lanes], offsets = [u64(0); lanes], at: Size = 0
+  while at + lanes < page.size {
+    add_row(edit masks, edit offsets, page, at, start)
+    at += lanes
+  }
+
+  // The last row may overlap the one before, which does no harm.
+  add_row(edit masks, edit offsets, page, page.size - lanes, start)
+
+  var mask: u64 = 0, all_offsets: u64 = 0
+  for k in 0..lanes { mask |= masks[k] }
+  for k in 0..lanes { all_offsets |= offsets[k] }
+  if all_offsets < window_size { mask } else { 0 }
+}
+
+inline fn add_row(
+  edit masks: [u64; lanes],
+  edit offsets: [u64; lanes],
+  page: [Story],
+  at: Size,
+  start: u32,
+) {
+  require at + lanes <= page.size
+
+  for k in 0..lanes {
+    // A story that's before the window wraps around to a huge offset.
+    offset = u64.wrap(Int(page[at + k])) -% u64(start)
+    offsets[k] |= offset
+    masks[k] |= u64(1) << Int(offset % window_size)
+  }
+}
+
+// Returns a story's bit, or 0 if it's outside the window.
+pub inline fn bit_of(story: u32, start: u32) -> u64 {
+  offset = story -% start
+  u64(offset < window_size) << Int(offset % window_size)
+}
+
+// Returns a mask of the window's stories that are newer than the cutoff.
+pub inline fn after(cutoff: u32, start: u32) -> u64 {
+  older = max(Int(cutoff) + 1 - Int(start), 0)
+  if older < window_size { u64.max_value() <<% older } else { 0 }
+}
