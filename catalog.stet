@@ -69,6 +69,8 @@ pub inline fn Catalog.retired_from(self, start: u32) -> u64 {
   (low >> shift) | (high <<% ((word_bits - shift) % word_bits))
 }
 
+pub inline fn Catalog.live_count(self) -> Size { Int(@newest) - @retired.size }
+
 // Counts the stories that are newer than the cutoff and aren't retired.
 pub inline fn Catalog.live_after(self, cutoff: u32) -> Size {
   require cutoff <= @newest

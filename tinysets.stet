@@ -3,10 +3,8 @@
 pub module
 
 import ./catalog { Catalog }
-import ./sets/bucket { Bucket }
 import ./sets/handle { Handle }
 import ./sets/pool { Pool, table_capacity }
-import ./sets/table
 import ./window
 
 // Readers and stories are numbers that can go in a link or a database, as `Int(story)`, and come
@@ -31,26 +29,35 @@ Problem is Shown {
 // table's capacity is 0 while it's inside its handle.
 pub data SetUsage { size: Size, table_capacity: Size }
 
-// One reader's marks. The stories up to the cutoff are read and the later ones are unread, apart
-// from the exceptions, which are the other way around.
-type Marks {
-  exceptions: Handle = Handle.empty(),
-  cutoff: u32 = 0,
+// The stories of one news site, and every reader's marks on them.
+pub type ReadMarks {
+  catalog: Catalog,
+  readers: List<Handle>,
+  pool: Pool,
 
-  // How many stories had been retired when the exceptions were last cleared of them.
-  retirements_seen: u32 = 0,
+  // Calls come in runs for one reader, and only the first has to look for retired stories. This is
+  // the position of the reader whose set was last cleared of them, or `nobody` after a retirement.
+  current: Int,
+
+  // The current reader has no mark on any story that's newer than this.
+  newest_mark: u32,
 }
 
-// The stories of one news site, and every reader's marks on them.
-pub type ReadMarks { catalog: Catalog, readers: List<Marks>, pool: Pool }
+const nobody = -1
 
 pub fn ReadMarks.new() -> ReadMarks {
-  ReadMarks { catalog: Catalog.new(), readers: [], pool: Pool.new() }
+  ReadMarks {
+    catalog: Catalog.new(),
+    readers: [],
+    pool: Pool.new(),
+    current: nobody,
+    newest_mark: 0,
+  }
 }
 
 // Adds a reader, who hasn't read anything.
 pub fn ReadMarks.add_reader(edit self) -> Reader {
-  @readers.push(Marks {})
+  @readers.push(Handle.empty())
   Reader(@readers.size)
 }
 
@@ -67,6 +74,7 @@ pub fn ReadMarks.retire(edit self, story: Story) fails Problem {
   tested claim if fails { identical(self, old self) }
 
   @catalog.retire(@number_of(story))
+  @current = nobody
 }
 
 pub fn ReadMarks.mark_read(edit self, reader: Reader, story: Story) fails Problem {
@@ -88,9 +96,9 @@ pub fn ReadMarks.mark_all_read(edit self, reader: Reader) fails Problem {
   tested claim fails == not (old self).has_reader(reader)
   tested claim if fails { identical(self, old self) }
 
-  edit marks = @readers[@position_of(reader)]
-  @pool.clear(edit marks.exceptions)
-  marks.cutoff = @catalog.newest
+  at = @position_of(reader)
+  @pool.reset(edit @readers[at], @catalog.newest)
+  (@current, @newest_mark) = (at, @catalog.newest)
 }
 
 // Marks a story and all the older ones as read, and leaves the newer ones as they are. Give it the
@@ -101,38 +109,24 @@ pub fn ReadMarks.mark_read_through(edit self, reader: Reader, story: Story) fail
 
   at = @position_of(reader)
   number = @number_of(story)
-  @clear_retired(at)
-  edit marks = @readers[at]
-  @pool.remove_where(edit marks.exceptions, exception => exception <= number)
-  marks.cutoff = max(marks.cutoff, number)
+  @touch(at)
+  @pool.mark_through(edit @readers[at], number)
+  @newest_mark = max(@newest_mark, number)
 }
 
 // This only looks, so it leaves any retired stories in the reader's set.
 pub fn ReadMarks.is_unread(self, reader: Reader, story: Story) -> Bool fails Problem {
   tested claim fails == not (@has_reader(reader) and @has_story(story))
 
-  marks = @readers[@position_of(reader)]
-  number = @number_of(story)
-  @pool.view(marks.exceptions, set => is_unread_in(@catalog, set, marks.cutoff, number))
+  set = @readers[@position_of(reader)]
+  @is_unread_in(set, @pool.cutoff(set), @number_of(story))
 }
 
-// Takes constant time, apart from clearing out retired stories, unless the reader has a cutoff.
-// Then it scans their set, since a stored count would add to the memory of every reader.
 pub fn ReadMarks.unread_count(edit self, reader: Reader) -> Size fails Problem {
   tested claim fails == not (old self).has_reader(reader)
   tested claim if fails { identical(self, old self) }
 
-  at = @position_of(reader)
-  @clear_retired(at)
-  marks = @readers[at]
-  marked_unread = if marks.cutoff == 0 {
-    0
-  } else {
-    @pool.view(marks.exceptions, set => table.count_up_to(set, marks.cutoff))
-  }
-
-  marked_read = marks.exceptions.size() - marked_unread
-  @catalog.live_after(marks.cutoff) - marked_read + marked_unread
+  @clear_retired(@position_of(reader))
 }
 
 // Returns the stories of a page that are unread, in the page's order.
@@ -147,11 +141,15 @@ pub fn ReadMarks.filter_unread(edit self, reader: Reader, page: [Story]) -> List
   on_page = window.page_mask(page, start)
   if on_page == 0 { return @filter_scattered(at, page) }
 
-  @clear_retired(at)
-  marks = @readers[at]
-  exceptions = @pool.view(marks.exceptions, set => table.mask_from(set, start))
-  unread =
-    (window.after(marks.cutoff, start) ^ exceptions) & ~@catalog.retired_from(start) & on_page
+  @touch(at)
+  var unread = on_page & ~@catalog.retired_from(start)
+
+  // Usually the whole page is newer than the reader's marks.
+  if Int(start) + on_page.trailing_zeros() <= @newest_mark {
+    set = @readers[at]
+    unread &= window.after(@pool.cutoff(set), start) ^ @pool.mask_from(set, start)
+  }
+
   if unread == on_page { return copy page }
   if unread == 0 { return [] }
   stories_where(page, story => (unread & window.bit_of(story, start)) != 0)
@@ -160,11 +158,10 @@ pub fn ReadMarks.filter_unread(edit self, reader: Reader, page: [Story]) -> List
 // Filters a page that isn't within a window, by looking up each of its stories.
 fn ReadMarks.filter_scattered(edit self, at: Size, page: [Story]) -> List<Story> fails Problem {
   for story in page { _ = @number_of(story) }
-  @clear_retired(at)
-  marks = @readers[at]
-  @pool.view(marks.exceptions, set => {
-    stories_where(page, story => is_unread_in(@catalog, set, marks.cutoff, story))
-  })
+  @touch(at)
+  set = @readers[at]
+  cutoff = @pool.cutoff(set)
+  stories_where(page, story => @is_unread_in(set, cutoff, story))
 }
 
 // Each story is written to the next place, which only a wanted one keeps. A branch would often be
@@ -182,15 +179,15 @@ inline fn stories_where(page: [Story], is_wanted: fn(u32) -> Bool) -> List<Story
 
 // This only looks, so it leaves any retired stories in the reader's set.
 pub fn ReadMarks.set_usage(self, reader: Reader) -> SetUsage fails Problem {
-  set = @readers[@position_of(reader)].exceptions
-  SetUsage { size: set.size(), table_capacity: table_capacity(set) }
+  set = @readers[@position_of(reader)]
+  SetUsage { size: @pool.size(set), table_capacity: table_capacity(set) }
 }
 
 // The bytes that the shared slabs take, including tables that are waiting to be used again.
 pub fn ReadMarks.slab_bytes(self) -> Size { @pool.slab_bytes() }
 
-inline fn is_unread_in(catalog: Catalog, exceptions: [Bucket], cutoff: u32, story: u32) -> Bool {
-  ((story <= cutoff) == table.has(exceptions, story)) & (not catalog.is_retired(story))
+inline fn ReadMarks.is_unread_in(self, set: Handle, cutoff: u32, story: u32) -> Bool {
+  ((story <= cutoff) == @pool.has(set, story)) & (not @catalog.is_retired(story))
 }
 
 inline fn ReadMarks.mark(edit self, reader: Reader, story: Story, is_read: Bool) fails Problem {
@@ -198,34 +195,23 @@ inline fn ReadMarks.mark(edit self, reader: Reader, story: Story, is_read: Bool)
   number = @number_of(story)
 
   // This comes first, so that a retired story's slot is free before the set can outgrow its table.
-  @clear_retired(at)
+  @touch(at)
   if @catalog.is_retired(number) { return }
 
-  edit marks = @readers[at]
-  if is_read == (number <= marks.cutoff) {
-    @pool.remove(edit marks.exceptions, number)
-  } else {
-    @pool.add(edit marks.exceptions, number)
-  }
+  @pool.mark(edit @readers[at], number, is_read)
+  @newest_mark = max(@newest_mark, number)
 }
 
-inline fn ReadMarks.clear_retired(edit self, at: Size) {
-  if @readers[at].retirements_seen < @catalog.retired.size { @catch_up(at) }
+// Makes a reader the current one.
+inline fn ReadMarks.touch(edit self, at: Size) {
+  if at != @current { _ = @clear_retired(at) }
 }
 
-// This is apart from `clear_retired`, and not inline, since most calls have nothing to catch up on.
-fn ReadMarks.catch_up(edit self, at: Size) {
-  edit marks = @readers[at]
-  missed = @catalog.retired[marks.retirements_seen..]
-
-  // Take the shorter way: look up each story that was retired, or check each one in the set.
-  if missed.size * 2 < marks.exceptions.size() {
-    for story in missed { @pool.remove(edit marks.exceptions, story) }
-  } else {
-    @pool.remove_where(edit marks.exceptions, story => @catalog.is_retired(story))
-  }
-
-  marks.retirements_seen = u32(@catalog.retired.size)
+// Makes a reader the current one, and returns their unread count.
+inline fn ReadMarks.clear_retired(edit self, at: Size) -> Size {
+  summary = @pool.clear_retired(edit @readers[at], @catalog)
+  (@current, @newest_mark) = (at, summary.newest_mark)
+  summary.unread_count
 }
 
 inline fn ReadMarks.position_of(self, reader: Reader) -> Size fails Problem {

@@ -1,3 +1,5 @@
+import ./sets/handle { Inline }
+
 const ann = Reader(1)
 const bo = Reader(2)
 
@@ -13,7 +15,7 @@ fn ReadMarks.unread_numbers(self, reader: Reader) -> List<Int> {
   List.filled_by(@catalog.newest, i => i + 1).filter(number => @is_unread(reader, Story(number)))
 }
 
-fn ReadMarks.set_of(self, reader: Reader) -> Handle { @readers[Int(reader) - 1].exceptions }
+fn ReadMarks.set_of(self, reader: Reader) -> Handle { @readers[Int(reader) - 1] }
 
 test "readers and stories are numbered from 1" {
   var marks = ReadMarks.new()
@@ -38,7 +40,7 @@ test "marking everything as read leaves a cutoff and an empty set" {
   var marks = site(100)
   for number in 1..=40 { marks.mark_read(ann, Story(number)) }
   marks.mark_all_read(ann)
-  expect marks.readers[0] == Marks { cutoff: 100 }
+  expect marks.set_of(ann).unpack() == Inline { cutoff: 100, members: [0, 0, 0, 0] }
   expect marks.unread_count(ann) == 0 and marks.unread_count(bo) == 100
 
   _ = marks.publish()
@@ -95,7 +97,7 @@ test "retired stories stay in a set until it's touched" {
   }
 
   for number in 11..11 + retired { marks.retire(Story(number)) }
-  expect marks.set_of(ann).size() == opened
+  expect marks.set_usage(ann).size == opened
 
   // None of these adds a story or takes one out by itself.
   match each(0..5) {
@@ -106,22 +108,30 @@ test "retired stories stay in a set until it's touched" {
     else => _ = marks.unread_count(ann)
   }
 
-  expect marks.set_of(ann).size() == opened - retired and marks.set_of(bo).size() == opened
+  expect marks.set_usage(ann).size == opened - retired and marks.set_usage(bo).size == opened
+}
+
+test "a story that's retired between two calls for one reader leaves their set" {
+  var marks = site(3)
+  marks.mark_read(ann, Story(1))
+  marks.retire(Story(1))
+  marks.mark_read(ann, Story(2))
+  expect marks.set_usage(ann).size == 1
 }
 
 test "a full set stays where it is if a retired story makes room" {
   var marks = site(200)
-  full = each(6, 7, 13, 25, 49, 97)
+  full = each(4, 7, 13, 25, 49, 97)
   for number in 1..=full { marks.mark_read(ann, Story(number)) }
   before = marks.set_of(ann)
 
   marks.retire(Story(1))
   marks.mark_read(ann, Story(199))
-  expect marks.set_of(ann).size() == full
-  expect if full == 6 { marks.set_of(ann).is_inline() } else { marks.set_of(ann) == before }
+  expect marks.set_usage(ann).size == full
+  expect if full == 4 { marks.set_of(ann).is_inline() } else { marks.set_of(ann) == before }
 
   marks.mark_read(ann, Story(200))
-  expect marks.set_of(ann).place().class == if full == 6 { 0 } else { before.place().class + 1 }
+  expect marks.set_of(ann).place().class == if full == 4 { 0 } else { before.place().class + 1 }
 }
 
 test "a page keeps its order and its repeats, and loses read and retired stories" {
@@ -171,15 +181,15 @@ test "a refused call doesn't even clear out retired stories" {
 
 test "only a set that outgrows its handle takes memory from the slabs" {
   var marks = site(7)
-  for number in 1..=6 { marks.mark_read(ann, Story(number)) }
-  expect marks.set_usage(ann) == SetUsage { size: 6, table_capacity: 0 } and marks.slab_bytes() == 0
-  marks.mark_read(ann, Story(7))
+  for number in 1..=4 { marks.mark_read(ann, Story(number)) }
+  expect marks.set_usage(ann) == SetUsage { size: 4, table_capacity: 0 } and marks.slab_bytes() == 0
+  for number in 5..=7 { marks.mark_read(ann, Story(number)) }
   expect marks.set_usage(ann) == SetUsage { size: 7, table_capacity: 7 }
-  expect marks.slab_bytes() == 32
+  expect marks.slab_bytes() == 64
 
   marks.mark_all_read(ann)
   for number in 1..=7 { marks.mark_read(bo, Story(number)) }
-  expect marks.slab_bytes() == 32 and marks.unread_count(ann) == 0
+  expect marks.slab_bytes() == 64 and marks.unread_count(ann) == 0
 }
 
 test "an unknown reader is refused" {

@@ -1,5 +1,4 @@
-// Eight slots that are searched together, by a vector comparison. A table is a row of buckets, and
-// a set that's inside its handle is unpacked into one.
+// Eight slots that are searched together, by a vector comparison. A table is a row of buckets.
 
 // Members are never 0, so that zeroed memory is an empty set.
 pub const vacant: u32 = 0
@@ -20,5 +19,3 @@ pub inline fn slots_holding(bucket: Bucket, value: u32) -> u32 {
 
   mask
 }
-
-pub inline fn holds(bucket: Bucket, member: u32) -> Bool { slots_holding(bucket, member) != 0 }

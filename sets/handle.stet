@@ -1,123 +1,124 @@
-// The eight bytes that stand for a set. They hold either its members or the place of its table.
+// The eight bytes that stand for a reader's marks. They hold either the cutoff and the set of
+// exceptions, or the place of a table that has those.
 //
-//   bits 63..60   bits 59..0
-//   0 to 6        that many members, which share the 60 bits equally
-//   15            a table's class in 5 bits, and then its first slot plus its size in 55
+//   bits 63..60   the rest
+//   0 to 10       four members of 16 bits. The last one takes in these bits, so it's below 45,056.
+//   11            three members of 20 bits
+//   12            a cutoff and two members, of 20 bits each
+//   13            a member of 32 bits and one of 28
+//   14            a cutoff of 32 bits and a member of 28
+//   15            a table's class in 5 bits, and its position in 52
 //
-// A table starts at a multiple of its own length and is never full, so its size fits in the low
-// bits of its first slot's position.
+// A member that isn't there is 0, and comes after those that are.
 
-import ./bucket { Bucket, bucket_slots, empty_bucket, vacant }
+import ./bucket { vacant }
 
-pub const max_inline = 6
+pub const max_inline = 4
 
 // A table of class c has 2^c buckets. The largest has room for every u32.
 pub const max_class = 30
 
 const tag_shift = 60
+const three_tag: u64 = 11
+const two_tag: u64 = 13
 const table_tag: u64 = 15
-const class_shift = 55
-const class_mask: u64 = 31
+const position_bits = 52
 
-pub type InlineSize = Int where 0 <= it <= max_inline
 pub type Class = Int where 0 <= it <= max_class
-
-type Width = Int where 10 <= it <= 32
-
-// How many bits each member gets, by the number of members.
-const widths: [Width; max_inline + 1] = [32, 32, 30, 20, 15, 12, 10]
+pub type Members = [u32; max_inline]
 
 pub type Handle { bits: u64 }
 
-// Says which table of which slab has a set, and how many members are in it.
-pub data Place { class: Class, number: Size, size: Size }
+// The marks that are inside a handle.
+pub data Inline { cutoff: u32, members: Members }
+
+// Says where in its slab a table starts, and how long it is.
+pub data Place { class: Class, position: Size }
 
 pub fn Handle.empty() -> Handle { Handle { bits: 0 } }
 
-pub inline fn Handle.is_inline(self) -> Bool { (@bits >> tag_shift) <= max_inline }
+// Whether it has the first of the forms above, as most handles do.
+pub inline fn Handle.is_short(self) -> Bool { @bits < three_tag << tag_shift }
 
-// Packs a bucket that has `size` members, or returns none if they're too many or too large.
-pub inline fn Handle.pack(members: Bucket, size: Size) -> Handle? {
-  spec is_bucket_of_size = every slot in 0..bucket_slots {
-    (members[slot] != vacant) == (slot < size)
+pub inline fn Handle.is_inline(self) -> Bool { @bits < table_tag << tag_shift }
+
+// Returns none if the marks don't fit. They have their best chance with the largest member first
+// and the smallest last.
+pub inline fn Handle.pack(marks: Inline) -> Handle? {
+  [a, b, c, d] = marks.members
+  has_cutoff = marks.cutoff != 0
+  if not has_cutoff and (a | b | c | d) < 1 << 16 and d < u32(three_tag << 12) {
+    return Handle { bits: u64(a) | (u64(b) << 16) | (u64(c) << 32) | (u64(d) << 48) }
   }
 
-  tested claim if is_bucket_of_size {
-    (result is not none)
-      == (size <= 6 and every slot in 0..size { members[slot] < 1 << (60 / size) })
+  [first, second, third, rest] = if has_cutoff { [marks.cutoff, a, b, c | d] } else { [a, b, c, d] }
+  if rest != vacant { return none }
+
+  if (first | second | third) < 1 << 20 {
+    fields = (u64(first) << 40) | (u64(second) << 20) | u64(third)
+    return Handle.tagged(three_tag + u64(has_cutoff), fields)
   }
 
-  tested claim if is_bucket_of_size and result is some(handle) {
-    handle.is_inline() and handle.size() == size and handle.unpack() == members
-  }
-
-  if size > max_inline { return none }
-
-  // The vacant slots are zeros, so taking them too changes nothing, and saves a branch on the size.
-  width = widths[size]
-  var bits: u64 = 0, used: u64 = 0
-  for slot in reverse 0..max_inline {
-    bits = (bits <<% width) | u64(members[slot])
-    used |= u64(members[slot])
-  }
-
-  if (used >> width) != 0 { return none }
-  Handle { bits: (u64(size) << tag_shift) | bits }
+  if third != vacant or second >= 1 << 28 { return none }
+  Handle.tagged(two_tag + u64(has_cutoff), (u64(first) << 28) | u64(second))
 }
 
-pub inline fn Handle.inline_size(self) -> InlineSize {
+pub inline fn Handle.unpack(self) -> Inline {
   require @is_inline()
 
-  Int(@bits >> tag_shift)
-}
+  if @is_short() { return Inline { cutoff: 0, members: @short_members() } }
 
-pub inline fn Handle.unpack(self) -> Bucket {
-  require @is_inline()
-
-  width = widths[@inline_size()]
-  var members = empty_bucket, rest = low_bits(@bits, tag_shift)
-  for slot in 0..max_inline {
-    members[slot] = u32(low_bits(rest, width))
-    rest >>= width
+  tag = @bits >> tag_shift
+  [first, second, third] = if tag < two_tag {
+    [@field(40, 20), @field(20, 20), @field(0, 20)]
+  } else {
+    [@field(28, 32), @field(0, 28), vacant]
   }
 
-  members
+  if tag % 2 == 0 {
+    Inline { cutoff: first, members: [second, third, vacant, vacant] }
+  } else {
+    Inline { cutoff: 0, members: [first, second, third, vacant] }
+  }
+}
+
+pub inline fn Handle.short_members(self) -> Members {
+  [@field(0, 16), @field(16, 16), @field(32, 16), @field(48, 16)]
+}
+
+pub inline fn Handle.short_size(self) -> Size { (@bits.bit_width() + 15) / 16 }
+
+// Puts a member in front of the others, if the handle is short and can stay so.
+pub inline fn Handle.short_with(self, member: u32) -> Handle? {
+  if @bits >= three_tag << (tag_shift - 16) or member >= 1 << 16 { return none }
+  Handle { bits: (@bits << 16) | u64(member) }
 }
 
 pub inline fn Handle.at(place: Place) -> Handle {
-  size_bits = place.class + 3
-  position = (u64(place.number) << size_bits) | u64(place.size)
-  Handle { bits: (table_tag << tag_shift) | (u64(place.class) << class_shift) | position }
+  require place.position < 1 << position_bits
+
+  Handle.tagged(table_tag, (u64(place.class) << position_bits) | u64(place.position))
 }
 
 pub inline fn Handle.place(self) -> Place {
   require not @is_inline()
 
-  class = Int((@bits >> class_shift) & class_mask)
-  size_bits = class + 3
-  position = low_bits(@bits, class_shift)
-  Place { class, number: Int(position >> size_bits), size: Int(low_bits(position, size_bits)) }
+  Place { class: Int(@field(position_bits, 5)), position: Int(@bits % (1 << position_bits)) }
 }
 
-// This works out both answers and picks one. A branch would wait for the handle to come from
-// memory, and then often be wrong.
-pub inline fn Handle.size(self) -> Size {
-  tag = @bits >> tag_shift
-  table_size = low_bits(@bits, Int((@bits >> class_shift) & class_mask) + 3)
-  Int(if tag <= max_inline { tag } else { table_size })
+inline fn Handle.tagged(tag: u64, fields: u64) -> Handle {
+  Handle { bits: (tag << tag_shift) | fields }
 }
 
-inline fn low_bits(bits: u64, count: Int) -> u64 {
-  require 0 <= count < 64
-
-  bits & ((u64(1) << count) - 1)
+inline fn Handle.field(self, shift: Int, width: Int) -> u32 {
+  u32((@bits >> shift) & ((u64(1) << width) - 1))
 }
+
+pub inline fn Inline.size(self) -> Size { @members.count(member => member != vacant) }
 
 // A handle gives back the place that it was given, so it can't be mistaken for another table's.
 pub proof fn place_comes_back(place: Place) {
-  require place.size < bucket_slots << place.class
-  require place.number < (1 << 52) >> place.class
+  require place.position < 1 << position_bits
 
-  claim not Handle.at(place).is_inline()
-  claim Handle.at(place).place() == place and Handle.at(place).size() == place.size
+  claim not Handle.at(place).is_inline() and Handle.at(place).place() == place
 }

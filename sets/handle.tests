@@ -1,34 +1,50 @@
-fn bucket_of(members: [u32]) -> Bucket {
-  var bucket = empty_bucket
-  for slot, member in members { bucket[slot] = member }
-  bucket
-}
-
-test "the empty handle has no members" {
-  expect Handle.empty().inline_size() == 0 and Handle.empty().unpack() == empty_bucket
-  expect Handle.pack(empty_bucket, 0) == Handle.empty()
+test "the empty handle has no cutoff and no members" {
+  nothing = Inline { cutoff: 0, members: [0, 0, 0, 0] }
+  expect Handle.empty().unpack() == nothing and Handle.empty().short_size() == 0
+  expect Handle.pack(nothing) == Handle.empty()
 }
 
 test "the largest members that fit come back, and one more doesn't fit" {
-  (size, largest) = each((2, 1_073_741_823), (3, 1_048_575), (4, 32_767), (5, 4095), (6, 1023))
-  var members = bucket_of(List.filled_by(size, i => u32(largest - i)))
-  handle = Handle.pack(members, size) else panic("it should fit")
-  expect handle.is_inline() and handle.inline_size() == size and handle.unpack() == members
+  var marks = each(
+    Inline { cutoff: 0, members: [65_535, 65_535, 65_535, 45_055] },
+    Inline { cutoff: 0, members: [1_048_575, 1_048_575, 1_048_575, 0] },
+    Inline { cutoff: 1_048_575, members: [1_048_575, 1_048_575, 0, 0] },
+    Inline { cutoff: 0, members: [0xffff_ffff, 0xfff_ffff, 0, 0] },
+    Inline { cutoff: 0xffff_ffff, members: [0xfff_ffff, 0, 0, 0] },
+  )
 
-  members[each(0..size)] = u32(largest + 1)
-  expect Handle.pack(members, size) is none
+  handle = Handle.pack(marks) else panic("it should fit")
+  expect handle.is_inline() and handle.unpack() == marks
+
+  slot = each(0..max_inline)
+  marks.members[slot] = marks.members[slot].checked_add(1) else return
+  expect Handle.pack(marks) is none
 }
 
-test "any one member fits, and seven never do" {
-  one = bucket_of([0xffff_ffff])
-  expect Handle.pack(one, 1)?.unpack() == one
-  expect Handle.pack(bucket_of([1, 2, 3, 4, 5, 6, 7]), 7) is none
+test "any one member fits, and so does any cutoff" (number: u32) {
+  for marks in [
+    Inline { cutoff: 0, members: [number, 0, 0, 0] },
+    Inline { cutoff: number, members: [0, 0, 0, 0] },
+  ] {
+    expect Handle.pack(marks)?.unpack() == marks
+  }
+}
+
+test "a short handle takes members until it has four" {
+  var handle = Handle.empty()
+  for size, member in [45_055, 1, 65_535, 2] {
+    expect handle.short_size() == size and handle.short_with(65_536) is none
+    handle = handle.short_with(u32(member)) else panic("it should fit")
+  }
+
+  expect handle.unpack() == Inline { cutoff: 0, members: [2, 65_535, 1, 45_055] }
+  expect handle.short_size() == 4 and handle.short_with(3) is none
+
+  three = Handle.pack(Inline { cutoff: 0, members: [1, 2, 45_056, 0] }) else panic("it should fit")
+  expect three.is_short() and three.short_with(3) is none
 }
 
 test "a table's place comes back" {
-  class = each(0..=max_class)
-  slots = 8 << class
-  place = Place { class, number: each(0, 1, (1 << 55) / slots - 1), size: each(0, 1, slots - 1) }
+  place = Place { class: each(0..=max_class), position: each(0, 1, (1 << 52) - 1) }
   expect not Handle.at(place).is_inline() and Handle.at(place).place() == place
-  expect Handle.at(place).size() == place.size
 }

@@ -1,164 +1,218 @@
-// The memory that all the sets share. A set starts inside its handle, and moves between there and
-// the pool's tables as it grows and shrinks. Tables of one class lie side by side in one slab.
+// The memory that all the readers share. A reader's marks are a cutoff and a set: the stories up to
+// the cutoff are read and the later ones are unread, apart from the set's, which are the other way
+// around. They start inside a handle, and move between there and a table as they grow and shrink.
 //
 // A handle owns its table, so there must be only one copy of it, and it's only good for its own
 // pool. That's why this module isn't part of the package's interface.
 
-import ./bucket { Bucket, bucket_bytes, empty_bucket, holds, slots_holding, vacant }
-import ./handle { Class, Handle, Place, max_class, max_inline }
+import ../catalog { Catalog }
+import ../window
+import ./bucket { Bucket, vacant }
+import ./handle { Class, Handle, Inline, Members, max_inline }
 import ./table
+import ./wide { WideSlab }
 
-// `free` has the numbers of the tables that no set is using. Those are all vacant.
-type Slab { buckets: List<Bucket> = [], free: List<Size> = [] }
+pub type Pool { wide: WideSlab }
 
-pub type Pool { slabs: List<Slab> }
+// What's learned about a reader's marks while they're cleared of retired stories.
+pub data Summary {
+  unread_count: Size,
 
-pub fn Pool.new() -> Pool { Pool { slabs: List.filled(max_class + 1, Slab {}) } }
+  // Neither the cutoff nor any member is newer than this, so the stories after it are unread.
+  newest_mark: u32,
+}
 
-pub fn Pool.slab_bytes(self) -> Size { @slabs.sum(slab => slab.buckets.size) * bucket_bytes }
+pub fn Pool.new() -> Pool { Pool { wide: WideSlab.new() } }
+
+pub fn Pool.slab_bytes(self) -> Size { @wide.bytes() }
 
 // How many members there's room for in a set's table, or 0 if it has none.
 pub fn table_capacity(set: Handle) -> Size {
-  if set.is_inline() { 0 } else { capacity(set.place().class) }
+  if set.is_inline() { 0 } else { table.capacity(set.place().class) }
 }
 
-// Lends a set to `look` as a table. One that's inside its handle makes a table of one bucket.
-pub inline fn Pool.view<R: Owned>(self, set: Handle, look: fn([Bucket]) -> R) -> R {
-  if set.is_inline() { look([set.unpack()]) } else { look(@table_at(set.place())) }
+pub fn Pool.size(self, set: Handle) -> Size {
+  if set.is_inline() { set.unpack().size() } else { @wide.header(set.place()).size }
 }
 
-pub inline fn Pool.add(edit self, edit set: Handle, member: u32) {
-  require member != vacant
+pub inline fn Pool.cutoff(self, set: Handle) -> u32 {
+  if set.is_inline() { set.unpack().cutoff } else { @wide.header(set.place()).cutoff }
+}
+
+pub inline fn Pool.has(self, set: Handle, member: u32) -> Bool {
+  if set.is_inline() { return is_among(set.unpack().members, member) }
+  table.has(@wide.table_at(set.place()), member)
+}
+
+// Returns a mask of the members that are in a window.
+pub inline fn Pool.mask_from(self, set: Handle, start: u32) -> u64 {
+  if not set.is_inline() { return table.mask_from(@wide.table_at(set.place()), start) }
+
+  var mask: u64 = 0
+  for member in set.unpack().members { mask |= window.bit_of(member, start) }
+  mask
+}
+
+fn Pool.members(self, set: Handle) -> List<u32> {
+  if set.is_inline() {
+    return set.unpack().members.filter(member => member != vacant)
+  }
+
+  table.members(@wide.table_at(set.place()))
+}
+
+// Takes the retired stories out of a set.
+pub inline fn Pool.clear_retired(edit self, edit set: Handle, catalog: Catalog) -> Summary {
+  if set.is_short() {
+    members = set.short_members()
+    if not any_retired(members, catalog) {
+      unread_count = catalog.live_count() - set.short_size()
+      return Summary { unread_count, newest_mark: newest_of(members) }
+    }
+  }
+
+  @clear_other(edit set, catalog)
+}
+
+fn Pool.clear_other(edit self, edit set: Handle, catalog: Catalog) -> Summary {
+  if set.is_inline() {
+    if any_retired(set.unpack().members, catalog) {
+      set = packed_without(set.unpack(), member => catalog.is_retired(member))
+    }
+  } else if @wide.header(set.place()).retirements_seen < catalog.retired.size
+      and @wide.remove_retired(set.place(), catalog) {
+    @shrink(edit set)
+  }
 
   if set.is_inline() {
-    var members = set.unpack()
-    if holds(members, member) { return }
-    size = set.inline_size()
-    members[size] = member
-    set = Handle.pack(members, size + 1) else @first_table(members, size + 1)
+    marks = set.unpack()
+    marked_unread = marks.members.count(member => member -% 1 < marks.cutoff)
+    summarize(catalog, marks.cutoff, marks.size(), marked_unread, newest_of(marks.members))
+  } else {
+    header = @wide.header(set.place())
+    summarize(catalog, header.cutoff, header.size, header.marked_unread, header.newest)
+  }
+}
+
+inline fn summarize(
+  catalog: Catalog,
+  cutoff: u32,
+  size: Size,
+  marked_unread: Size,
+  newest_member: u32,
+) -> Summary {
+  marked_read = size - marked_unread
+  unread_count = catalog.live_after(cutoff) - marked_read + marked_unread
+  Summary { unread_count, newest_mark: max(cutoff, newest_member) }
+}
+
+// Marks one story. The set should have been cleared of retired stories, or it may grow needlessly.
+pub inline fn Pool.mark(edit self, edit set: Handle, story: u32, is_read: Bool) {
+  require story != vacant
+
+  if is_read == (story <= @cutoff(set)) { @remove(edit set, story) } else { @add(edit set, story) }
+}
+
+// Marks a story and all the older ones as read.
+pub fn Pool.mark_through(edit self, edit set: Handle, story: u32) {
+  var members = @members(set)
+  members.retain(member => member > story)
+  @rebuild(edit set, max(@cutoff(set), story), members)
+}
+
+// Leaves just a cutoff.
+pub inline fn Pool.reset(edit self, edit set: Handle, cutoff: u32) {
+  @release(set)
+  set = Handle.pack(Inline { cutoff, members: [vacant; max_inline] })
+    else panic("any cutoff fits by itself")
+}
+
+inline fn Pool.add(edit self, edit set: Handle, member: u32) {
+  if set.is_inline() {
+    marks = set.unpack()
+    if is_among(marks.members, member) { return }
+
+    [a, b, c, last] = marks.members
+    longer = Inline { ..marks, members: [member, a, b, c] }
+    if last == vacant and (set.short_with(member) else Handle.pack(longer)) is some(packed) {
+      set = packed
+      return
+    }
+  } else if @wide.add(set.place(), member) {
     return
   }
 
-  var place = set.place()
-  if place.size == capacity(place.class) {
-    if table.has(@table_at(place), member) { return }
-    place = @move_table(place, place.class + 1)
-  }
-
-  place.size += Int(table.add(edit @table_at(place), member))
-  set = Handle.at(place)
+  @grow(edit set, member)
 }
 
-pub inline fn Pool.remove(edit self, edit set: Handle, member: u32) {
-  require member != vacant
-
+fn Pool.remove(edit self, edit set: Handle, member: u32) {
   if set.is_inline() {
-    set = without_slots(set, slots_holding(set.unpack(), member))
-  } else if table.remove(edit @table_at(set.place()), member) {
-    set = @after_removing(set.place(), 1)
+    set = packed_without(set.unpack(), other => other == member)
+  } else if @wide.remove(set.place(), member) {
+    @shrink(edit set)
   }
 }
 
-// Removes the members that pass the test. It's given vacant slots too, and its answer for those is
-// ignored.
-pub inline fn Pool.remove_where(edit self, edit set: Handle, is_unwanted: fn(u32) -> Bool) {
-  if set.is_inline() {
-    members = set.unpack()
-    var unwanted: u32 = 0
-    for slot in 0..max_inline {
-      unwanted |= u32((members[slot] != vacant) & is_unwanted(members[slot])) << slot
-    }
+// Adds a member that doesn't fit in the set as it's stored now.
+fn Pool.grow(edit self, edit set: Handle, member: u32) {
+  var members = @members(set)
+  members.push(member)
+  @rebuild(edit set, @cutoff(set), members)
+}
 
-    set = without_slots(set, unwanted)
-  } else {
-    removed = table.remove_where(edit @table_at(set.place()), is_unwanted)
-    if removed > 0 { set = @after_removing(set.place(), removed) }
+// Moves a set that has lost some members, if it may fit in its handle or takes far too much room. A
+// large table waits until it's a quarter full, so that adding and removing one member can't copy it
+// each time.
+fn Pool.shrink(edit self, edit set: Handle) {
+  if @size(set) <= max(max_inline, 2 << set.place().class) {
+    @rebuild(edit set, @cutoff(set), @members(set))
   }
 }
 
-pub inline fn Pool.clear(edit self, edit set: Handle) {
-  if not set.is_inline() { @release(set.place()) }
-  set = Handle.empty()
+// Replaces a reader's marks, and stores them in the smallest form that they fit.
+fn Pool.rebuild(edit self, edit set: Handle, cutoff: u32, members: [u32]) {
+  @release(set)
+  set = pack(cutoff, members)
+    else Handle.at(@wide.store(table.class_for(members.size), cutoff, members))
 }
 
-// Takes the members in a mask's slots out of a set that's inside its handle.
-inline fn without_slots(set: Handle, mask: u32) -> Handle {
-  if mask == 0 { return set }
+inline fn Pool.release(edit self, set: Handle) {
+  if not set.is_inline() { @wide.release(set.place()) }
+}
 
-  var kept = empty_bucket, size = 0
-  for slot, member in set.unpack() {
-    if member != vacant and ((mask >> slot) & 1) == 0 {
-      kept[size] = member
-      size += 1
-    }
+// Packs members that are in any order, or returns none if no order fits.
+fn pack(cutoff: u32, members: [u32]) -> Handle? {
+  if members.size > max_inline { return none }
+
+  var sorted: Members = [vacant; max_inline]
+  for member in members { sorted[members.count(other => other > member)] = member }
+  Handle.pack(Inline { cutoff, members: sorted })
+}
+
+inline fn packed_without(marks: Inline, is_unwanted: fn(u32) -> Bool) -> Handle {
+  var kept: Members = [vacant; max_inline], size = 0
+  for member in marks.members {
+    is_kept = not is_unwanted(member)
+    kept[size] = if is_kept { member } else { vacant }
+    size += Int(is_kept)
   }
 
-  Handle.pack(kept, size) else panic("fewer members never need more room")
+  Handle.pack(Inline { ..marks, members: kept }) else panic("fewer members never need more room")
 }
 
-// Returns the handle of a set that has lost some members, and moves it if it now takes far too much
-// room. A large table waits until it's a quarter full, so that adding and removing one member can't
-// copy it each time.
-fn Pool.after_removing(edit self, before: Place, removed: Size) -> Handle {
-  var place = Place { ..before, size: before.size - removed }
-  if place.size <= max(max_inline, 2 << place.class) {
-    var class = 0
-    while capacity(class) < place.size { class += 1 }
-    if class < place.class { place = @move_table(place, class) }
-  }
-
-  if place.class == 0 and Handle.pack(@table_at(place)[0], place.size) is some(packed) {
-    @release(place)
-    return packed
-  }
-
-  Handle.at(place)
+// These look at every member, since stopping early would often be mispredicted.
+inline fn is_among(members: Members, member: u32) -> Bool {
+  [a, b, c, d] = members
+  (a == member) | (b == member) | (c == member) | (d == member)
 }
 
-// A table of class 0 is a single bucket, so the members go in just as they are.
-fn Pool.first_table(edit self, members: Bucket, size: Size) -> Handle {
-  place = Place { class: 0, number: @allocate(0), size }
-  @table_at(place)[0] = members
-  Handle.at(place)
+inline fn any_retired(members: Members, catalog: Catalog) -> Bool {
+  var is_found = false
+  for member in members { is_found |= catalog.is_retired(member) }
+  is_found
 }
 
-fn Pool.move_table(edit self, from: Place, class: Class) -> Place {
-  require class != from.class, from.size <= capacity(class)
-
-  to = Place { class, number: @allocate(class), size: from.size }
-  @slabs.edit_two(from.class, to.class, (edit source, edit target) => {
-    edit buckets = target.table_at(to)
-    for bucket in source.table_at(from) {
-      for member in bucket {
-        if member == vacant { break }
-        _ = table.add(edit buckets, member)
-      }
-    }
-  })
-
-  @release(from)
-  to
+inline fn newest_of(members: Members) -> u32 {
+  [a, b, c, d] = members
+  max(max(a, b), max(c, d))
 }
-
-// Returns the number of a vacant table.
-fn Pool.allocate(edit self, class: Class) -> Size {
-  edit slab = @slabs[class]
-  if slab.free.pop() is some(number) { return number }
-
-  slab.buckets.grow_by(1 << class, empty_bucket)
-  (slab.buckets.size >> class) - 1
-}
-
-fn Pool.release(edit self, place: Place) {
-  @table_at(place).fill(empty_bucket)
-  @slabs[place.class].free.push(place.number)
-}
-
-inline fn Pool.table_at(self, place: Place) -> edit [Bucket] { @slabs[place.class].table_at(place) }
-
-inline fn Slab.table_at(self, place: Place) -> edit [Bucket] {
-  start = place.number << place.class
-  @buckets[start..start + (1 << place.class)]
-}
-
-inline fn capacity(class: Class) -> Size { table.capacity(1 << class) }

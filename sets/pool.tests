@@ -1,30 +1,34 @@
 import random
 
-fn Pool.sorted_members(self, set: Handle) -> List<u32> {
-  @view(set, buckets => buckets.flat_map(bucket => bucket.filter(it => it != vacant))).sorted()
-}
+fn Pool.sorted_members(self, set: Handle) -> List<u32> { @members(set).sorted() }
 
-fn Pool.has(self, set: Handle, member: u32) -> Bool {
-  @view(set, buckets => table.has(buckets, member))
-}
-
-// Every table is either free and vacant, or belongs to just one of the sets.
+// Every bucket is either in a free table, or belongs to just one of the sets.
 fn Pool.is_shared_out_among(self, sets: [Handle]) -> Bool {
-  places = sets.filter(set => not set.is_inline()).map(set => set.place())
-  for class, slab in @slabs {
-    owned = places.filter(place => place.class == class).map(place => place.number)
-    if (owned + slab.free).sorted() != List.filled_by(slab.buckets.size >> class, n => n) {
-      return false
-    }
-
-    for number in slab.free {
-      if slab.table_at(Place { class, number, size: 0 }).any(it => it != empty_bucket) {
-        return false
-      }
-    }
+  var places = sets.filter(set => not set.is_inline()).map(set => set.place())
+  for class, positions in @wide.free {
+    for position in positions { places.push(handle.Place { class, position }) }
   }
 
-  true
+  var end = 0
+  for place in places.sorted_by(it => it.position) {
+    if place.position != end { return false }
+    end += 1 + (1 << place.class)
+  }
+
+  end * 32 == @slab_bytes()
+}
+
+// The rule that README.md gives for what fits in a handle.
+fn fits_in_handle(cutoff: u32, members: [u32]) -> Bool {
+  var numbers = members.sorted().reversed()
+  if cutoff != 0 { numbers.insert(0, cutoff) }
+  match numbers.size {
+    0 | 1 => true
+    2 => numbers[1] < 1 << 28
+    3 => numbers.all(number => number < 1 << 20)
+    4 => cutoff == 0 and numbers[0] < 1 << 16 and numbers[3] < 45_056
+    else => false
+  }
 }
 
 test "a set moves up only when it's full, and comes back to its handle" {
@@ -33,29 +37,28 @@ test "a set moves up only when it's full, and comes back to its handle" {
     before = table_capacity(set)
     pool.add(edit set, u32(member))
     pool.add(edit set, u32(member))
-    if table_capacity(set) != before { moves.push((set.size(), table_capacity(set))) }
+    if table_capacity(set) != before { moves.push((pool.size(set), table_capacity(set))) }
   }
 
-  expect moves == [(7, 7), (8, 13), (14, 25), (26, 49), (50, 97)]
+  expect moves == [(5, 7), (8, 13), (14, 25), (26, 49), (50, 97)]
 
   moves.clear()
   for member in 1..=50 {
     before = table_capacity(set)
     pool.remove(edit set, u32(member))
-    if table_capacity(set) != before { moves.push((set.size(), table_capacity(set))) }
+    if table_capacity(set) != before { moves.push((pool.size(set), table_capacity(set))) }
   }
 
-  expect moves == [(32, 49), (16, 25), (8, 13), (6, 0)]
+  expect moves == [(32, 49), (16, 25), (8, 13), (4, 0)]
   expect set == Handle.empty() and pool.is_shared_out_among([])
 }
 
 test "a large member can push a small set out of its handle, until it's removed" {
   var pool = Pool.new(), set = Handle.empty()
-  pool.add(edit set, 1)
-  pool.add(edit set, 0xffff_ffff)
-  expect table_capacity(set) == 7 and pool.sorted_members(set) == [1, 0xffff_ffff]
+  for member in [1, 2, 0xffff_ffff] { pool.add(edit set, u32(member)) }
+  expect table_capacity(set) == 7 and pool.sorted_members(set) == [1, 2, 0xffff_ffff]
   pool.remove(edit set, 1)
-  expect set.is_inline() and pool.sorted_members(set) == [0xffff_ffff]
+  expect set.is_inline() and pool.sorted_members(set) == [2, 0xffff_ffff]
 }
 
 test "a table that one set gives up is the next one's" {
@@ -63,15 +66,16 @@ test "a table that one set gives up is the next one's" {
   for _ in 0..20 {
     var set = Handle.empty()
     for member in 1..=30 { pool.add(edit set, u32(member)) }
-    pool.remove_where(edit set, _ => true)
+    pool.reset(edit set, 30)
   }
 
-  expect pool.slabs.sum(slab => slab.buckets.size) == 1 + 2 + 4 + 8
+  expect pool.slab_bytes() == (2 + 3 + 5 + 9) * 32
 }
 
 test "sets that share a pool agree with separate Sets" (seed: u64) {
   var rng = random.new(seed), pool = Pool.new()
   var sets = List.filled(3, Handle.empty()), models = List.filled(3, Set<u32>())
+  var cutoffs = List.filled(3, u32(0))
 
   // Members of every width, since that decides how many fit in a handle.
   max_width = 6 + rng.below(27)
@@ -83,11 +87,13 @@ test "sets that share a pool agree with separate Sets" (seed: u64) {
     member = candidates[rng.below(candidates.size)]
     match rng.below(40) {
       0 => {
-        pool.remove_where(edit sets[at], other => other <= member)
+        pool.mark_through(edit sets[at], member)
         models[at].retain(other => other > member)
+        cutoffs[at] = max(cutoffs[at], member)
       }
       1 => if rng.chance(0.2) {
-        pool.clear(edit sets[at])
+        cutoffs[at] = if rng.chance(0.5) { member } else { 0 }
+        pool.reset(edit sets[at], cutoffs[at])
         models[at] = Set()
       }
       2..=9 => {
@@ -100,10 +106,9 @@ test "sets that share a pool agree with separate Sets" (seed: u64) {
       }
     }
 
-    size = models[at].size
-    expect sets[at].size() == size and pool.has(sets[at], member) == models[at].has(member)
-    expect sets[at].is_inline()
-      == (size <= 6 and models[at].all(other => i128(other) < i128(1) << (60 / size)))
+    expect pool.size(sets[at]) == models[at].size and pool.cutoff(sets[at]) == cutoffs[at]
+    expect pool.has(sets[at], member) == models[at].has(member)
+    expect sets[at].is_inline() == fits_in_handle(cutoffs[at], models[at].keys())
   }
 
   expect pool.is_shared_out_among(sets)

@@ -5,7 +5,8 @@
 // from the front, and a search takes a whole bucket at a time. A removal moves later members back,
 // and leaves no tombstone to take up room.
 
-import ./bucket { Bucket, bucket_slots, slots_holding, vacant }
+import ./bucket { Bucket, bucket_slots, slots_holding, empty_bucket, vacant }
+import ./handle { Class }
 import ../window { bit_of, window_size }
 
 // 2^64 divided by the golden ratio, which spreads consecutive members evenly.
@@ -16,21 +17,42 @@ data Probe { slot: Size, is_found: Bool }
 
 // How many members a table may hold: 7, 13, 25, 49 and so on. That's about three quarters of its
 // slots, which keeps most searches to one bucket.
-pub inline fn capacity(buckets: Size) -> Size { buckets * 6 + 1 }
+pub inline fn capacity(class: Class) -> Size { (6 << class) + 1 }
 
-pub inline fn has(table: [Bucket], member: u32) -> Bool { probe(table, member).is_found }
+// The smallest class of table that has room for this many members.
+pub fn class_for(size: Size) -> Class { (max(size - 2, 0) / 6).bit_width() }
 
-// Counts the members that are no larger than the limit.
-pub inline fn count_up_to(table: [Bucket], limit: u32) -> Size {
-  var count: u32 = 0
+// Replaces what's in a table with some different members, which have to be within its capacity.
+pub fn fill(edit table: [Bucket], members: [u32]) {
+  table.fill(empty_bucket)
+  for member in members { _ = add(edit table, member) }
+}
+
+pub fn members(table: [Bucket]) -> List<u32> {
+  // Each slot is written to the next place, which only a member keeps.
+  var found = List.filled(table.size * bucket_slots, vacant), size = 0
   for bucket in table {
-    // Taking 1 turns a vacant slot into the largest u32, which is never below the limit. The count
-    // can't wrap, since the members are different u32s.
-    for member in bucket { count +%= u32(member -% 1 < limit) }
+    for member in bucket {
+      found[size] = member
+      size += Int(member != vacant)
+    }
   }
 
-  count
+  found.truncate(size)
+  found
 }
+
+// Whether any slot passes the test, which is given the vacant ones too.
+pub inline fn any(table: [Bucket], passes: fn(u32) -> Bool) -> Bool {
+  var is_found = false
+  for bucket in table {
+    for member in bucket { is_found |= passes(member) }
+  }
+
+  is_found
+}
+
+pub inline fn has(table: [Bucket], member: u32) -> Bool { probe(table, member).is_found }
 
 // Returns a mask of the members that are in a window. It takes the shorter way: looking up each of
 // the window's stories, or reading the whole table.
@@ -63,21 +85,6 @@ pub inline fn remove(edit table: [Bucket], member: u32) -> Bool {
   found = probe(table, member)
   if found.is_found { vacate(edit table, found.slot) }
   found.is_found
-}
-
-// Removes the members that pass the test, and returns how many there were. To save a branch, the
-// test is given vacant slots too, and its answer for those is ignored.
-pub fn remove_where(edit table: [Bucket], is_unwanted: fn(u32) -> Bool) -> Size {
-  var removed = 0
-  for slot in 0..table.size * bucket_slots {
-    // A removal can move another unwanted member into this slot.
-    while (slot_at(table, slot) != vacant) & is_unwanted(slot_at(table, slot)) {
-      vacate(edit table, slot)
-      removed += 1
-    }
-  }
-
-  removed
 }
 
 inline fn probe(table: [Bucket], member: u32) -> Probe {

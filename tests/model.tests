@@ -136,7 +136,7 @@ test "long runs give the plain version's answers" (seed: u64) {
   var rng = random.new(seed)
 
   // The story numbers cross the points at which fewer of them fit in a handle.
-  var trial = Trial.new([0, 1000, 4070, 32_740][rng.below(4)])
+  var trial = Trial.new([0, 1000, 45_020, 65_500][rng.below(4)])
   for _ in 0..1 + rng.below(120) { trial.publish() }
 
   weights = [3.0, 4.0, 30.0, 20.0, 0.3, 0.5, 2.0, 2.0].map(most => most * rng.float())

@@ -1,0 +1,118 @@
+// Tables that can hold any stories, in one shared slab. Each comes after a bucket that's its
+// header.
+
+import ../catalog { Catalog }
+import ./bucket { Bucket, bucket_bytes, empty_bucket }
+import ./handle { Class, Place, max_class }
+import ./table
+
+// The cutoff, and running totals that save reading the whole table.
+pub data Header {
+  cutoff: u32,
+  size: u32,
+
+  // How many members are no newer than the cutoff.
+  marked_unread: u32,
+
+  // No member is newer than this.
+  newest: u32,
+
+  // How many stories had been retired when the table was last cleared of them.
+  retirements_seen: u32,
+}
+
+// `free` has the positions of the tables that no set is using, by class.
+pub type WideSlab { buckets: List<Bucket>, pub readonly free: List<List<Size>> }
+
+pub fn WideSlab.new() -> WideSlab { WideSlab { buckets: [], free: [] } }
+
+pub fn WideSlab.bytes(self) -> Size { @buckets.size * bucket_bytes }
+
+pub inline fn WideSlab.header(self, place: Place) -> Header {
+  [cutoff, size, marked_unread, newest, retirements_seen, ..] = @buckets[place.position]
+  Header { cutoff, size, marked_unread, newest, retirements_seen }
+}
+
+inline fn WideSlab.set_header(edit self, place: Place, header: Header) {
+  Header { cutoff, size, marked_unread, newest, retirements_seen } = header
+  @buckets[place.position] = [cutoff, size, marked_unread, newest, retirements_seen, 0, 0, 0]
+}
+
+pub inline fn WideSlab.table_at(self, place: Place) -> edit [Bucket] {
+  @buckets[place.position + 1..place.position + 1 + (1 << place.class)]
+}
+
+// Makes a table of different members.
+pub fn WideSlab.store(edit self, class: Class, cutoff: u32, members: [u32]) -> Place {
+  require members.size <= table.capacity(class)
+
+  place = Place { class, position: @allocate(class) }
+  table.fill(edit @table_at(place), members)
+  @set_header(place, Header {
+    cutoff,
+    size: u32(members.size),
+    marked_unread: u32(members.count(member => member <= cutoff)),
+    newest: members.max() else 0,
+    retirements_seen: 0,
+  })
+
+  place
+}
+
+fn WideSlab.allocate(edit self, class: Class) -> Size {
+  if class < @free.size and @free[class].pop() is some(position) { return position }
+
+  position = @buckets.size
+  @buckets.grow_by(1 + (1 << class), empty_bucket)
+  position
+}
+
+pub fn WideSlab.release(edit self, place: Place) {
+  @free.grow_to(place.class + 1, [])
+  @free[place.class].push(place.position)
+}
+
+// Returns false if the table is too full to take the member.
+pub inline fn WideSlab.add(edit self, place: Place, member: u32) -> Bool {
+  var header = @header(place)
+  if header.size == table.capacity(place.class) { return table.has(@table_at(place), member) }
+
+  if table.add(edit @table_at(place), member) {
+    header.size += 1
+    header.marked_unread += u32(member <= header.cutoff)
+    header.newest = max(header.newest, member)
+    @set_header(place, header)
+  }
+
+  true
+}
+
+// Returns false if the member wasn't there.
+pub inline fn WideSlab.remove(edit self, place: Place, member: u32) -> Bool {
+  if not table.remove(edit @table_at(place), member) { return false }
+
+  var header = @header(place)
+  header.size -= 1
+  header.marked_unread -= u32(member <= header.cutoff)
+  @set_header(place, header)
+  true
+}
+
+// Returns whether there were any to remove.
+pub fn WideSlab.remove_retired(edit self, place: Place, catalog: Catalog) -> Bool {
+  before = @header(place)
+  missed = catalog.retired[before.retirements_seen..]
+
+  // Take the shorter way: look up each story that was retired, or check each one in the set.
+  if missed.size * 2 < before.size {
+    for story in missed { _ = @remove(place, story) }
+  } else if table.any(@table_at(place), story => catalog.is_retired(story)) {
+    for story in table.members(@table_at(place)) {
+      if catalog.is_retired(story) { _ = @remove(place, story) }
+    }
+  }
+
+  after = Header { ..@header(place), retirements_seen: u32(catalog.retired.size) }
+  @set_header(place, after)
+  after.size < before.size
+}

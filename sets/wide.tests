@@ -1,0 +1,28 @@
+test "a header keeps count as members come and go" {
+  var slab = WideSlab.new()
+  place = slab.store(0, 50, [49, 50, 51])
+  expect slab.add(place, 3) and slab.add(place, 3) and slab.add(place, 90)
+  expect slab.remove(place, 50) and slab.remove(place, 51) and not slab.remove(place, 51)
+  expect slab.header(place)
+    == Header { cutoff: 50, size: 3, marked_unread: 2, newest: 90, retirements_seen: 0 }
+}
+
+test "a full table refuses only a new member" {
+  var slab = WideSlab.new()
+  place = slab.store(0, 0, [1, 2, 3, 4, 5, 6, 7])
+  expect slab.add(place, 7) and not slab.add(place, 8) and slab.header(place).size == 7
+}
+
+test "retired stories are removed, whether few or many were missed" {
+  var catalog = Catalog.new(), slab = WideSlab.new()
+  for _ in 1..=100 { _ = catalog.publish() }
+  place = slab.store(3, 30, List.filled_by(40, at => u32(21 + at)))
+  retired = each(1, 19, 20, 40)
+  for story in 21..21 + retired { catalog.retire(u32(story)) }
+
+  expect slab.remove_retired(place, catalog) and not slab.remove_retired(place, catalog)
+  expect table.members(slab.table_at(place)).sorted()
+    == List.filled_by(40 - retired, at => u32(21 + retired + at))
+
+  expect slab.header(place).marked_unread == max(10 - retired, 0)
+}
