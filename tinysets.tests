@@ -120,18 +120,18 @@ test "a story that's retired between two calls for one reader leaves their set" 
 }
 
 test "a full set stays where it is if a retired story makes room" {
-  var marks = site(200)
-  full = each(4, 7, 13, 25, 49, 97)
+  var marks = site(500)
+  full = each(4, 7, 13, 25, 49, 97, 193, 385)
   for number in 1..=full { marks.mark_read(ann, Story(number)) }
   before = marks.set_of(ann)
 
   marks.retire(Story(1))
-  marks.mark_read(ann, Story(199))
+  marks.mark_read(ann, Story(499))
   expect marks.set_usage(ann).size == full
   expect if full == 4 { marks.set_of(ann).is_inline() } else { marks.set_of(ann) == before }
 
-  marks.mark_read(ann, Story(200))
-  expect marks.set_of(ann).place().class == if full == 4 { 0 } else { before.place().class + 1 }
+  marks.mark_read(ann, Story(500))
+  expect marks.set_usage(ann).table_capacity == 2 * full - 1
 }
 
 test "a page keeps its order and its repeats, and loses read and retired stories" {
@@ -185,11 +185,11 @@ test "only a set that outgrows its handle takes memory from the slabs" {
   expect marks.set_usage(ann) == SetUsage { size: 4, table_capacity: 0 } and marks.slab_bytes() == 0
   for number in 5..=7 { marks.mark_read(ann, Story(number)) }
   expect marks.set_usage(ann) == SetUsage { size: 7, table_capacity: 7 }
-  expect marks.slab_bytes() == 64
+  expect marks.slab_bytes() == 16
 
   marks.mark_all_read(ann)
   for number in 1..=7 { marks.mark_read(bo, Story(number)) }
-  expect marks.slab_bytes() == 64 and marks.unread_count(ann) == 0
+  expect marks.slab_bytes() == 16 and marks.unread_count(ann) == 0
 }
 
 test "an unknown reader is refused" {

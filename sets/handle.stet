@@ -7,9 +7,12 @@
 //   12            a cutoff and two members, of 20 bits each
 //   13            a member of 32 bits and one of 28
 //   14            a cutoff of 32 bits and a member of 28
-//   15            a table's class in 5 bits, and its position in 52
+//   15, then 0    a wide table's class in 7 bits, and its position in 52
+//   15, then 1    a narrow table's class in 3 bits, its base in 12, its cutoff in 16, and its first
+//                 slot plus its size in 28
 //
-// A member that isn't there is 0, and comes after those that are.
+// A member that isn't there is 0, and comes after those that are. A narrow table starts at a
+// multiple of its own length and is never full, so its size fits in the low bits of its first slot.
 
 import ./bucket { vacant }
 
@@ -18,13 +21,23 @@ pub const max_inline = 4
 // A table of class c has 2^c buckets. The largest has room for every u32.
 pub const max_class = 30
 
+pub const max_narrow_class = 5
+
+// A narrow table's base is one of this many multiples of the step, and it starts at one of this
+// many buckets.
+pub const base_step = 1 << 14
+pub const narrow_bases = 1 << 12
+pub const narrow_positions = 1 << 25
+
 const tag_shift = 60
 const three_tag: u64 = 11
 const two_tag: u64 = 13
 const table_tag: u64 = 15
+const narrow_bit: u64 = 1 << 59
 const position_bits = 52
 
 pub type Class = Int where 0 <= it <= max_class
+pub type NarrowClass = Int where 0 <= it <= max_narrow_class
 pub type Members = [u32; max_inline]
 
 pub type Handle { bits: u64 }
@@ -32,8 +45,16 @@ pub type Handle { bits: u64 }
 // The marks that are inside a handle.
 pub data Inline { cutoff: u32, members: Members }
 
-// Says where in its slab a table starts, and how long it is.
+// Says where in its slab a wide table starts, and how long it is.
 pub data Place { class: Class, position: Size }
+
+// The same for a narrow table, with all that it would need a header for. The cutoff is counted from
+// the base as the members are, and is 0 if there's none.
+pub data Narrow { class: NarrowClass, position: Size, size: Size, base: u32, cutoff_slot: u16 }
+
+pub inline fn Narrow.cutoff(self) -> u32 {
+  if @cutoff_slot == 0 { 0 } else { @base + @cutoff_slot }
+}
 
 pub fn Handle.empty() -> Handle { Handle { bits: 0 } }
 
@@ -41,6 +62,10 @@ pub fn Handle.empty() -> Handle { Handle { bits: 0 } }
 pub inline fn Handle.is_short(self) -> Bool { @bits < three_tag << tag_shift }
 
 pub inline fn Handle.is_inline(self) -> Bool { @bits < table_tag << tag_shift }
+
+pub inline fn Handle.is_narrow(self) -> Bool { @bits >= (table_tag << tag_shift) | narrow_bit }
+
+pub inline fn Handle.is_wide(self) -> Bool { not @is_inline() and not @is_narrow() }
 
 // Returns none if the marks don't fit. They have their best chance with the largest member first
 // and the smallest last.
@@ -101,9 +126,37 @@ pub inline fn Handle.at(place: Place) -> Handle {
 }
 
 pub inline fn Handle.place(self) -> Place {
-  require not @is_inline()
+  require @is_wide()
 
   Place { class: Int(@field(position_bits, 5)), position: Int(@bits % (1 << position_bits)) }
+}
+
+pub inline fn Handle.of_narrow(set: Narrow) -> Handle {
+  fields = (u64(set.class) << 56)
+    | (u64(set.base / base_step) << 44)
+    | (u64(set.cutoff_slot) << 28)
+    | u64(set.position * 8 + set.size)
+
+  Handle.tagged(table_tag, narrow_bit | fields)
+}
+
+pub inline fn Handle.narrow(self) -> Narrow {
+  require @is_narrow()
+
+  class = Int(@field(56, 3))
+  size = @field(0, class + 3)
+  Narrow {
+    class,
+    position: (@field(0, 28) ^ size) / 8,
+    size,
+    base: @field(44, 12) * base_step,
+    cutoff_slot: u16(@field(28, 16)),
+  }
+}
+
+// Returns a narrow table's handle after its size has changed.
+pub inline fn Handle.resized_by(self, change: Int) -> Handle {
+  Handle { bits: @bits +% u64.wrap(change) }
 }
 
 inline fn Handle.tagged(tag: u64, fields: u64) -> Handle {
@@ -120,5 +173,13 @@ pub inline fn Inline.size(self) -> Size { @members.count(member => member != vac
 pub proof fn place_comes_back(place: Place) {
   require place.position < 1 << position_bits
 
-  claim not Handle.at(place).is_inline() and Handle.at(place).place() == place
+  claim Handle.at(place).is_wide() and Handle.at(place).place() == place
+}
+
+pub proof fn narrow_comes_back(set: Narrow) {
+  require set.position < narrow_positions, set.position % (1 << set.class) == 0
+  require set.size < 8 << set.class
+  require set.base % base_step == 0, set.base / base_step < narrow_bases
+
+  claim Handle.of_narrow(set).is_narrow() and Handle.of_narrow(set).narrow() == set
 }

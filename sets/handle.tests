@@ -46,5 +46,20 @@ test "a short handle takes members until it has four" {
 
 test "a table's place comes back" {
   place = Place { class: each(0..=max_class), position: each(0, 1, (1 << 52) - 1) }
-  expect not Handle.at(place).is_inline() and Handle.at(place).place() == place
+  expect Handle.at(place).is_wide() and Handle.at(place).place() == place
+}
+
+test "a narrow table's handle gives back what it was given, and can be resized" {
+  class = each(0..=max_narrow_class)
+  set = Narrow {
+    class,
+    position: each(0, narrow_positions - (1 << class)),
+    size: each(1, (8 << class) - 1),
+    base: u32(each(0, narrow_bases - 1) * base_step),
+    cutoff_slot: u16(each(0, 65_535)),
+  }
+
+  handle = Handle.of_narrow(set)
+  expect handle.is_narrow() and not handle.is_inline() and handle.narrow() == set
+  expect handle.resized_by(-1).narrow() == Narrow { ..set, size: set.size - 1 }
 }

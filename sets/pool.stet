@@ -7,12 +7,13 @@
 
 import ../catalog { Catalog }
 import ../window
-import ./bucket { Bucket, vacant }
-import ./handle { Class, Handle, Inline, Members, max_inline }
+import ./bucket { vacant }
+import ./handle { Handle, Inline, Members, max_inline }
+import ./narrow { NarrowSlab }
 import ./table
 import ./wide { WideSlab }
 
-pub type Pool { wide: WideSlab }
+pub type Pool { narrow: NarrowSlab, wide: WideSlab }
 
 // What's learned about a reader's marks while they're cleared of retired stories.
 pub data Summary {
@@ -22,31 +23,38 @@ pub data Summary {
   newest_mark: u32,
 }
 
-pub fn Pool.new() -> Pool { Pool { wide: WideSlab.new() } }
+pub fn Pool.new() -> Pool { Pool { narrow: NarrowSlab.new(), wide: WideSlab.new() } }
 
-pub fn Pool.slab_bytes(self) -> Size { @wide.bytes() }
+pub fn Pool.slab_bytes(self) -> Size { @narrow.bytes() + @wide.bytes() }
 
 // How many members there's room for in a set's table, or 0 if it has none.
 pub fn table_capacity(set: Handle) -> Size {
-  if set.is_inline() { 0 } else { table.capacity(set.place().class) }
+  if set.is_inline() { 0 } else { table.capacity(class_of(set)) }
+}
+
+inline fn class_of(set: Handle) -> Size {
+  if set.is_narrow() { set.narrow().class } else { set.place().class }
 }
 
 pub fn Pool.size(self, set: Handle) -> Size {
-  if set.is_inline() { set.unpack().size() } else { @wide.header(set.place()).size }
+  if set.is_inline() { return set.unpack().size() }
+  if set.is_narrow() { set.narrow().size } else { @wide.header(set.place()).size }
 }
 
 pub inline fn Pool.cutoff(self, set: Handle) -> u32 {
-  if set.is_inline() { set.unpack().cutoff } else { @wide.header(set.place()).cutoff }
+  if set.is_inline() { return set.unpack().cutoff }
+  if set.is_narrow() { set.narrow().cutoff() } else { @wide.header(set.place()).cutoff }
 }
 
 pub inline fn Pool.has(self, set: Handle, member: u32) -> Bool {
   if set.is_inline() { return is_among(set.unpack().members, member) }
-  table.has(@wide.table_at(set.place()), member)
+  if set.is_narrow() { @narrow.has(set.narrow(), member) } else { @wide.has(set.place(), member) }
 }
 
 // Returns a mask of the members that are in a window.
 pub inline fn Pool.mask_from(self, set: Handle, start: u32) -> u64 {
-  if not set.is_inline() { return table.mask_from(@wide.table_at(set.place()), start) }
+  if set.is_narrow() { return @narrow.mask_from(set.narrow(), start) }
+  if set.is_wide() { return @wide.mask_from(set.place(), start) }
 
   var mask: u64 = 0
   for member in set.unpack().members { mask |= window.bit_of(member, start) }
@@ -58,39 +66,49 @@ fn Pool.members(self, set: Handle) -> List<u32> {
     return set.unpack().members.filter(member => member != vacant)
   }
 
-  table.members(@wide.table_at(set.place()))
+  if set.is_narrow() { @narrow.members(set.narrow()) } else { @wide.members(set.place()) }
 }
 
 // Takes the retired stories out of a set.
 pub inline fn Pool.clear_retired(edit self, edit set: Handle, catalog: Catalog) -> Summary {
-  if set.is_short() {
-    members = set.short_members()
-    if not any_retired(members, catalog) {
-      unread_count = catalog.live_count() - set.short_size()
-      return Summary { unread_count, newest_mark: newest_of(members) }
-    }
+  loop {
+    if @summary_if_clear(set, catalog) is some(summary) { return summary }
+    @remove_retired(edit set, catalog)
   }
-
-  @clear_other(edit set, catalog)
 }
 
-fn Pool.clear_other(edit self, edit set: Handle, catalog: Catalog) -> Summary {
-  if set.is_inline() {
-    if any_retired(set.unpack().members, catalog) {
-      set = packed_without(set.unpack(), member => catalog.is_retired(member))
-    }
-  } else if @wide.header(set.place()).retirements_seen < catalog.retired.size
-      and @wide.remove_retired(set.place(), catalog) {
-    @shrink(edit set)
-  }
-
-  if set.is_inline() {
+// Returns none if the set may have a retired story.
+inline fn Pool.summary_if_clear(self, set: Handle, catalog: Catalog) -> Summary? {
+  if set.is_short() {
+    members = set.short_members()
+    if any_retired(members, catalog.retired_flags(0)) { return none }
+    unread_count = catalog.live_count() - set.short_size()
+    Summary { unread_count, newest_mark: newest_of(members) }
+  } else if set.is_narrow() {
+    narrow = set.narrow()
+    scan = @narrow.scan(narrow, catalog)
+    if scan.has_retired { return none }
+    summarize(catalog, narrow.cutoff(), narrow.size, scan.marked_unread, scan.newest)
+  } else if set.is_inline() {
     marks = set.unpack()
+    if any_retired(marks.members, catalog.flags) { return none }
     marked_unread = marks.members.count(member => member -% 1 < marks.cutoff)
     summarize(catalog, marks.cutoff, marks.size(), marked_unread, newest_of(marks.members))
   } else {
     header = @wide.header(set.place())
+    if header.retirements_seen < catalog.retired.size { return none }
     summarize(catalog, header.cutoff, header.size, header.marked_unread, header.newest)
+  }
+}
+
+fn Pool.remove_retired(edit self, edit set: Handle, catalog: Catalog) {
+  if set.is_inline() {
+    set = packed_without(set.unpack(), member => catalog.is_retired(member))
+  } else if set.is_narrow() {
+    set = set.resized_by(-@narrow.remove_retired(set.narrow(), catalog))
+    @shrink(edit set)
+  } else if @wide.remove_retired(set.place(), catalog) {
+    @shrink(edit set)
   }
 }
 
@@ -138,6 +156,11 @@ inline fn Pool.add(edit self, edit set: Handle, member: u32) {
       set = packed
       return
     }
+  } else if set.is_narrow() {
+    if @narrow.add(set.narrow(), member) is some(added) {
+      set = set.resized_by(added)
+      return
+    }
   } else if @wide.add(set.place(), member) {
     return
   }
@@ -148,6 +171,10 @@ inline fn Pool.add(edit self, edit set: Handle, member: u32) {
 fn Pool.remove(edit self, edit set: Handle, member: u32) {
   if set.is_inline() {
     set = packed_without(set.unpack(), other => other == member)
+  } else if set.is_narrow() {
+    if not @narrow.remove(set.narrow(), member) { return }
+    set = set.resized_by(-1)
+    @shrink(edit set)
   } else if @wide.remove(set.place(), member) {
     @shrink(edit set)
   }
@@ -164,7 +191,7 @@ fn Pool.grow(edit self, edit set: Handle, member: u32) {
 // large table waits until it's a quarter full, so that adding and removing one member can't copy it
 // each time.
 fn Pool.shrink(edit self, edit set: Handle) {
-  if @size(set) <= max(max_inline, 2 << set.place().class) {
+  if @size(set) <= max(max_inline, 2 << class_of(set)) {
     @rebuild(edit set, @cutoff(set), @members(set))
   }
 }
@@ -173,11 +200,13 @@ fn Pool.shrink(edit self, edit set: Handle) {
 fn Pool.rebuild(edit self, edit set: Handle, cutoff: u32, members: [u32]) {
   @release(set)
   set = pack(cutoff, members)
+    else @narrow.store(cutoff, members).map(narrow => Handle.of_narrow(narrow))
     else Handle.at(@wide.store(table.class_for(members.size), cutoff, members))
 }
 
 inline fn Pool.release(edit self, set: Handle) {
-  if not set.is_inline() { @wide.release(set.place()) }
+  if set.is_narrow() { @narrow.release(set.narrow()) }
+  if set.is_wide() { @wide.release(set.place()) }
 }
 
 // Packs members that are in any order, or returns none if no order fits.
@@ -206,10 +235,9 @@ inline fn is_among(members: Members, member: u32) -> Bool {
   (a == member) | (b == member) | (c == member) | (d == member)
 }
 
-inline fn any_retired(members: Members, catalog: Catalog) -> Bool {
-  var is_found = false
-  for member in members { is_found |= catalog.is_retired(member) }
-  is_found
+inline fn any_retired(members: Members, flags: [u8]) -> Bool {
+  [a, b, c, d] = members
+  (flags[a] | flags[b] | flags[c] | flags[d]) != 0
 }
 
 inline fn newest_of(members: Members) -> u32 {

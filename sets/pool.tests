@@ -4,18 +4,37 @@ fn Pool.sorted_members(self, set: Handle) -> List<u32> { @members(set).sorted() 
 
 // Every bucket is either in a free table, or belongs to just one of the sets.
 fn Pool.is_shared_out_among(self, sets: [Handle]) -> Bool {
-  var places = sets.filter(set => not set.is_inline()).map(set => set.place())
+  var narrow = List<(Int, Int)>(), wide = List<(Int, Int)>()
+  for set in sets {
+    if set.is_narrow() {
+      narrow.push((set.narrow().position, 1 << set.narrow().class))
+    }
+
+    if set.is_wide() {
+      wide.push((set.place().position, 1 + (1 << set.place().class)))
+    }
+  }
+
+  for class, positions in @narrow.free {
+    for position in positions { narrow.push((Int(position), 1 << class)) }
+  }
+
   for class, positions in @wide.free {
-    for position in positions { places.push(handle.Place { class, position }) }
+    for position in positions { wide.push((position, 1 + (1 << class))) }
   }
 
+  covers(narrow, @narrow.bytes() / 16) and covers(wide, @wide.bytes() / 32)
+}
+
+// Whether some stretches, each a start and a length, cover a slab with no gap and no overlap.
+fn covers(stretches: [(Int, Int)], buckets: Size) -> Bool {
   var end = 0
-  for place in places.sorted_by(it => it.position) {
-    if place.position != end { return false }
-    end += 1 + (1 << place.class)
+  for (start, length) in stretches.sorted() {
+    if start != end { return false }
+    end += length
   }
 
-  end * 32 == @slab_bytes()
+  end == buckets
 }
 
 // The rule that README.md gives for what fits in a handle.
@@ -61,15 +80,36 @@ test "a large member can push a small set out of its handle, until it's removed"
   expect set.is_inline() and pool.sorted_members(set) == [2, 0xffff_ffff]
 }
 
+test "a set keeps its members and cutoff as it goes from narrow to wide and back" {
+  var pool = Pool.new(), set = Handle.empty()
+  pool.reset(edit set, 100_000)
+  members = List.filled_by(193, at => u32(100_001 + at))
+  for member in members { pool.add(edit set, member) }
+  expect set.is_narrow()
+
+  // It's too far from the others, and may be one too many as well.
+  if each(false, true) { pool.remove(edit set, 100_001) }
+  extra = u32(each(7, 200_000))
+  pool.add(edit set, extra)
+  expect set.is_wide() and pool.has(set, extra) and pool.cutoff(set) == 100_000
+  expect table_capacity(set) == if pool.size(set) == 194 { 385 } else { 193 }
+
+  pool.remove(edit set, extra)
+  for member in members[..183] { pool.remove(edit set, member) }
+  expect set.is_narrow() and pool.sorted_members(set) == members[183..]
+  expect pool.cutoff(set) == 100_000 and pool.is_shared_out_among([set])
+}
+
 test "a table that one set gives up is the next one's" {
   var pool = Pool.new()
+  (stride, bytes) = each((1, 16 * 16), (100_000, (2 + 3 + 5 + 9) * 32))
   for _ in 0..20 {
     var set = Handle.empty()
-    for member in 1..=30 { pool.add(edit set, u32(member)) }
+    for member in 1..=30 { pool.add(edit set, u32(member * stride)) }
     pool.reset(edit set, 30)
   }
 
-  expect pool.slab_bytes() == (2 + 3 + 5 + 9) * 32
+  expect pool.slab_bytes() == bytes
 }
 
 test "sets that share a pool agree with separate Sets" (seed: u64) {
@@ -79,8 +119,10 @@ test "sets that share a pool agree with separate Sets" (seed: u64) {
 
   // Members of every width, since that decides how many fit in a handle.
   max_width = 6 + rng.below(27)
-  candidates =
-    List.filled_by(4 + rng.below(80), _ => { u32(1 + rng.below((2 << rng.below(max_width)) - 1)) })
+  floor = if max_width < 20 and rng.chance(0.5) { rng.below(1 << 27) } else { 0 }
+  candidates = List.filled_by(4 + rng.below(80), _ => {
+    u32(floor + 1 + rng.below((2 << rng.below(max_width)) - 1))
+  })
 
   for _ in 0..300 {
     at = rng.below(3)

@@ -1,9 +1,11 @@
 import random
 
-fn sorted_members(table: [Bucket]) -> List<u32> { members(table).sorted() }
+const empty_bucket: Bucket<u32> = [0; bucket_slots]
+
+fn sorted_members(table: [Bucket<u32>]) -> List<u32> { members(table, 0).sorted() }
 
 // The first few numbers whose home is this bucket.
-fn colliding(table: [Bucket], home: Size, count: Size) -> List<u32> {
+fn colliding(table: [Bucket<u32>], home: Size, count: Size) -> List<u32> {
   var found = List<u32>(), candidate: u32 = 0
   while found.size < count {
     candidate += 1
@@ -37,8 +39,10 @@ test "a table agrees with a Set, even when its members collide" (seed: u64) {
     member = candidates[rng.below(candidates.size)]
     match rng.below(40) {
       0 => {
+        size_before = model.size
         model.retain(other => other % 3 != member % 3)
-        fill(edit table, model.keys())
+        expect remove_where(edit table, other => other % 3 == member % 3)
+          == size_before - model.size
       }
       1..=9 => {
         expect remove(edit table, member) == model.has(member)
@@ -51,7 +55,6 @@ test "a table agrees with a Set, even when its members collide" (seed: u64) {
     }
 
     expect has(table, member) == model.has(member)
-    expect any(table, other => other > member) == model.any(other => other > member)
   }
 
   expect candidates.all(member => has(table, member) == model.has(member))
@@ -62,12 +65,4 @@ test "a set gets the smallest table that it fits" {
   class = each(0..30)
   expect class_for(capacity(class)) == class and class_for(capacity(class) + 1) == class + 1
   expect class_for(0) == 0
-}
-
-test "a window's mask has just its members, in a small table or a large one" {
-  var table = List.filled(each(1, 64, 128), empty_bucket)
-  for member in [1, 99, 100, 102, 163, 164, 0xffff_ffff] { _ = add(edit table, u32(member)) }
-  expect mask_from(table, 100) == 0b101 | (u64(1) << 63)
-  expect mask_from(table, 1) == 1 and mask_from(table, 200) == 0
-  expect mask_from(table, 0xffff_ffc0) == u64(1) << 63
 }

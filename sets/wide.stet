@@ -2,9 +2,13 @@
 // header.
 
 import ../catalog { Catalog }
-import ./bucket { Bucket, bucket_bytes, empty_bucket }
-import ./handle { Class, Place, max_class }
+import ../window { window_size }
+import ./bucket { Bucket, bucket_slots, vacant }
+import ./handle { Class, Place }
 import ./table
+
+const bucket_bytes = 32
+const empty_bucket: Bucket<u32> = [vacant; bucket_slots]
 
 // The cutoff, and running totals that save reading the whole table.
 pub data Header {
@@ -22,7 +26,7 @@ pub data Header {
 }
 
 // `free` has the positions of the tables that no set is using, by class.
-pub type WideSlab { buckets: List<Bucket>, pub readonly free: List<List<Size>> }
+pub type WideSlab { buckets: List<Bucket<u32>>, pub readonly free: List<List<Size>> }
 
 pub fn WideSlab.new() -> WideSlab { WideSlab { buckets: [], free: [] } }
 
@@ -38,7 +42,7 @@ inline fn WideSlab.set_header(edit self, place: Place, header: Header) {
   @buckets[place.position] = [cutoff, size, marked_unread, newest, retirements_seen, 0, 0, 0]
 }
 
-pub inline fn WideSlab.table_at(self, place: Place) -> edit [Bucket] {
+inline fn WideSlab.table_at(self, place: Place) -> edit [Bucket<u32>] {
   @buckets[place.position + 1..place.position + 1 + (1 << place.class)]
 }
 
@@ -47,7 +51,9 @@ pub fn WideSlab.store(edit self, class: Class, cutoff: u32, members: [u32]) -> P
   require members.size <= table.capacity(class)
 
   place = Place { class, position: @allocate(class) }
-  table.fill(edit @table_at(place), members)
+  edit buckets = @table_at(place)
+  buckets.fill(empty_bucket)
+  for member in members { _ = table.add(edit buckets, member) }
   @set_header(place, Header {
     cutoff,
     size: u32(members.size),
@@ -72,10 +78,26 @@ pub fn WideSlab.release(edit self, place: Place) {
   @free[place.class].push(place.position)
 }
 
+pub inline fn WideSlab.has(self, place: Place, member: u32) -> Bool {
+  table.has(@table_at(place), member)
+}
+
+pub fn WideSlab.members(self, place: Place) -> List<u32> { table.members(@table_at(place), 0) }
+
+// Returns a mask of the members that are in a window. It takes the shorter way: reading the whole
+// table, or looking up each of the window's stories.
+pub fn WideSlab.mask_from(self, place: Place, start: u32) -> u64 {
+  if 1 << place.class <= window_size { return table.scan_window(@table_at(place), 0, start) }
+
+  var mask: u64 = 0
+  for bit in 0..window_size { mask |= u64(@has(place, start + u32(bit))) << bit }
+  mask
+}
+
 // Returns false if the table is too full to take the member.
 pub inline fn WideSlab.add(edit self, place: Place, member: u32) -> Bool {
   var header = @header(place)
-  if header.size == table.capacity(place.class) { return table.has(@table_at(place), member) }
+  if header.size == table.capacity(place.class) { return @has(place, member) }
 
   if table.add(edit @table_at(place), member) {
     header.size += 1
@@ -106,9 +128,11 @@ pub fn WideSlab.remove_retired(edit self, place: Place, catalog: Catalog) -> Boo
   // Take the shorter way: look up each story that was retired, or check each one in the set.
   if missed.size * 2 < before.size {
     for story in missed { _ = @remove(place, story) }
-  } else if table.any(@table_at(place), story => catalog.is_retired(story)) {
-    for story in table.members(@table_at(place)) {
-      if catalog.is_retired(story) { _ = @remove(place, story) }
+  } else {
+    removed = table.remove_where(edit @table_at(place), story => catalog.is_retired(story))
+    if removed > 0 {
+      marked_unread = u32(@members(place).count(member => member <= before.cutoff))
+      @set_header(place, Header { ..before, size: before.size - u32(removed), marked_unread })
     }
   }
 

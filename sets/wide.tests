@@ -21,8 +21,15 @@ test "retired stories are removed, whether few or many were missed" {
   for story in 21..21 + retired { catalog.retire(u32(story)) }
 
   expect slab.remove_retired(place, catalog) and not slab.remove_retired(place, catalog)
-  expect table.members(slab.table_at(place)).sorted()
-    == List.filled_by(40 - retired, at => u32(21 + retired + at))
+  expect slab.members(place).sorted() == List.filled_by(40 - retired, at => u32(21 + retired + at))
 
   expect slab.header(place).marked_unread == max(10 - retired, 0)
+}
+
+test "a window's mask has just its members, in a small table or a large one" {
+  var slab = WideSlab.new()
+  place = slab.store(each(0, 6, 7), 0, [1, 99, 100, 102, 163, 164, 0xffff_ffff])
+  expect slab.mask_from(place, 100) == 0b101 | (u64(1) << 63)
+  expect slab.mask_from(place, 1) == 1 and slab.mask_from(place, 200) == 0
+  expect slab.mask_from(place, 0xffff_ffc0) == u64(1) << 63
 }

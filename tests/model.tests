@@ -16,12 +16,13 @@ fn PlainMarks.retire(edit self, story: Int) {
 
 type Action = publish | retire | open | mark_unread | read_all | read_through | count | filter
 
-// The package and the plain version side by side. The stories before `first` were retired long ago.
+// The package and the plain version side by side. Steps are only taken on `stories`. The rest were
+// retired as soon as they were published.
 type Trial {
   marks: ReadMarks,
   plain: PlainMarks,
-  first: Int,
-  newest: Int,
+  stories: List<Int> = [],
+  newest: Int = 0,
   retired: Set<Int> = Set(),
 
   // These only say how large each set should be. No answer is worked out from them.
@@ -30,18 +31,22 @@ type Trial {
 
 const reader_count = 3
 
-fn Trial.new(earlier_stories: Size) -> Trial {
+fn Trial.new() -> Trial {
   var marks = ReadMarks.new()
   for _ in 0..reader_count { _ = marks.add_reader() }
-  for _ in 0..earlier_stories { marks.retire(marks.publish()) }
-  plain = PlainMarks { unread: List.filled(reader_count, Set<Int>()) }
-  Trial { marks, plain, first: earlier_stories + 1, newest: earlier_stories }
+  Trial { marks, plain: PlainMarks { unread: List.filled(reader_count, Set<Int>()) } }
+}
+
+fn Trial.skip(edit self, stories: Size) {
+  for _ in 0..stories { @marks.retire(@marks.publish()) }
+  @newest += stories
 }
 
 fn Trial.publish(edit self) {
   @newest += 1
   expect @marks.publish() == Story(@newest)
   @plain.publish(@newest)
+  @stories.push(@newest)
 }
 
 fn Trial.act(edit self, action: Action, who: Size, story: Int) {
@@ -72,12 +77,12 @@ fn Trial.act(edit self, action: Action, who: Size, story: Int) {
       @cutoffs[who] = max(@cutoffs[who], story)
     }
     :count => expect @marks.unread_count(reader) == @plain.unread[who].size
-    :filter => @expect_page(who, max(@first, story - 20), story)
+    :filter => @expect_page(who, List.filled_by(min(story, 1 + story % 70), back => story - back))
   }
 }
 
-fn Trial.expect_page(edit self, who: Size, oldest: Int, newest: Int) {
-  page = List.filled_by(newest - oldest + 1, back => Story(newest - back))
+fn Trial.expect_page(edit self, who: Size, numbers: [Int]) {
+  page = numbers.map(number => Story(number))
   expect @marks.filter_unread(Reader(who + 1), page)
     == page.filter(story => @plain.unread[who].has(Int(story)))
 }
@@ -106,7 +111,7 @@ fn Trial.step(edit self, action: Action, who: Size, story: Int) {
 
 fn Trial.exceptions_needed(self, who: Size) -> Size {
   var count = 0
-  for story in @first..=@newest {
+  for story in @stories {
     if @retired.has(story) { continue }
     count += Int(@plain.unread[who].has(story) == (story <= @cutoffs[who]))
   }
@@ -117,14 +122,14 @@ fn Trial.exceptions_needed(self, who: Size) -> Size {
 fn Trial.expect_agreement(edit self) {
   for who in 0..reader_count {
     @act(:count, who, @newest)
-    @expect_page(who, @first, @newest)
+    @expect_page(who, @stories)
   }
 }
 
 type Who = Int where 0 <= it < reader_count
 
 test "any few steps give the plain version's answers" (steps: List<(Action, Who, u8)>) {
-  var trial = Trial.new(0)
+  var trial = Trial.new()
   for _ in 0..4 { trial.publish() }
   for (action, who, pick) in steps { trial.step(action, who, 1 + Int(pick) % trial.newest) }
   trial.expect_agreement()
@@ -135,18 +140,18 @@ test "long runs give the plain version's answers" (seed: u64) {
   set_time_limit(120s)
   var rng = random.new(seed)
 
-  // The story numbers cross the points at which fewer of them fit in a handle.
-  var trial = Trial.new([0, 1000, 45_020, 65_500][rng.below(4)])
-  for _ in 0..1 + rng.below(120) { trial.publish() }
+  // The story numbers cross the points at which fewer of them fit in a handle, and may be too far
+  // apart for a narrow table.
+  var trial = Trial.new()
+  for gaps in [[0, 1000, 45_020, 65_500], [0, 0, 0, 66_000]] {
+    trial.skip(gaps[rng.below(4)])
+    for _ in 0..1 + rng.below(60) { trial.publish() }
+  }
 
   weights = [3.0, 4.0, 30.0, 20.0, 0.3, 0.5, 2.0, 2.0].map(most => most * rng.float())
   for _ in 0..600 {
     action = Action.all[rng.weighted(weights) else panic("the weights aren't all zero")]
-    trial.step(
-      action,
-      rng.below(reader_count),
-      trial.first + rng.below(trial.newest - trial.first + 1),
-    )
+    trial.step(action, rng.below(reader_count), trial.stories[rng.below(trial.stories.size)])
   }
 
   trial.expect_agreement()
