@@ -10,7 +10,7 @@ const page_size = 30
 const visits_per_reader = 6
 
 // One reader in this many is keen. Between them they make half of the visits.
-const keen_stride = 50
+const readers_per_keen = 50
 
 // A story that's retired early is one of this many newest.
 const recent_stories = 500
@@ -52,10 +52,11 @@ fn Site.replace_story(edit self) {
   @front_page = @page(0)
 }
 
+// The keen readers are scattered among the rest by a hash, so that no layout is favored.
 fn Site.draw_reader(edit self) -> Reader {
-  group = @rng.below(@readers / keen_stride)
-  place = @rng.below(2) * (1 + @rng.below(keen_stride - 1))
-  Reader(1 + group * keen_stride + place)
+  drawn = u64(@rng.below(if @rng.below(2) == 0 { @readers / readers_per_keen } else { 1 << 62 }))
+  mixed = drawn *% 0x9e37_79b9_7f4a_7c15
+  Reader(1 + Int(((mixed ^ (mixed >> 32)) *% 0xbf58_476d_1ce4_e5b9).mul_high(u64(@readers))))
 }
 
 fn Site.visit(edit self) {
