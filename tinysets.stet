@@ -3,7 +3,9 @@
 pub module
 
 import ./catalog { Catalog }
+import ./directory { Directory }
 import ./sets/handle { Handle }
+import ./sets/narrow { extent_of }
 import ./sets/pool { Pool, table_capacity }
 import ./window
 
@@ -33,6 +35,7 @@ pub data SetUsage { size: Size, table_capacity: Size }
 pub type ReadMarks {
   catalog: Catalog,
   readers: List<Handle>,
+  directory: Directory,
   pool: Pool,
 
   // Calls come in runs for one reader, and only the first has to look for retired stories. This is
@@ -49,6 +52,7 @@ pub fn ReadMarks.new() -> ReadMarks {
   ReadMarks {
     catalog: Catalog.new(),
     readers: [],
+    directory: Directory.new(),
     pool: Pool.new(),
     current: nobody,
     newest_mark: 0,
@@ -57,6 +61,7 @@ pub fn ReadMarks.new() -> ReadMarks {
 
 // Adds a reader, who hasn't read anything.
 pub fn ReadMarks.add_reader(edit self) -> Reader {
+  @directory.add_reader(@readers.size)
   @readers.push(Handle.empty())
   Reader(@readers.size)
 }
@@ -97,6 +102,7 @@ pub fn ReadMarks.mark_all_read(edit self, reader: Reader) fails Problem {
   tested claim if fails { identical(self, old self) }
 
   at = @position_of(reader)
+  @directory.note_mark(at)
   @pool.reset(edit @readers[at], @catalog.newest)
   (@current, @newest_mark) = (at, @catalog.newest)
 }
@@ -110,6 +116,7 @@ pub fn ReadMarks.mark_read_through(edit self, reader: Reader, story: Story) fail
   at = @position_of(reader)
   number = @number_of(story)
   @touch(at)
+  @directory.note_mark(at)
   @pool.mark_through(edit @readers[at], number)
   @newest_mark = max(@newest_mark, number)
 }
@@ -198,6 +205,7 @@ inline fn ReadMarks.mark(edit self, reader: Reader, story: Story, is_read: Bool)
   @touch(at)
   if @catalog.is_retired(number) { return }
 
+  @directory.note_mark(at)
   @pool.mark(edit @readers[at], number, is_read)
   @newest_mark = max(@newest_mark, number)
 }
@@ -209,7 +217,16 @@ inline fn ReadMarks.touch(edit self, at: Size) {
 
 // Makes a reader the current one, and returns their unread count.
 inline fn ReadMarks.clear_retired(edit self, at: Size) -> Size {
+  // Even a blank handle is wanted soon, if the reader goes on to open a story.
+  @readers.prefetch(at)
+  if @directory.is_blank(at) {
+    (@current, @newest_mark) = (at, 0)
+    return @catalog.live_count()
+  }
+
+  if @directory.likely_table(at) is some(extent) { @pool.prefetch(extent) }
   summary = @pool.clear_retired(edit @readers[at], @catalog)
+  if @readers[at].is_narrow() { @directory.note_table(at, extent_of(@readers[at].narrow())) }
   (@current, @newest_mark) = (at, summary.newest_mark)
   summary.unread_count
 }

@@ -36,6 +36,17 @@ test "a story is read only for the reader who opened it" {
   expect marks.is_unread(ann, Story(2)) and marks.unread_count(ann) == 3
 }
 
+test "a reader's first mark is counted, whatever kind it is" {
+  var marks = site(3)
+  match each(0..3) {
+    0 => for number in 1..=3 { marks.mark_read(ann, Story(number)) }
+    1 => marks.mark_read_through(ann, Story(3))
+    else => marks.mark_all_read(ann)
+  }
+
+  expect marks.unread_count(bo) == 3 and marks.unread_count(ann) == 0
+}
+
 test "marking everything as read leaves a cutoff and an empty set" {
   var marks = site(100)
   for number in 1..=40 { marks.mark_read(ann, Story(number)) }

@@ -9,7 +9,7 @@ import ../catalog { Catalog }
 import ../window
 import ./bucket { vacant }
 import ./handle { Handle, Inline, Members, max_inline }
-import ./narrow { NarrowSlab }
+import ./narrow { Extent, NarrowSlab }
 import ./table
 import ./wide { WideSlab }
 
@@ -26,6 +26,8 @@ pub data Summary {
 pub fn Pool.new() -> Pool { Pool { narrow: NarrowSlab.new(), wide: WideSlab.new() } }
 
 pub fn Pool.slab_bytes(self) -> Size { @narrow.bytes() + @wide.bytes() }
+
+pub inline fn Pool.prefetch(self, extent: Extent) { @narrow.prefetch(extent) }
 
 // How many members there's room for in a set's table, or 0 if it has none.
 pub fn table_capacity(set: Handle) -> Size {
