@@ -4,6 +4,7 @@ pub module
 
 import ./catalog { Catalog }
 import ./directory { Directory }
+import ./front_page { FrontPage }
 import ./sets/handle { Handle }
 import ./sets/narrow { extent_of }
 import ./sets/pool { Pool, table_capacity }
@@ -34,6 +35,7 @@ pub data SetUsage { size: Size, table_capacity: Size }
 // The stories of one news site, and every reader's marks on them.
 pub type ReadMarks {
   catalog: Catalog,
+  front_page: FrontPage,
   readers: List<Handle>,
   directory: Directory,
   pool: Pool,
@@ -51,6 +53,7 @@ const nobody = -1
 pub fn ReadMarks.new() -> ReadMarks {
   ReadMarks {
     catalog: Catalog.new(),
+    front_page: FrontPage.new(),
     readers: [],
     directory: Directory.new(),
     pool: Pool.new(),
@@ -78,7 +81,9 @@ pub fn ReadMarks.retire(edit self, story: Story) fails Problem {
   tested claim fails == not (old self).has_story(story)
   tested claim if fails { identical(self, old self) }
 
-  @catalog.retire(@number_of(story))
+  number = @number_of(story)
+  @catalog.retire(number)
+  @front_page.retire(number)
   @current = nobody
 }
 
@@ -137,22 +142,27 @@ pub fn ReadMarks.unread_count(edit self, reader: Reader) -> Size fails Problem {
 }
 
 // Returns the stories of a page that are unread, in the page's order.
-pub fn ReadMarks.filter_unread(edit self, reader: Reader, page: [Story]) -> List<Story>
+pub inline fn ReadMarks.filter_unread(edit self, reader: Reader, page: [Story]) -> List<Story>
     fails Problem {
   tested claim fails
     == not ((old self).has_reader(reader) and page.all(it => (old self).has_story(it)))
   tested claim if fails { identical(self, old self) }
 
   at = @position_of(reader)
+  if at == @current and @front_page.copy_if_unread(page, @newest_mark) is some(all) { return all }
+  @filter_by_masks(at, page)
+}
+
+fn ReadMarks.filter_by_masks(edit self, at: Size, page: [Story]) -> List<Story> fails Problem {
   start = window.likely_start(page, @catalog.newest) else return @filter_scattered(at, page)
   on_page = window.page_mask(page, start)
   if on_page == 0 { return @filter_scattered(at, page) }
 
   @touch(at)
   var unread = on_page & ~@catalog.retired_from(start)
-
-  // Usually the whole page is newer than the reader's marks.
-  if Int(start) + on_page.trailing_zeros() <= @newest_mark {
+  oldest = start + u32(on_page.trailing_zeros())
+  if unread == on_page { @front_page.offer(page, oldest) }
+  if oldest <= @newest_mark {
     set = @readers[at]
     unread &= window.after(@pool.cutoff(set), start) ^ @pool.mask_from(set, start)
   }

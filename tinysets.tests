@@ -170,6 +170,24 @@ test "a long page is filtered in any order, however far apart its stories are" {
   expect marks.filter_unread(ann, page) == page.filter(story => marks.is_unread(ann, story))
 }
 
+test "a page that has been filtered before is filtered afresh after a change" {
+  var marks = site(100)
+  page = List.filled_by(30, back => Story(100 - back))
+  expect marks.filter_unread(ann, page) == page and marks.filter_unread(ann, page) == page
+
+  changed = Story(each(71, 100))
+  match each(0..4) {
+    0 => marks.mark_read(ann, changed)
+    1 => marks.mark_read_through(ann, changed)
+    2 => marks.mark_all_read(ann)
+    else => marks.retire(changed)
+  }
+
+  for reader in [ann, ann, bo, ann] {
+    expect marks.filter_unread(reader, page) == page.filter(story => marks.is_unread(reader, story))
+  }
+}
+
 test "an unknown story is refused wherever it is on a long page" {
   var marks = site(100)
   var page = List.filled_by(30, back => Story(100 - back))

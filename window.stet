@@ -5,7 +5,8 @@ import ./tinysets { Story }
 
 pub const window_size = 64
 
-const lanes = 8
+// How many of a page's stories are handled at once.
+pub const lanes = 8
 
 // Returns the first story of a window that the page is likely to be in, if it's sorted either way.
 // Every story in that window has been published.

@@ -14,7 +14,16 @@ fn PlainMarks.retire(edit self, story: Int) {
   for edit stories in @unread { _ = stories.swap_remove(story) }
 }
 
-type Action = publish | retire | open | mark_unread | read_all | read_through | count | filter
+type Action =
+  | publish
+  | retire
+  | open
+  | mark_unread
+  | read_all
+  | read_through
+  | count
+  | filter
+  | visit
 
 // The package and the plain version side by side. Steps are only taken on `stories`. The rest were
 // retired as soon as they were published.
@@ -78,6 +87,10 @@ fn Trial.act(edit self, action: Action, who: Size, story: Int) {
     }
     :count => expect @marks.unread_count(reader) == @plain.unread[who].size
     :filter => @expect_page(who, List.filled_by(min(story, 1 + story % 70), back => story - back))
+    :visit => {
+      @act(:count, who, story)
+      @expect_page(who, @stories.filter(it => not @retired.has(it)).last_items(8).reversed())
+    }
   }
 }
 
@@ -148,7 +161,7 @@ test "long runs give the plain version's answers" (seed: u64) {
     for _ in 0..1 + rng.below(60) { trial.publish() }
   }
 
-  weights = [3.0, 4.0, 30.0, 20.0, 0.3, 0.5, 2.0, 2.0].map(most => most * rng.float())
+  weights = [3.0, 4.0, 30.0, 20.0, 0.3, 0.5, 2.0, 2.0, 9.0].map(most => most * rng.float())
   for _ in 0..600 {
     action = Action.all[rng.weighted(weights) else panic("the weights aren't all zero")]
     trial.step(action, rng.below(reader_count), trial.stories[rng.below(trial.stories.size)])
