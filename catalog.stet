@@ -4,8 +4,8 @@
 const word_bits = 64
 const block_words = 64
 
-// How many stories `retired_flags` gives at once: one for each u16.
-pub const span = 1 << 16
+// How many stories `retired_flags` gives at once: enough to read four from any u16.
+const span = (1 << 16) + 3
 
 pub type Catalog {
   // The last story's number, or 0 before the first.

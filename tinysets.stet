@@ -7,7 +7,7 @@ import ./directory { Directory }
 import ./front_page { FrontPage }
 import ./sets/handle { Handle }
 import ./sets/narrow { extent_of }
-import ./sets/pool { Pool, table_capacity }
+import ./sets/pool { Pool, Summary, short_summary, table_capacity }
 import ./window
 
 // Readers and stories are numbers that can go in a link or a database, as `Int(story)`, and come
@@ -142,7 +142,7 @@ pub fn ReadMarks.unread_count(edit self, reader: Reader) -> Size fails Problem {
 }
 
 // Returns the stories of a page that are unread, in the page's order.
-pub inline fn ReadMarks.filter_unread(edit self, reader: Reader, page: [Story]) -> List<Story>
+pub fn ReadMarks.filter_unread(edit self, reader: Reader, page: [Story]) -> List<Story>
     fails Problem {
   tested claim fails
     == not ((old self).has_reader(reader) and page.all(it => (old self).has_story(it)))
@@ -216,14 +216,22 @@ inline fn ReadMarks.mark(edit self, reader: Reader, story: Story, is_read: Bool)
   if @catalog.is_retired(number) { return }
 
   @directory.note_mark(at)
-  @pool.mark(edit @readers[at], number, is_read)
+  if is_read and number > @newest_mark and @readers[at].short_with(number) is some(longer) {
+    @readers[at] = longer
+  } else {
+    @pool.mark(edit @readers[at], number, is_read)
+  }
+
   @newest_mark = max(@newest_mark, number)
 }
 
 // Makes a reader the current one.
 inline fn ReadMarks.touch(edit self, at: Size) {
-  if at != @current { _ = @clear_retired(at) }
+  if at != @current { @switch_to(at) }
 }
+
+// This is apart from `touch`, and not inline, since most calls are for the current reader.
+fn ReadMarks.switch_to(edit self, at: Size) { _ = @clear_retired(at) }
 
 // Makes a reader the current one, and returns their unread count.
 inline fn ReadMarks.clear_retired(edit self, at: Size) -> Size {
@@ -235,10 +243,15 @@ inline fn ReadMarks.clear_retired(edit self, at: Size) -> Size {
   }
 
   if @directory.likely_table(at) is some(extent) { @pool.prefetch(extent) }
-  summary = @pool.clear_retired(edit @readers[at], @catalog)
-  if @readers[at].is_narrow() { @directory.note_table(at, extent_of(@readers[at].narrow())) }
+  summary = short_summary(@readers[at], @catalog) else @clear_longer(at)
   (@current, @newest_mark) = (at, summary.newest_mark)
   summary.unread_count
+}
+
+simd fn ReadMarks.clear_longer(edit self, at: Size) -> Summary {
+  edit set = @readers[at]
+  if set.is_narrow() { @directory.note_table(at, extent_of(set.narrow())) }
+  @pool.clear_retired(edit set, @catalog)
 }
 
 inline fn ReadMarks.position_of(self, reader: Reader) -> Size fails Problem {

@@ -2,7 +2,7 @@
 // the table's base. These tables have no header: the handle has their base, cutoff and size, and
 // they're short enough to scan for anything else.
 
-import ../catalog { Catalog, span }
+import ../catalog { Catalog }
 import ./bucket { Bucket, bucket_slots, vacant }
 import ./handle { Narrow, NarrowClass, base_step, max_narrow_class, narrow_bases, narrow_positions }
 import ./table
@@ -57,10 +57,10 @@ inline fn base_for(cutoff: u32, members: [u32]) -> u32? {
     (oldest, newest) = (min(oldest, member), max(newest, member))
   }
 
-  if newest < span { return 0 }
+  if newest <= u16.max_value() { return 0 }
 
   base = (oldest - 1).round_down(base_step)
-  if newest - base < span and base / base_step < narrow_bases { base } else { none }
+  if newest - base <= u16.max_value() and base / base_step < narrow_bases { base } else { none }
 }
 
 // A table starts at a multiple of its length, so that it takes as few cache lines as it can.
@@ -119,26 +119,29 @@ pub inline fn NarrowSlab.mask_from(self, set: Narrow, start: u32) -> u64 {
 pub inline fn NarrowSlab.scan(self, set: Narrow, catalog: Catalog) -> Scan {
   buckets = @table_at(set)
   flags = catalog.retired_flags(set.base)
-  var flagged: u8 = 0, newer = [u16(0); bucket_slots], newest = [u16(0); bucket_slots]
+  var flagged: u32 = 0, older = [u16(0); bucket_slots], newest = [u16(0); bucket_slots]
   for bucket in buckets {
-    for k in 0..bucket_slots { newer[k] +%= u16(bucket[k] > set.cutoff_slot) }
+    for k in 0..bucket_slots { older[k] +%= u16(bucket[k] <= set.cutoff_slot) }
     for k in 0..bucket_slots { newest[k] = max(newest[k], bucket[k]) }
   }
 
+  // This is a loop of its own so that the slots are read from memory, and not out of a vector,
+  // which is slower. Adding four bytes takes one instruction fewer than one, and only the lowest is
+  // used.
   for bucket in buckets {
-    for slot in bucket { flagged +%= flags[slot] }
+    for slot in bucket { flagged +%= flags.load_le32(slot) }
   }
 
-  var marked_read: u16 = 0, newest_slot: u16 = 0
-  for k in 0..bucket_slots { marked_read +%= newer[k] }
+  var older_slots: u16 = 0, newest_slot: u16 = 0
+  for k in 0..bucket_slots { older_slots +%= older[k] }
   for k in 0..bucket_slots { newest_slot = max(newest_slot, newest[k]) }
 
   // Each vacant slot has read the flag of the base, which may itself be retired. The sums wrap, but
   // they differ by the number of retired members, which is less than 256.
-  vacant_slots = u8.wrap(buckets.size * bucket_slots - set.size)
+  vacant_slots = buckets.size * bucket_slots - set.size
   Scan {
-    has_retired: flagged != vacant_slots *% flags[0],
-    marked_unread: set.size - marked_read,
+    has_retired: u8.wrap(flagged) != u8.wrap(vacant_slots * flags[0]),
+    marked_unread: older_slots - vacant_slots,
     newest: set.base + newest_slot,
   }
 }

@@ -71,22 +71,23 @@ fn Pool.members(self, set: Handle) -> List<u32> {
   if set.is_narrow() { @narrow.members(set.narrow()) } else { @wide.members(set.place()) }
 }
 
+// Returns the summary of a short handle that has no retired story, or else none.
+pub inline fn short_summary(set: Handle, catalog: Catalog) -> Summary? {
+  if not set.is_short() { return none }
+
+  members = set.short_members()
+  if any_retired(members, catalog.retired_flags(0)) { return none }
+  Summary { unread_count: catalog.live_count() - set.short_size(), newest_mark: newest_of(members) }
+}
+
 // Takes the retired stories out of a set.
 pub inline fn Pool.clear_retired(edit self, edit set: Handle, catalog: Catalog) -> Summary {
-  loop {
-    if @summary_if_clear(set, catalog) is some(summary) { return summary }
-    @remove_retired(edit set, catalog)
-  }
+  @summary_if_clear(set, catalog) else @remove_retired(edit set, catalog)
 }
 
 // Returns none if the set may have a retired story.
 inline fn Pool.summary_if_clear(self, set: Handle, catalog: Catalog) -> Summary? {
-  if set.is_short() {
-    members = set.short_members()
-    if any_retired(members, catalog.retired_flags(0)) { return none }
-    unread_count = catalog.live_count() - set.short_size()
-    Summary { unread_count, newest_mark: newest_of(members) }
-  } else if set.is_narrow() {
+  if set.is_narrow() {
     narrow = set.narrow()
     scan = @narrow.scan(narrow, catalog)
     if scan.has_retired { return none }
@@ -103,7 +104,7 @@ inline fn Pool.summary_if_clear(self, set: Handle, catalog: Catalog) -> Summary?
   }
 }
 
-fn Pool.remove_retired(edit self, edit set: Handle, catalog: Catalog) {
+fn Pool.remove_retired(edit self, edit set: Handle, catalog: Catalog) -> Summary {
   if set.is_inline() {
     set = packed_without(set.unpack(), member => catalog.is_retired(member))
   } else if set.is_narrow() {
@@ -112,6 +113,10 @@ fn Pool.remove_retired(edit self, edit set: Handle, catalog: Catalog) {
   } else if @wide.remove_retired(set.place(), catalog) {
     @shrink(edit set)
   }
+
+  // A wide table that has just been rebuilt doesn't know that it's clear, so this can go round
+  // again.
+  @clear_retired(edit set, catalog)
 }
 
 inline fn summarize(
@@ -127,8 +132,16 @@ inline fn summarize(
 }
 
 // Marks one story. The set should have been cleared of retired stories, or it may grow needlessly.
-pub inline fn Pool.mark(edit self, edit set: Handle, story: u32, is_read: Bool) {
+pub fn Pool.mark(edit self, edit set: Handle, story: u32, is_read: Bool) {
   require story != vacant
+
+  // Most marks that get here go in a narrow table, and this way only reads its handle once.
+  if set.is_narrow()
+      and is_read != (story <= set.narrow().cutoff())
+      and @narrow.add(set.narrow(), story) is some(added) {
+    set = set.resized_by(added)
+    return
+  }
 
   if is_read == (story <= @cutoff(set)) { @remove(edit set, story) } else { @add(edit set, story) }
 }
@@ -154,7 +167,7 @@ inline fn Pool.add(edit self, edit set: Handle, member: u32) {
 
     [a, b, c, last] = marks.members
     longer = Inline { ..marks, members: [member, a, b, c] }
-    if last == vacant and (set.short_with(member) else Handle.pack(longer)) is some(packed) {
+    if last == vacant and Handle.pack(longer) is some(packed) {
       set = packed
       return
     }

@@ -78,10 +78,15 @@ pub inline fn remove_where<T: Slot + Addable>(
   is_unwanted: fn(T) -> Bool,
 ) -> Size {
   var removed = 0
-  for slot in 0..table.size * bucket_slots {
-    // A removal can move another unwanted member into this slot.
-    while (slot_at(table, slot) != 0) & is_unwanted(slot_at(table, slot)) {
-      vacate(edit table, slot)
+  for at in 0..table.size {
+    // A removal can move another unwanted member into this bucket, but not into an earlier one.
+    loop {
+      var unwanted: u32 = 0
+      for slot, member in table[at] { unwanted |= u32(is_unwanted(member)) << slot }
+      unwanted &= ~slots_holding(table[at], 0)
+      if unwanted == 0 { break }
+
+      vacate(edit table, at * bucket_slots + unwanted.trailing_zeros())
       removed += 1
     }
   }
