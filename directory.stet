@@ -2,17 +2,19 @@
 // for their table. The directory takes only two bits for each reader, so it tends to stay in the
 // processor's cache. It says which handles needn't be read, and which table to fetch meanwhile.
 
-import ./sets/narrow { Extent, extent_bits }
+import ./sets/narrow { Extent }
 
-const group_size = 32
+const group_size = 128
+const hints_per_group = 4
 
 type Group {
   // A bit for each reader, which is set once they've marked anything.
-  marked: u32 = 0,
+  marked: [u64; group_size / 64] = [0; group_size / 64],
 
-  // The last of these readers who was seen to have a narrow table, and where that was. It's only
-  // used to prefetch, so it does no harm if the table has moved since.
-  hint: u32 = 0,
+  // The last few readers who were seen to have a narrow table, latest first. Each is the table's
+  // extent above the reader's place in the group. They're only used to prefetch, so it does no harm
+  // if a table has moved since.
+  hints: [u32; hints_per_group] = [0; hints_per_group],
 }
 
 pub type Directory { groups: List<Group> }
@@ -26,18 +28,39 @@ pub inline fn Directory.add_reader(edit self, at: Size) {
 
 // Whether the reader has never marked anything, so that their handle is empty.
 pub inline fn Directory.is_blank(self, at: Size) -> Bool {
-  ((@groups[at / group_size].marked >> (at % group_size)) & 1) == 0
+  ((@groups[at / group_size].marked[at % group_size / 64] >> (at % 64)) & 1) == 0
 }
 
 pub inline fn Directory.note_mark(edit self, at: Size) {
-  @groups[at / group_size].marked |= u32(1) << (at % group_size)
+  @groups[at / group_size].marked[at % group_size / 64] |= u64(1) << (at % 64)
 }
 
 pub inline fn Directory.note_table(edit self, at: Size, extent: Extent) {
-  @groups[at / group_size].hint = u32(((at % group_size) << extent_bits) | extent)
+  edit group = @groups[at / group_size]
+
+  // The hints before the reader's old one move back a place. If they had none, the last is lost.
+  replaced = group.hints_for(at).trailing_zeros()
+  [first, second, third, fourth] = group.hints
+  group.hints = [
+    u32(extent * group_size + at % group_size),
+    if replaced >= 1 { first } else { second },
+    if replaced >= 2 { second } else { third },
+    if replaced >= 3 { third } else { fourth },
+  ]
 }
 
 pub inline fn Directory.likely_table(self, at: Size) -> Extent? {
-  hint = Int(@groups[at / group_size].hint)
-  if hint >> extent_bits == at % group_size { hint % (1 << extent_bits) } else { none }
+  group = @groups[at / group_size]
+  found = group.hints_for(at)
+  if found == 0 { none } else { Int(group.hints[found.trailing_zeros()] / group_size) }
+}
+
+// Returns a mask with a bit for each hint that's this reader's.
+inline fn Group.hints_for(self, at: Size) -> u32 {
+  var mask: u32 = 0
+  for k in 0..hints_per_group {
+    mask |= if @hints[k] % group_size == u32(at % group_size) { u32(1) << k } else { 0 }
+  }
+
+  mask
 }

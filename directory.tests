@@ -5,20 +5,18 @@ fn directory_of(readers: Size) -> Directory {
 }
 
 test "a mark is noted for just one reader" {
-  var directory = directory_of(65)
-  marked = each(0, 1, 31, 32, 64)
+  var directory = directory_of(257)
+  marked = each(0, 1, 63, 64, 127, 128, 256)
   directory.note_mark(marked)
-  for at in 0..65 { expect directory.is_blank(at) == (at != marked) }
+  for at in 0..257 { expect directory.is_blank(at) == (at != marked) }
 }
 
-test "a group remembers its last table" {
-  var directory = directory_of(65)
-  largest = (1 << extent_bits) - 1
-  directory.note_table(31, largest)
-  directory.note_table(33, 8)
-  expect directory.likely_table(31) == largest and directory.likely_table(30) is none
-
-  directory.note_table(30, 16)
-  expect directory.likely_table(31) is none and directory.likely_table(30) == 16
-  expect directory.likely_table(33) == 8 and directory.is_blank(30)
+test "a group remembers the tables of its last four readers" {
+  var directory = directory_of(257)
+  largest = (1 << 25) - 1
+  directory.note_table(130, 8)
+  for at in [1, 2, 3, 4, 1, 3] { directory.note_table(at, 100 + at) }
+  directory.note_table(127, largest)
+  expect [1, 2, 3, 4, 127].map(at => directory.likely_table(at)) == [101, none, 103, 104, largest]
+  expect directory.likely_table(130) == 8 and directory.is_blank(130)
 }

@@ -9,9 +9,9 @@ import ./table
 
 const bucket_bytes = 16
 
-// Enough about a table to prefetch it: its position, and in two more bits how many cache lines.
-pub const extent_bits = 27
-pub type Extent = Int where 0 <= it < 1 << extent_bits
+// Enough about a table to prefetch it: the position of its first cache line, which is a multiple of
+// 4, plus the power of 2 that says how many lines it has.
+pub type Extent = Int where 0 <= it < narrow_positions
 
 // `free` has the positions of the tables that no set is using, by class.
 pub type NarrowSlab {
@@ -152,10 +152,12 @@ pub fn NarrowSlab.remove_retired(edit self, set: Narrow, catalog: Catalog) -> Si
   table.remove_where(edit @table_at(set), slot => flags[slot] != 0)
 }
 
-pub inline fn extent_of(set: Narrow) -> Extent { set.position * 4 + max(set.class - 2, 0) }
+pub inline fn extent_of(set: Narrow) -> Extent { set.position / 4 * 4 + max(set.class - 2, 0) }
 
 // Asks for each quarter of a table, which covers all but the largest. Asking for one cache line
 // several times is cheaper than a branch.
 pub inline fn NarrowSlab.prefetch(self, extent: Extent) {
-  for quarter in 0..4 { @buckets.prefetch(extent / 4 + (quarter << (extent % 4))) }
+  for quarter in 0..4 {
+    @buckets.prefetch(extent / 4 * 4 + (quarter << (extent % 4)))
+  }
 }
