@@ -248,7 +248,8 @@ inline fn ReadMarks.clear_retired(edit self, at: Size) -> Size {
   summary.unread_count
 }
 
-simd fn ReadMarks.clear_longer(edit self, at: Size) -> Summary {
+// Handles whatever `short_summary` doesn't.
+fn ReadMarks.clear_longer(edit self, at: Size) -> Summary {
   edit set = @readers[at]
   if set.is_narrow() { @directory.note_table(at, extent_of(set.narrow())) }
   @pool.clear_retired(edit set, @catalog)

@@ -132,7 +132,7 @@ test "a story that's retired between two calls for one reader leaves their set" 
 
 test "a full set stays where it is if a retired story makes room" {
   var marks = site(500)
-  full = each(4, 7, 13, 25, 49, 97, 193, 385)
+  (full, next) = each((4, 7), (7, 14), (14, 28), (28, 56), (112, 224), (224, 384), (384, 768))
   for number in 1..=full { marks.mark_read(ann, Story(number)) }
   before = marks.set_of(ann)
 
@@ -142,7 +142,7 @@ test "a full set stays where it is if a retired story makes room" {
   expect if full == 4 { marks.set_of(ann).is_inline() } else { marks.set_of(ann) == before }
 
   marks.mark_read(ann, Story(500))
-  expect marks.set_usage(ann).table_capacity == 2 * full - 1
+  expect marks.set_usage(ann).table_capacity == next
 }
 
 test "a page keeps its order and its repeats, and loses read and retired stories" {

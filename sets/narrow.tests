@@ -11,8 +11,8 @@ test "a table is made only if a slot can reach every member and the cutoff" {
   expect slab.store(70_000, [80_000])?.cutoff() == 70_000
   expect slab.store(1, [80_000]) is none and slab.store(80_000, [1]) is none
   expect slab.store(0, [1 << 26]) is not none and slab.store(0, [(1 << 26) + 1]) is none
-  expect slab.store(0, List.filled_by(193, at => u32(at + 1))) is not none
-  expect slab.store(0, List.filled_by(194, at => u32(at + 1))) is none
+  expect slab.store(0, List.filled_by(224, at => u32(at + 1))) is not none
+  expect slab.store(0, List.filled_by(225, at => u32(at + 1))) is none
 }
 
 test "a story that's out of reach isn't mistaken for a member or a vacant slot" {
@@ -26,7 +26,7 @@ test "a story that's out of reach isn't mistaken for a member or a vacant slot" 
 
 test "a scan finds a retired member, whether or not the base is retired" {
   var catalog = catalog_of(66_000), slab = NarrowSlab.new()
-  size = each(3, 7, 193)
+  size = each(3, 7, 224)
   set = slab.store(65_602, List.filled_by(size, at => u32(65_601 + at))) else panic("it should fit")
   if each(false, true) { catalog.retire(set.base) }
   expect slab.scan(set, catalog)

@@ -52,23 +52,23 @@ fn fits_in_handle(cutoff: u32, members: [u32]) -> Bool {
 
 test "a set moves up only when it's full, and comes back to its handle" {
   var pool = Pool.new(), set = Handle.empty(), moves = List<(Int, Int)>()
-  for member in 1..=50 {
+  for member in 1..=57 {
     before = table_capacity(set)
     pool.add(edit set, u32(member))
     pool.add(edit set, u32(member))
     if table_capacity(set) != before { moves.push((pool.size(set), table_capacity(set))) }
   }
 
-  expect moves == [(5, 7), (8, 13), (14, 25), (26, 49), (50, 97)]
+  expect moves == [(5, 7), (8, 14), (15, 28), (29, 56), (57, 112)]
 
   moves.clear()
-  for member in 1..=50 {
+  for member in 1..=57 {
     before = table_capacity(set)
     pool.remove(edit set, u32(member))
     if table_capacity(set) != before { moves.push((pool.size(set), table_capacity(set))) }
   }
 
-  expect moves == [(32, 49), (16, 25), (8, 13), (4, 0)]
+  expect moves == [(32, 56), (16, 28), (8, 14), (4, 0)]
   expect set == Handle.empty() and pool.is_shared_out_among([])
 }
 
@@ -83,7 +83,7 @@ test "a large member can push a small set out of its handle, until it's removed"
 test "a set keeps its members and cutoff as it goes from narrow to wide and back" {
   var pool = Pool.new(), set = Handle.empty()
   pool.reset(edit set, 100_000)
-  members = List.filled_by(193, at => u32(100_001 + at))
+  members = List.filled_by(224, at => u32(100_001 + at))
   for member in members { pool.add(edit set, member) }
   expect set.is_narrow()
 
@@ -92,11 +92,11 @@ test "a set keeps its members and cutoff as it goes from narrow to wide and back
   extra = u32(each(7, 200_000))
   pool.add(edit set, extra)
   expect set.is_wide() and pool.has(set, extra) and pool.cutoff(set) == 100_000
-  expect table_capacity(set) == if pool.size(set) == 194 { 385 } else { 193 }
+  expect table_capacity(set) == if pool.size(set) == 225 { 384 } else { 224 }
 
   pool.remove(edit set, extra)
-  for member in members[..183] { pool.remove(edit set, member) }
-  expect set.is_narrow() and pool.sorted_members(set) == members[183..]
+  for member in members[..214] { pool.remove(edit set, member) }
+  expect set.is_narrow() and pool.sorted_members(set) == members[214..]
   expect pool.cutoff(set) == 100_000 and pool.is_shared_out_among([set])
 }
 

@@ -12,15 +12,23 @@ import ./handle { Class }
 // 2^64 divided by the golden ratio, which spreads consecutive members evenly.
 const hash_multiplier: u64 = 0x9e37_79b9_7f4a_7c15
 
+const max_dense_class = 5
+
 // Where a search ended: at the member's slot, or else at the vacant slot where it belongs.
 data Probe { slot: Size, is_found: Bool }
 
-// How many members a table may hold: 7, 13, 25, 49 and so on. That's about three quarters of its
-// slots, which keeps most searches to one bucket.
-pub inline fn capacity(class: Class) -> Size { (6 << class) + 1 }
+// How many members a table may hold: 7, 14, 28 and so on. A small table is mostly read whole, so
+// it's kept dense. A large one is at most three quarters full, which keeps searches short.
+pub inline fn capacity(class: Class) -> Size {
+  if class <= max_dense_class { 7 << class } else { 6 << class }
+}
 
 // The smallest class of table that has room for this many members.
-pub fn class_for(size: Size) -> Class { (max(size - 2, 0) / 6).bit_width() }
+pub fn class_for(size: Size) -> Class {
+  var class = 0
+  while capacity(class) < size { class += 1 }
+  class
+}
 
 // Lists the members, with the base added to each.
 pub fn members<T: Slot + Addable>(table: [Bucket<T>], base: u32) -> List<u32> {
