@@ -131,7 +131,8 @@ pub fn ReadMarks.is_unread(self, reader: Reader, story: Story) -> Bool fails Pro
   tested claim fails == not (@has_reader(reader) and @has_story(story))
 
   set = @readers[@position_of(reader)]
-  @is_unread_in(set, @pool.cutoff(set), @number_of(story))
+  number = @number_of(story)
+  @is_unread_given(number, @pool.cutoff(set), @pool.has(set, number))
 }
 
 pub fn ReadMarks.unread_count(edit self, reader: Reader) -> Size fails Problem {
@@ -169,7 +170,17 @@ fn ReadMarks.filter_by_masks(edit self, at: Size, page: [Story]) -> List<Story> 
 
   if unread == on_page { return copy page }
   if unread == 0 { return [] }
-  stories_where(page, story => (unread & window.bit_of(story, start)) != 0)
+
+  // Each story is written to the next place, which only an unread one keeps. A branch would often
+  // be mispredicted.
+  var kept = copy page, count = 0
+  for story in page {
+    kept[count] = story
+    count += Int((unread & window.bit_of(story.number(), start)) != 0)
+  }
+
+  kept.truncate(count)
+  kept
 }
 
 // Filters a page that isn't within a window, by looking up each of its stories.
@@ -178,20 +189,19 @@ fn ReadMarks.filter_scattered(edit self, at: Size, page: [Story]) -> List<Story>
   @touch(at)
   set = @readers[at]
   cutoff = @pool.cutoff(set)
-  stories_where(page, story => @is_unread_in(set, cutoff, story))
-}
+  var kept = copy page, count = 0
+  @pool.look_up_each(
+    set,
+    page,
+    story => story.number(),
+    (story, is_exception) => {
+      kept[count] = story
+      count += Int(@is_unread_given(story.number(), cutoff, is_exception))
+    },
+  )
 
-// Each story is written to the next place, which only a wanted one keeps. A branch would often be
-// mispredicted.
-inline fn stories_where(page: [Story], is_wanted: fn(u32) -> Bool) -> List<Story> {
-  var wanted = copy page, count = 0
-  for story in page {
-    wanted[count] = story
-    count += Int(is_wanted(u32(Int(story))))
-  }
-
-  wanted.truncate(count)
-  wanted
+  kept.truncate(count)
+  kept
 }
 
 // This only looks, so it leaves any retired stories in the reader's set.
@@ -203,8 +213,8 @@ pub fn ReadMarks.set_usage(self, reader: Reader) -> SetUsage fails Problem {
 // The bytes that the shared slabs take, including tables that are waiting to be used again.
 pub fn ReadMarks.slab_bytes(self) -> Size { @pool.slab_bytes() }
 
-inline fn ReadMarks.is_unread_in(self, set: Handle, cutoff: u32, story: u32) -> Bool {
-  ((story <= cutoff) == @pool.has(set, story)) & (not @catalog.is_retired(story))
+inline fn ReadMarks.is_unread_given(self, story: u32, cutoff: u32, is_exception: Bool) -> Bool {
+  ((story <= cutoff) == is_exception) & (not @catalog.is_retired(story))
 }
 
 inline fn ReadMarks.mark(edit self, reader: Reader, story: Story, is_read: Bool) fails Problem {
@@ -262,8 +272,10 @@ inline fn ReadMarks.position_of(self, reader: Reader) -> Size fails Problem {
 
 inline fn ReadMarks.number_of(self, story: Story) -> u32 fails Problem {
   if not 1 <= Int(story) <= @catalog.newest { fail :unknown_story(story) }
-  u32(Int(story))
+  story.number()
 }
+
+inline fn Story.number(self) -> u32 { u32(Int(self)) }
 
 spec fn ReadMarks.has_reader(self, reader: Reader) -> Bool { 1 <= Int(reader) <= @readers.size }
 spec fn ReadMarks.has_story(self, story: Story) -> Bool { 1 <= Int(story) <= @catalog.newest }

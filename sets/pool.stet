@@ -53,6 +53,26 @@ pub inline fn Pool.has(self, set: Handle, member: u32) -> Bool {
   if set.is_narrow() { @narrow.has(set.narrow(), member) } else { @wide.has(set.place(), member) }
 }
 
+// Looks up each of a page's stories, having worked out just once how the set is stored.
+pub inline fn Pool.look_up_each<T>(
+  self,
+  set: Handle,
+  page: [T],
+  number_of: fn(T) -> u32,
+  report: fn(T, Bool),
+) {
+  if set.is_inline() {
+    members = set.unpack().members
+    for story in page { report(story, is_among(members, number_of(story))) }
+  } else if set.is_narrow() {
+    narrow = set.narrow()
+    for story in page { report(story, @narrow.has(narrow, number_of(story))) }
+  } else {
+    place = set.place()
+    for story in page { report(story, @wide.has(place, number_of(story))) }
+  }
+}
+
 // Returns a mask of the members that are in a window.
 pub inline fn Pool.mask_from(self, set: Handle, start: u32) -> u64 {
   if set.is_narrow() { return @narrow.mask_from(set.narrow(), start) }
