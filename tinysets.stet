@@ -241,7 +241,14 @@ inline fn ReadMarks.touch(edit self, at: Size) {
 }
 
 // This is apart from `touch`, and not inline, since most calls are for the current reader.
-fn ReadMarks.switch_to(edit self, at: Size) { _ = @clear_retired(at) }
+fn ReadMarks.switch_to(edit self, at: Size) {
+  // Until a story is retired there's nothing to clear, as while a site loads its saved marks.
+  if @catalog.retired.is_empty() {
+    (@current, @newest_mark) = (at, @catalog.newest)
+  } else {
+    _ = @clear_retired(at)
+  }
+}
 
 // Makes a reader the current one, and returns their unread count.
 inline fn ReadMarks.clear_retired(edit self, at: Size) -> Size {

@@ -168,9 +168,15 @@ pub fn Pool.mark(edit self, edit set: Handle, story: u32, is_read: Bool) {
 
 // Marks a story and all the older ones as read.
 pub fn Pool.mark_through(edit self, edit set: Handle, story: u32) {
+  cutoff = max(@cutoff(set), story)
+  if set.is_inline() {
+    kept = without(set.unpack(), member => member <= story)
+    return @rebuild(edit set, cutoff, kept.members[..kept.size()])
+  }
+
   var members = @members(set)
   members.retain(member => member > story)
-  @rebuild(edit set, max(@cutoff(set), story), members)
+  @rebuild(edit set, cutoff, members)
 }
 
 // Leaves just a cutoff.
@@ -217,6 +223,12 @@ fn Pool.remove(edit self, edit set: Handle, member: u32) {
 
 // Adds a member that doesn't fit in the set as it's stored now.
 fn Pool.grow(edit self, edit set: Handle, member: u32) {
+  if set.is_inline() {
+    marks = set.unpack()
+    [a, b, c, d] = marks.members
+    return @rebuild(edit set, marks.cutoff, [member, a, b, c, d][..marks.size() + 1])
+  }
+
   var members = @members(set)
   members.push(member)
   @rebuild(edit set, @cutoff(set), members)
@@ -254,6 +266,10 @@ fn pack(cutoff: u32, members: [u32]) -> Handle? {
 }
 
 inline fn packed_without(marks: Inline, is_unwanted: fn(u32) -> Bool) -> Handle {
+  Handle.pack(without(marks, is_unwanted)) else panic("fewer members never need more room")
+}
+
+inline fn without(marks: Inline, is_unwanted: fn(u32) -> Bool) -> Inline {
   var kept: Members = [vacant; max_inline], size = 0
   for member in marks.members {
     is_kept = not is_unwanted(member)
@@ -261,7 +277,7 @@ inline fn packed_without(marks: Inline, is_unwanted: fn(u32) -> Bool) -> Handle 
     size += Int(is_kept)
   }
 
-  Handle.pack(Inline { ..marks, members: kept }) else panic("fewer members never need more room")
+  Inline { ..marks, members: kept }
 }
 
 // These look at every member, since stopping early would often be mispredicted.
