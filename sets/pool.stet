@@ -44,8 +44,8 @@ pub fn Pool.size(self, set: Handle) -> Size {
 }
 
 pub inline fn Pool.cutoff(self, set: Handle) -> u32 {
-  if set.is_inline() { return set.unpack().cutoff }
-  if set.is_narrow() { set.narrow().cutoff() } else { @wide.header(set.place()).cutoff }
+  if set.is_narrow() { return set.narrow().cutoff() }
+  if set.is_inline() { set.unpack().cutoff } else { @wide.header(set.place()).cutoff }
 }
 
 pub inline fn Pool.has(self, set: Handle, member: u32) -> Bool {
@@ -134,9 +134,8 @@ fn Pool.remove_retired(edit self, edit set: Handle, catalog: Catalog) -> Summary
     @shrink(edit set)
   }
 
-  // A wide table that has just been rebuilt doesn't know that it's clear, so this can go round
-  // again.
-  @clear_retired(edit set, catalog)
+  if set.is_wide() { @wide.note_clear(set.place(), catalog) }
+  @summary_if_clear(set, catalog) else panic("the retired stories have just been removed")
 }
 
 inline fn summarize(
@@ -154,14 +153,6 @@ inline fn summarize(
 // Marks one story. The set should have been cleared of retired stories, or it may grow needlessly.
 pub fn Pool.mark(edit self, edit set: Handle, story: u32, is_read: Bool) {
   require story != vacant
-
-  // Most marks that get here go in a narrow table, and this way only reads its handle once.
-  if set.is_narrow()
-      and is_read != (story <= set.narrow().cutoff())
-      and @narrow.add(set.narrow(), story) is some(added) {
-    set = set.resized_by(added)
-    return
-  }
 
   if is_read == (story <= @cutoff(set)) { @remove(edit set, story) } else { @add(edit set, story) }
 }
@@ -187,7 +178,12 @@ pub inline fn Pool.reset(edit self, edit set: Handle, cutoff: u32) {
 }
 
 inline fn Pool.add(edit self, edit set: Handle, member: u32) {
-  if set.is_inline() {
+  if set.is_narrow() {
+    if @narrow.add(set.narrow(), member) is some(added) {
+      set = set.resized_by(added)
+      return
+    }
+  } else if set.is_inline() {
     marks = set.unpack()
     if is_among(marks.members, member) { return }
 
@@ -195,11 +191,6 @@ inline fn Pool.add(edit self, edit set: Handle, member: u32) {
     longer = Inline { ..marks, members: [member, a, b, c] }
     if last == vacant and Handle.pack(longer) is some(packed) {
       set = packed
-      return
-    }
-  } else if set.is_narrow() {
-    if @narrow.add(set.narrow(), member) is some(added) {
-      set = set.resized_by(added)
       return
     }
   } else if @wide.add(set.place(), member) {

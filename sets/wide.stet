@@ -136,7 +136,10 @@ pub fn WideSlab.remove_retired(edit self, place: Place, catalog: Catalog) -> Boo
     }
   }
 
-  after = Header { ..@header(place), retirements_seen: u32(catalog.retired.size) }
-  @set_header(place, after)
-  after.size < before.size
+  @header(place).size < before.size
+}
+
+// Records that a table has none of the stories that have been retired so far.
+pub fn WideSlab.note_clear(edit self, place: Place, catalog: Catalog) {
+  @set_header(place, Header { ..@header(place), retirements_seen: u32(catalog.retired.size) })
 }
