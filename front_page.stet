@@ -6,7 +6,7 @@ import ./window { lanes, window_size }
 
 // The newest page so far whose stories were all published, and none retired. `oldest` is its oldest
 // story, or 0 if there's no such page.
-pub type FrontPage { stories: List<Story>, oldest: u32 }
+pub type FrontPage { pub readonly stories: List<Story>, oldest: u32 }
 
 pub fn FrontPage.new() -> FrontPage { FrontPage { stories: [], oldest: 0 } }
 
@@ -28,11 +28,17 @@ pub inline fn FrontPage.copy_if_unread(self, page: [Story], newest_mark: u32) ->
 
 // Comparing and copying in one pass takes about half the instructions of `==` and `copy`.
 simd fn copy_if_same(page: [Story], other: [Story]) -> List<Story>? {
+  claim if result is not none {
+    page.size == other.size and same_until(page, other, page.size)
+  }
+
   if page.size != other.size or page.size < lanes or page[0] != other[0] { return none }
 
   var copied = List<Story>(), differences = [0; lanes], at: Size = 0
   copied.reserve_exact(page.size)
   while at + lanes < page.size {
+    invariant if all_zero(differences) { same_until(page, other, at) }
+
     copied.extend(compared_row(edit differences, page, other, at))
     at += lanes
   }
@@ -59,8 +65,29 @@ inline fn compared_row(
 ) -> [Story; lanes] {
   require at + lanes <= page.size, other.size == page.size
 
+  claim if all_zero(differences) {
+    all_zero(old differences) and every i in at..at + lanes { page[i] == other[i] }
+  }
+
   var row = [Story(0); lanes]
   for k in 0..lanes { row[k] = page[at + k] }
-  for k in 0..lanes { differences[k] |= Int(row[k]) ^ Int(other[at + k]) }
+  for k in 0..lanes {
+    differences[k] = with_difference(differences[k], row[k], other[at + k])
+  }
+
   row
+}
+
+inline fn with_difference(bits: Int, a: Story, b: Story) -> Int {
+  claim (result == 0) == (bits == 0 and a == b)
+
+  bits | (Int(a) ^ Int(b))
+}
+
+spec fn same_until(page: [Story], other: [Story], end: Size) -> Bool {
+  every i in 0..end { page[i] == other[i] }
+}
+
+spec fn all_zero(differences: [Int; lanes]) -> Bool {
+  every k in 0..lanes { differences[k] == 0 }
 }

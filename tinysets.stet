@@ -47,6 +47,8 @@ pub type ReadMarks {
   // The current reader has no mark on any story that's newer than this.
   newest_mark: u32,
 }
+  // That's why the front page needn't be checked again.
+  claim every story in @front_page.stories { 1 <= Int(story) <= @catalog.newest }
 
 const nobody = -1
 
@@ -78,8 +80,8 @@ pub fn ReadMarks.publish(edit self) -> Story fails Problem {
 // Takes a story off the site for good. It's no longer unread for anyone, and marking or retiring it
 // again has no effect. This visits no reader: the story leaves each set when that's next touched.
 pub fn ReadMarks.retire(edit self, story: Story) fails Problem {
-  tested claim fails == not (old self).has_story(story)
-  tested claim if fails { identical(self, old self) }
+  claim fails == not (old self).has_story(story)
+  claim if fails { identical(self, old self) }
 
   number = @number_of(story)
   @catalog.retire(number)
@@ -88,23 +90,23 @@ pub fn ReadMarks.retire(edit self, story: Story) fails Problem {
 }
 
 pub fn ReadMarks.mark_read(edit self, reader: Reader, story: Story) fails Problem {
-  tested claim fails == not ((old self).has_reader(reader) and (old self).has_story(story))
-  tested claim if fails { identical(self, old self) }
+  claim fails == not ((old self).has_reader(reader) and (old self).has_story(story))
+  claim if fails { identical(self, old self) }
 
   @mark(reader, story, is_read: true)
 }
 
 pub fn ReadMarks.mark_unread(edit self, reader: Reader, story: Story) fails Problem {
-  tested claim fails == not ((old self).has_reader(reader) and (old self).has_story(story))
-  tested claim if fails { identical(self, old self) }
+  claim fails == not ((old self).has_reader(reader) and (old self).has_story(story))
+  claim if fails { identical(self, old self) }
 
   @mark(reader, story, is_read: false)
 }
 
 // Marks every story that has been published so far as read, and empties the reader's set.
 pub fn ReadMarks.mark_all_read(edit self, reader: Reader) fails Problem {
-  tested claim fails == not (old self).has_reader(reader)
-  tested claim if fails { identical(self, old self) }
+  claim fails == not (old self).has_reader(reader)
+  claim if fails { identical(self, old self) }
 
   at = @position_of(reader)
   @directory.note_mark(at)
@@ -115,8 +117,8 @@ pub fn ReadMarks.mark_all_read(edit self, reader: Reader) fails Problem {
 // Marks a story and all the older ones as read, and leaves the newer ones as they are. Give it the
 // newest story that the reader was shown, so that one published since then stays unread.
 pub fn ReadMarks.mark_read_through(edit self, reader: Reader, story: Story) fails Problem {
-  tested claim fails == not ((old self).has_reader(reader) and (old self).has_story(story))
-  tested claim if fails { identical(self, old self) }
+  claim fails == not ((old self).has_reader(reader) and (old self).has_story(story))
+  claim if fails { identical(self, old self) }
 
   at = @position_of(reader)
   number = @number_of(story)
@@ -128,7 +130,7 @@ pub fn ReadMarks.mark_read_through(edit self, reader: Reader, story: Story) fail
 
 // This only looks, so it leaves any retired stories in the reader's set.
 pub fn ReadMarks.is_unread(self, reader: Reader, story: Story) -> Bool fails Problem {
-  tested claim fails == not (@has_reader(reader) and @has_story(story))
+  claim fails == not (@has_reader(reader) and @has_story(story))
 
   set = @readers[@position_of(reader)]
   number = @number_of(story)
@@ -136,8 +138,8 @@ pub fn ReadMarks.is_unread(self, reader: Reader, story: Story) -> Bool fails Pro
 }
 
 pub fn ReadMarks.unread_count(edit self, reader: Reader) -> Size fails Problem {
-  tested claim fails == not (old self).has_reader(reader)
-  tested claim if fails { identical(self, old self) }
+  claim fails == not (old self).has_reader(reader)
+  claim if fails { identical(self, old self) }
 
   @clear_retired(@position_of(reader))
 }
@@ -145,9 +147,8 @@ pub fn ReadMarks.unread_count(edit self, reader: Reader) -> Size fails Problem {
 // Returns the stories of a page that are unread, in the page's order.
 pub fn ReadMarks.filter_unread(edit self, reader: Reader, page: [Story]) -> List<Story>
     fails Problem {
-  tested claim fails
-    == not ((old self).has_reader(reader) and page.all(it => (old self).has_story(it)))
-  tested claim if fails { identical(self, old self) }
+  claim fails == not ((old self).has_reader(reader) and page.all(it => (old self).has_story(it)))
+  claim if fails { identical(self, old self) }
 
   at = @position_of(reader)
   if at == @current and @front_page.copy_if_unread(page, @newest_mark) is some(all) { return all }
@@ -155,6 +156,9 @@ pub fn ReadMarks.filter_unread(edit self, reader: Reader, page: [Story]) -> List
 }
 
 fn ReadMarks.filter_by_masks(edit self, at: Size, page: [Story]) -> List<Story> fails Problem {
+  claim fails == not page.all(it => (old self).has_story(it))
+  claim if fails { identical(self, old self) }
+
   start = window.likely_start(page, @catalog.newest) else return @filter_scattered(at, page)
   on_page = window.page_mask(page, start)
   if on_page == 0 { return @filter_scattered(at, page) }
@@ -185,6 +189,9 @@ fn ReadMarks.filter_by_masks(edit self, at: Size, page: [Story]) -> List<Story> 
 
 // Filters a page that isn't within a window, by looking up each of its stories.
 fn ReadMarks.filter_scattered(edit self, at: Size, page: [Story]) -> List<Story> fails Problem {
+  claim fails == not page.all(it => (old self).has_story(it))
+  claim if fails { identical(self, old self) }
+
   for story in page { _ = @number_of(story) }
   @touch(at)
   set = @readers[at]

@@ -21,8 +21,16 @@ pub inline fn likely_start(page: [Story], newest: u32) -> u32? {
 pub simd fn page_mask(page: [Story], start: u32) -> u64 {
   require page.size >= lanes
 
+  claim if result != 0 {
+    every i in 0..page.size { is_in_window(page[i], start) }
+  }
+
   var masks = [u64(0); lanes], offsets = [u64(0); lanes], at: Size = 0
   while at + lanes < page.size {
+    invariant if all_in_window(offsets) {
+      every i in 0..at { is_in_window(page[i], start) }
+    }
+
     add_row(edit masks, edit offsets, page, at, start)
     at += lanes
   }
@@ -45,6 +53,10 @@ inline fn add_row(
 ) {
   require at + lanes <= page.size
 
+  claim if all_in_window(offsets) {
+    all_in_window(old offsets) and every i in at..at + lanes { is_in_window(page[i], start) }
+  }
+
   for k in 0..lanes {
     // A story that's before the window wraps around to a huge offset.
     offset = u64.wrap(Int(page[at + k])) -% u64(start)
@@ -63,4 +75,10 @@ pub inline fn bit_of(story: u32, start: u32) -> u64 {
 pub inline fn after(cutoff: u32, start: u32) -> u64 {
   older = max(Int(cutoff) + 1 - Int(start), 0)
   if older < window_size { u64.max_value() <<% older } else { 0 }
+}
+
+spec fn is_in_window(story: Story, start: u32) -> Bool { start <= Int(story) < start + window_size }
+
+spec fn all_in_window(offsets: [u64; lanes]) -> Bool {
+  every k in 0..lanes { offsets[k] < window_size }
 }

@@ -70,6 +70,8 @@ pub inline fn Handle.is_wide(self) -> Bool { not @is_inline() and not @is_narrow
 // Returns none if the marks don't fit. They have their best chance with the largest member first
 // and the smallest last.
 pub inline fn Handle.pack(marks: Inline) -> Handle? {
+  tested claim if result is some(handle) { handle.is_inline() and handle.unpack() == marks }
+
   [a, b, c, d] = marks.members
   has_cutoff = marks.cutoff != 0
   if not has_cutoff and (a | b | c | d) < 1 << 16 and d < u32(three_tag << 12) {
@@ -176,10 +178,15 @@ pub proof fn place_comes_back(place: Place) {
   claim Handle.at(place).is_wide() and Handle.at(place).place() == place
 }
 
+// The same for a narrow table, with its size, base and cutoff.
 pub proof fn narrow_comes_back(set: Narrow) {
-  require set.position < narrow_positions, set.position % (1 << set.class) == 0
+  require set.position < narrow_positions, set.position & ((1 << set.class) - 1) == 0
   require set.size < 8 << set.class
   require set.base % base_step == 0, set.base / base_step < narrow_bases
 
   claim Handle.of_narrow(set).is_narrow() and Handle.of_narrow(set).narrow() == set
+
+  prove Handle.of_narrow(set).narrow().class == set.class
+  prove Handle.of_narrow(set).narrow().size == set.size by bits
+  prove Handle.of_narrow(set).narrow().position == set.position by bits
 }
