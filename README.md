@@ -40,30 +40,43 @@ That prints `2 unread: [3, 2]`. demo/main.stet is a longer example, which `stet 
 Readers and stories are numbered from 1. Store one as `Int(story)`, and bring it back as `Story(n)`. A call fails with a `Problem` if it's given a number that hasn't been issued. There can be 4,294,967,295 stories, counting retired ones.
 
 ## How it works
-- **A reader takes 16 bytes:** a set's eight-byte handle, a cutoff, and a note of how many retirements they've seen. Stories up to the cutoff are read, and later ones are unread. The set has the exceptions.
-- **A small set lives in its handle,** where its members share 60 bits. That's room for six stories numbered below 2^10, five below 2^12, four below 2^15, three below 2^20, two below 2^30, or any one.
-- **A larger set is a hash table** for 7, 13, 25, 49, … stories, in a slab that it shares with the other tables of that size. It's searched eight slots at a time. A set that shrinks moves back down, and its table goes to the next set that needs one. The slabs themselves never shrink.
-- **Retiring a story visits no reader.** Marking, counting and filtering first clear the retired stories out of that reader's set, which is why they all edit the `ReadMarks`. A retired story's number is remembered in four bytes.
+- **A reader takes eight bytes and two bits.** The bytes are a handle for their cutoff and their set. Stories up to the cutoff are read, and later ones are unread. The set has the exceptions.
+- **A small set lives in its handle.** That has room for four stories numbered below 2^16 (if the oldest is below 45,056), three below 2^20, two of which the older is below 2^28, or any one. A cutoff takes the place of one story, and leaves room for at most two.
+- **A larger set is a hash table** for 7, 14, 28, … stories, in a shared slab. It's searched eight slots at a time. A set that shrinks moves back down, and its table goes to the next set that needs one. The slabs themselves never shrink.
+- **A table is narrow if it can be,** with two bytes a slot. It can then have up to 224 stories, which have to be within about 50,000 numbers of each other and of the cutoff. Any other is wide, with four bytes a slot and a 32-byte header.
+- **Retiring a story visits no reader.** Marking, counting and filtering first clear the retired stories out of that reader's set, which is why they all edit the `ReadMarks`. Only the first of a run of calls for one reader has to look, apart from a count.
+- **A reader's two bits are in a directory** that's small enough to stay in the processor's cache. It says who has never marked anything, and which table to fetch along with a handle.
+- **A page is filtered with bit masks** if it's sorted and its stories are within 64 numbers. The newest page is remembered, so filtering it is usually a comparison and a copy.
 
-Apart from that clearing, marking or asking about one story takes constant time on average. So does a count, unless the reader has a cutoff. Then it scans their set, at about a nanosecond a story.
+The stories take a little over a byte each, four more once they're retired, and 64 kB to begin with. Apart from clearing out retired stories, counting, marking and asking about one story take constant time on average.
 
 ## Speed
-bench/main.stet has 5 million readers open 25 million stories, out of 20,000, in a random order. These times are from a virtual machine on which one cache miss takes about 300 ns.
+bench/news.stet runs two years of a busy news page, with 5 million readers and 30 million visits. Each visit counts, filters a page of 30 and opens up to three stories. These times are from a virtual machine on which a cache miss takes about 160 ns. Most of a visit goes on waiting for one, and the times vary by a fifth with the machine's load.
+
+| | A visit | Peak memory |
+|-|-:|-:|
+| 5 million readers | 200 ns | 68 MB |
+| The same, with story numbers from 500,000 | 230 ns | 82 MB |
+| 50,000 readers, whose marks stay in the cache | 90 ns | 2 MB |
+
+bench/main.stet times each call by itself, after 5 million readers have opened 25 million stories, out of 20,000, in a random order.
 
 | | tinysets | A `Set` for each reader |
 |-|-:|-:|
-| Memory | 240 MB | 1,150 MB |
-| Mark a story as read | 250 ns | 410 ns |
-| Filter a page of 30 | 490 ns | 1,000 ns |
-| Count | 80 ns | 27 ns |
-| Count, after 2,000 stories are retired | 280 ns | 260 ns |
-| Count, with a cutoff | 160 ns | |
+| Memory | 150 MB | 1,150 MB |
+| Mark a story as read | 130 ns | 180 ns |
+| Filter a page of 30 | 130 ns | 500 ns |
+| Count | 60 ns | 15 ns |
+| Count, after 2,000 stories are retired | 80 ns | 100 ns |
+| Count, with a cutoff | 120 ns | |
 
-To repeat them, run `stet build bench/main.stet -o tmp/bench`, and then `tmp/bench package` and `tmp/bench plain`.
+A count reads the whole of a narrow table, which takes about 70 ns for the largest.
+
+To repeat these, run `stet build bench/news.stet -o tmp/news`, and then `tmp/news`, `tmp/news old-site` and `tmp/news small`. For the second table, build bench/main.stet, and run it with `package` and with `plain`.
 
 ## What's proved and what's tested
 Proved, for calls that return:
 - Retiring, marking, counting, filtering and `is_unread` are refused exactly when the reader or a story is unknown, and a refused call changes nothing.
-- A handle gives back the table's place and size that were put in it.
+- A handle gives back the table's place that was put in it, and for a narrow table its size and cutoff too. That the pool only puts in ones that fit is only tested.
 
-Everything else is only tested, including all the rules in NOTES.md: that readers don't affect each other, that counts and pages are exact, and that a set only moves to a larger table when it doesn't fit without its retired stories. tests/model.tests checks those after random steps against a plain version, and test/millions.stet checks the counts and pages of two million readers. The handle, the table and the pool have tests of their own. Indexes and arithmetic that the compiler can't prove safe are checked at run time.
+Everything else is only tested, including all the rules in NOTES.md: that readers don't affect each other, that counts and pages are exact, and that a set only moves to a larger table when it doesn't fit without its retired stories. tests/model.tests checks those after random steps against a plain version. test/years.stet checks every answer in five years of a news page, and test/millions.stet checks the counts and pages of two million readers. Each module has tests of its own. Indexes and arithmetic that the compiler can't prove safe are checked at run time.

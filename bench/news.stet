@@ -1,4 +1,4 @@
-// Times two years of a busy news page, as TICKET.md describes them. The answers go to standard
+// Times two years of a busy news page, with 30 million visits. The answers go to standard
 // output, so that two builds can be compared, and the time and memory to standard error.
 
 import random
