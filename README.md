@@ -43,7 +43,7 @@ Readers and stories are numbered from 1. Store one as `Int(story)`, and bring it
 - **A reader takes eight bytes and two bits.** The bytes are a handle for their cutoff and their set. Stories up to the cutoff are read, and later ones are unread. The set has the exceptions.
 - **A small set lives in its handle.** That has room for four stories numbered below 2^16 (if the oldest is below 45,056), three below 2^20, two of which the older is below 2^28, or any one. A cutoff takes the place of one story, and leaves room for at most two.
 - **A larger set is a hash table** for 7, 14, 28, … stories, in a shared slab. It's searched eight slots at a time. A set that shrinks moves back down, and its table goes to the next set that needs one. The slabs themselves never shrink.
-- **A table is narrow if it can be,** with two bytes a slot. It can then have up to 224 stories, which have to be within about 50,000 numbers of each other and of the cutoff. Any other is wide, with four bytes a slot and a 32-byte header.
+- **A table is narrow if it can be,** with two bytes a slot. It can then have up to 224 stories, which have to be numbered below 2^26, and within about 50,000 of each other and of the cutoff. Any other is wide, with four bytes a slot and a 32-byte header.
 - **Retiring a story visits no reader.** Marking, counting and filtering first clear the retired stories out of that reader's set, which is why they all edit the `ReadMarks`. Only the first of a run of calls for one reader has to look, apart from a count.
 - **A reader's two bits are in a directory** that's small enough to stay in the processor's cache. It says who has never marked anything, and which table to fetch along with a handle.
 - **A page is filtered with bit masks** if it's sorted and its stories are within 64 numbers. The newest page is remembered, so filtering it is usually a comparison and a copy.
