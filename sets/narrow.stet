@@ -13,16 +13,22 @@ const bucket_bytes = 16
 // 4, plus the power of 2 that says how many lines it has.
 pub type Extent = Int where 0 <= it < narrow_positions
 
+// How many buckets a slab may have. A handle can't hold a later position.
+pub type Limit = Int where 0 <= it <= narrow_positions
+
 // `free` has the positions of the tables that no set is using, by class.
 pub type NarrowSlab {
   buckets: List<Bucket<u16>>,
+  limit: Limit,
   pub readonly free: [List<u32>; max_narrow_class + 1],
 }
 
 // What a scan found. `marked_unread` counts the members that are no newer than the cutoff.
 pub data Scan { has_retired: Bool, marked_unread: Size, newest: u32 }
 
-pub fn NarrowSlab.new() -> NarrowSlab { NarrowSlab { buckets: [], free: [[], [], [], [], [], []] } }
+pub fn NarrowSlab.new(limit: Limit = narrow_positions) -> NarrowSlab {
+  NarrowSlab { buckets: [], limit, free: [[], [], [], [], [], []] }
+}
 
 pub fn NarrowSlab.bytes(self) -> Size { @buckets.size * bucket_bytes }
 
@@ -66,7 +72,7 @@ inline fn base_for(cutoff: u32, members: [u32]) -> u32? {
 // A table starts at a multiple of its length, so that it takes as few cache lines as it can.
 inline fn NarrowSlab.allocate(edit self, class: NarrowClass) -> Size? {
   if @free[class].pop() is some(position) { return position }
-  if @buckets.size + (2 << class) > narrow_positions { return none }
+  if @buckets.size + (2 << class) > @limit { return none }
 
   // The gap before it makes smaller tables.
   for smaller in 0..class {

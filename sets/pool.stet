@@ -8,8 +8,8 @@
 import ../catalog { Catalog }
 import ../window
 import ./bucket { vacant }
-import ./handle { Handle, Inline, Members, max_inline }
-import ./narrow { Extent, NarrowSlab }
+import ./handle { Handle, Inline, Members, max_inline, narrow_positions }
+import ./narrow { Extent, Limit, NarrowSlab }
 import ./table
 import ./wide { WideSlab }
 
@@ -23,7 +23,10 @@ pub data Summary {
   newest_mark: u32,
 }
 
-pub fn Pool.new() -> Pool { Pool { narrow: NarrowSlab.new(), wide: WideSlab.new() } }
+// Tests lower the limit, to fill the narrow slab with less than 512 MB.
+pub fn Pool.new(narrow_limit: Limit = narrow_positions) -> Pool {
+  Pool { narrow: NarrowSlab.new(narrow_limit), wide: WideSlab.new() }
+}
 
 pub fn Pool.slab_bytes(self) -> Size { @narrow.bytes() + @wide.bytes() }
 

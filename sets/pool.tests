@@ -100,6 +100,29 @@ test "a set keeps its members and cutoff as it goes from narrow to wide and back
   expect pool.cutoff(set) == 100_000 and pool.is_shared_out_among([set])
 }
 
+fn Pool.set_of(edit self, first: Int, last: Int) -> Handle {
+  var set = Handle.empty()
+  for member in first..=last { @add(edit set, u32(member)) }
+  set
+}
+
+test "once the narrow slab is full, sets take wide tables until a narrow one is free" {
+  var pool = Pool.new(narrow_limit: 4), sets = List<Handle>()
+  for at in 0..5 { sets.push(pool.set_of(at + 1, at + 7)) }
+  expect sets.map(set => set.is_narrow()) == [true, true, true, false, false]
+
+  // This outgrows its table, which the next set takes.
+  pool.add(edit sets[0], 100)
+  pool.remove(edit sets[0], 100)
+  sets.push(pool.set_of(6, 12))
+  expect sets.map(set => set.is_narrow()) == [false, true, true, false, false, true]
+
+  expect pool.narrow.bytes() <= 4 * 16 and pool.is_shared_out_among(sets)
+  for at, set in sets {
+    expect pool.sorted_members(set) == List.filled_by(7, k => u32(at + 1 + k))
+  }
+}
+
 test "a table that one set gives up is the next one's" {
   var pool = Pool.new()
   (stride, bytes) = each((1, 16 * 16), (100_000, (2 + 3 + 5 + 9) * 32))
@@ -113,7 +136,7 @@ test "a table that one set gives up is the next one's" {
 }
 
 test "sets that share a pool agree with separate Sets" (seed: u64) {
-  var rng = random.new(seed), pool = Pool.new()
+  var rng = random.new(seed), pool = Pool.new(narrow_limit: each(narrow_positions, 12))
   var sets = List.filled(3, Handle.empty()), models = List.filled(3, Set<u32>())
   var cutoffs = List.filled(3, u32(0))
 
