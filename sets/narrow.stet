@@ -8,6 +8,7 @@ import ./handle { Narrow, NarrowClass, base_step, max_narrow_class, narrow_bases
 import ./table
 
 const bucket_bytes = 16
+const last_base = (narrow_bases - 1) * base_step
 
 // Enough about a table to prefetch it: the position of its first cache line, which is a multiple of
 // 4, plus the power of 2 that says how many lines it has.
@@ -65,14 +66,14 @@ inline fn base_for(cutoff: u32, members: [u32]) -> u32? {
 
   if newest <= u16.max_value() { return 0 }
 
-  base = (oldest - 1).round_down(base_step)
-  if newest - base <= u16.max_value() and base / base_step < narrow_bases { base } else { none }
+  base = min((oldest - 1).round_down(base_step), last_base)
+  if newest - base <= u16.max_value() { base } else { none }
 }
 
 // A table starts at a multiple of its length, so that it takes as few cache lines as it can.
 inline fn NarrowSlab.allocate(edit self, class: NarrowClass) -> Size? {
   if @free[class].pop() is some(position) { return position }
-  if @buckets.size + (2 << class) > @limit { return none }
+  if @buckets.size + (2 << class) > @limit { return @split_larger(class) }
 
   // The gap before it makes smaller tables.
   for smaller in 0..class {
@@ -80,6 +81,16 @@ inline fn NarrowSlab.allocate(edit self, class: NarrowClass) -> Size? {
   }
 
   @extend(class)
+}
+
+// Takes half of a free table of the next class, such as the one that a shrinking set has just given
+// up. A wide table would take more memory than that did, though no more than any larger one.
+fn NarrowSlab.split_larger(edit self, class: NarrowClass) -> Size? {
+  if class == max_narrow_class { return none }
+
+  position = try @free[class + 1].pop()
+  @free[class].push(position + (u32(1) << class))
+  position
 }
 
 inline fn NarrowSlab.extend(edit self, class: NarrowClass) -> Size {

@@ -10,7 +10,8 @@ test "a table is made only if a slot can reach every member and the cutoff" {
   expect slab.store(0, [16_385, 81_919])?.base == 16_384 and slab.store(0, [16_384, 65_536]) is none
   expect slab.store(70_000, [80_000])?.cutoff() == 70_000
   expect slab.store(1, [80_000]) is none and slab.store(80_000, [1]) is none
-  expect slab.store(0, [1 << 26]) is not none and slab.store(0, [(1 << 26) + 1]) is none
+  expect slab.store(0, [last_base + 65_535])?.base == (1 << 26) - 16_384
+  expect slab.store(0, [last_base + 65_536]) is none
   expect slab.store(0, List.filled_by(224, at => u32(at + 1))) is not none
   expect slab.store(0, List.filled_by(225, at => u32(at + 1))) is none
 }

@@ -123,6 +123,24 @@ test "once the narrow slab is full, sets take wide tables until a narrow one is 
   }
 }
 
+test "a set that shrinks doesn't take a wide table because the narrow slab is full" {
+  var pool = Pool.new(narrow_limit: 5), sets = [pool.set_of(1, 14)].map(set => set)
+  for _ in 0..3 { sets.push(pool.set_of(1, 5)) }
+  expect sets.map(set => set.is_narrow()) == [true, true, true, false]
+
+  pool.mark_through(edit sets[0], 9)
+  expect sets[0].is_narrow() and pool.sorted_members(sets[0]) == [10, 11, 12, 13, 14]
+  expect pool.is_shared_out_among(sets)
+}
+
+test "a set that shrinks doesn't take a wide table because it's past the last base" {
+  var pool = Pool.new()
+  var set = pool.set_of(1 << 26, (1 << 26) + 4)
+  expect set.is_narrow()
+  pool.remove(edit set, 1 << 26)
+  expect set.is_narrow() and pool.size(set) == 4
+}
+
 test "a table that one set gives up is the next one's" {
   var pool = Pool.new()
   (stride, bytes) = each((1, 16 * 16), (100_000, (2 + 3 + 5 + 9) * 32))
