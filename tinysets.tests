@@ -1,4 +1,5 @@
 import ./sets/handle { Inline }
+import ./sets/narrow { Limit }
 
 const ann = Reader(1)
 const bo = Reader(2)
@@ -16,6 +17,13 @@ fn ReadMarks.unread_numbers(self, reader: Reader) -> List<Int> {
 }
 
 fn ReadMarks.set_of(self, reader: Reader) -> Handle { @readers[Int(reader) - 1] }
+
+// These two are for tests/model.tests, which otherwise only makes the public calls.
+pub fn with_narrow_limit(limit: Limit) -> ReadMarks {
+  ReadMarks { ..ReadMarks.new(), pool: Pool.new(limit) }
+}
+
+pub fn has_wide_table(marks: ReadMarks, reader: Reader) -> Bool { marks.set_of(reader).is_wide() }
 
 test "readers and stories are numbered from 1" {
   var marks = ReadMarks.new()

@@ -38,7 +38,7 @@ fn covers(stretches: [(Int, Int)], buckets: Size) -> Bool {
 }
 
 // The rule that README.md gives for what fits in a handle.
-fn fits_in_handle(cutoff: u32, members: [u32]) -> Bool {
+pub fn fits_in_handle(cutoff: u32, members: [u32]) -> Bool {
   var numbers = members.sorted().reversed()
   if cutoff != 0 { numbers.insert(0, cutoff) }
   match numbers.size {

@@ -1,7 +1,9 @@
 // Compares the package, through its public calls, with a plain version that's written from SPEC.md.
 
 import random
-import tinysets { ReadMarks, Reader, Story }
+import ../sets/handle { narrow_positions }
+import ../sets/pool { fits_in_handle }
+import ../tinysets { ReadMarks, Reader, Story, has_wide_table, with_narrow_limit }
 
 // Each reader has a Set of their unread stories, and there are no cutoffs.
 type PlainMarks { unread: List<Set<Int>> }
@@ -12,6 +14,25 @@ fn PlainMarks.publish(edit self, story: Int) {
 
 fn PlainMarks.retire(edit self, story: Int) {
   for edit stories in @unread { _ = stories.swap_remove(story) }
+}
+
+// How a set is stored. The sizes and limits here are the ones that README.md gives.
+data Storage { size: Size, capacity: Size, is_wide: Bool }
+
+fn Storage.bytes(self) -> Size {
+  slots = if @capacity <= 224 { @capacity / 7 * 8 } else { @capacity / 3 * 4 }
+  if @is_wide { 32 + 4 * slots } else { 2 * slots }
+}
+
+fn Storage.has_room_for(self, cutoff: Int, stories: [Int]) -> Bool {
+  if @capacity == 0 {
+    return fits_in_handle(u32(cutoff), stories.map(story => u32(story)))
+  }
+
+  var numbers = copy stories
+  if cutoff != 0 { numbers.push(cutoff) }
+  spread = (numbers.max() else 0) - (numbers.min() else 0)
+  stories.size <= @capacity and (@is_wide or spread < 49_152)
 }
 
 type Action =
@@ -38,11 +59,15 @@ type Trial {
   cutoffs: [Int; reader_count] = [0; reader_count],
 }
 
-const reader_count = 3
+// The readers who take steps. Some share a word of the directory, some a group, and some have the
+// same place in different words or groups. The others never do anything.
+const reader_count = 5
+const readers: [Int; reader_count] = [1, 2, 65, 129, 256]
+const last_reader = 257
 
-fn Trial.new() -> Trial {
-  var marks = ReadMarks.new()
-  for _ in 0..reader_count { _ = marks.add_reader() }
+fn Trial.new(narrow_limit: Size = narrow_positions) -> Trial {
+  var marks = with_narrow_limit(narrow_limit)
+  for _ in 1..=last_reader { _ = marks.add_reader() }
   Trial { marks, plain: PlainMarks { unread: List.filled(reader_count, Set<Int>()) } }
 }
 
@@ -59,7 +84,7 @@ fn Trial.publish(edit self) {
 }
 
 fn Trial.act(edit self, action: Action, who: Size, story: Int) {
-  reader = Reader(who + 1)
+  reader = Reader(readers[who])
   match action {
     :publish => @publish()
     :retire => {
@@ -96,46 +121,59 @@ fn Trial.act(edit self, action: Action, who: Size, story: Int) {
 
 fn Trial.expect_page(edit self, who: Size, numbers: [Int]) {
   page = numbers.map(number => Story(number))
-  expect @marks.filter_unread(Reader(who + 1), page)
+  expect @marks.filter_unread(Reader(readers[who]), page)
     == page.filter(story => @plain.unread[who].has(Int(story)))
 }
 
 // Takes a step, and checks what it did to every reader. These checks don't touch the sets, so
 // retirements can pile up between one reader's visits.
 fn Trial.step(edit self, action: Action, who: Size, story: Int) {
-  before = List.filled_by(reader_count, at => @marks.set_usage(Reader(at + 1)))
+  before = List.filled_by(reader_count, at => @storage(at))
   @act(action, who, story)
 
+  is_touched = action is not :publish | :retire
   for at in 0..reader_count {
-    expect @marks.is_unread(Reader(at + 1), Story(story)) == @plain.unread[at].has(story)
-    usage = @marks.set_usage(Reader(at + 1))
-    if at != who or action is :publish | :retire {
-      expect usage == before[at]
-    } else if usage.table_capacity > before[at].table_capacity {
-      expect usage.size > before[at].table_capacity
-    }
+    expect @marks.is_unread(Reader(readers[at]), Story(story)) == @plain.unread[at].has(story)
+    if at != who or not is_touched { expect @storage(at) == before[at] }
   }
 
   // A set that was touched has no retired stories, so it has just what a cutoff leaves over.
-  if action is not :publish | :retire {
-    expect @marks.set_usage(Reader(who + 1)).size == @exceptions_needed(who)
+  if is_touched {
+    (now, needed) = (@storage(who), @exceptions_needed(who))
+    expect now.size == needed.size
+    if now.capacity > before[who].capacity { expect now.size > before[who].capacity }
+    if now.bytes() > before[who].bytes() {
+      expect not before[who].has_room_for(@cutoffs[who], needed)
+    }
   }
 }
 
-fn Trial.exceptions_needed(self, who: Size) -> Size {
-  var count = 0
-  for story in @stories {
-    if @retired.has(story) { continue }
-    count += Int(@plain.unread[who].has(story) == (story <= @cutoffs[who]))
+fn Trial.storage(self, who: Size) -> Storage {
+  reader = Reader(readers[who])
+  usage = @marks.set_usage(reader)
+  Storage {
+    size: usage.size,
+    capacity: usage.table_capacity,
+    is_wide: has_wide_table(@marks, reader),
   }
+}
 
-  count
+fn Trial.exceptions_needed(self, who: Size) -> List<Int> {
+  @stories.filter(story => {
+    not @retired.has(story) and @plain.unread[who].has(story) == (story <= @cutoffs[who])
+  })
 }
 
 fn Trial.expect_agreement(edit self) {
   for who in 0..reader_count {
     @act(:count, who, @newest)
     @expect_page(who, @stories)
+  }
+
+  for idle in 1..=last_reader {
+    if not readers.has(idle) {
+      expect @marks.unread_count(Reader(idle)) == @stories.size - @retired.size
+    }
   }
 }
 
@@ -148,24 +186,41 @@ test "any few steps give the plain version's answers" (steps: List<(Action, Who,
   trial.expect_agreement()
 }
 
-// Short runs never fill a table. These are long, and each has its own mix of actions.
+// Short runs never fill a table. This is long, and has its own mix of actions.
+fn Trial.run_long(edit self, edit rng: random.Rng) {
+  weights = [3.0, 4.0, 30.0, 20.0, 0.3, 0.5, 2.0, 2.0, 9.0].map(most => most * rng.float())
+  for _ in 0..200 * reader_count {
+    action = Action.all[rng.weighted(weights) else panic("the weights aren't all zero")]
+    @step(action, rng.below(reader_count), @stories[rng.below(@stories.size)])
+  }
+
+  @expect_agreement()
+}
+
 test "long runs give the plain version's answers" (seed: u64) {
   set_time_limit(120s)
   var rng = random.new(seed)
+  var trial =
+    Trial.new(narrow_limit: if rng.chance(0.3) { rng.below(40) } else { narrow_positions })
 
   // The story numbers cross the points at which fewer of them fit in a handle, and may be too far
   // apart for a narrow table.
-  var trial = Trial.new()
   for gaps in [[0, 1000, 45_020, 65_500], [0, 0, 0, 66_000]] {
     trial.skip(gaps[rng.below(4)])
     for _ in 0..1 + rng.below(60) { trial.publish() }
   }
 
-  weights = [3.0, 4.0, 30.0, 20.0, 0.3, 0.5, 2.0, 2.0, 9.0].map(most => most * rng.float())
-  for _ in 0..600 {
-    action = Action.all[rng.weighted(weights) else panic("the weights aren't all zero")]
-    trial.step(action, rng.below(reader_count), trial.stories[rng.below(trial.stories.size)])
-  }
+  trial.run_long(edit rng)
+}
 
-  trial.expect_agreement()
+// Publishing a million stories is slow, so these runs share a start.
+test "long runs give the plain version's answers as story numbers pass 2^20" {
+  set_time_limit(120s)
+  var start = Trial.new(), rng = random.new(1)
+  start.skip((1 << 20) - 4)
+  for stories in [2, 3, 4, 5, 6, 8, 12, 20, 40, 80] {
+    var trial = copy start
+    for _ in 0..stories { trial.publish() }
+    trial.run_long(edit rng)
+  }
 }
