@@ -70,23 +70,64 @@ pub inline fn Handle.is_wide(self) -> Bool { not @is_inline() and not @is_narrow
 // Returns none if the marks don't fit. They have their best chance with the largest member first
 // and the smallest last.
 pub inline fn Handle.pack(marks: Inline) -> Handle? {
-  tested claim if result is some(handle) { handle.is_inline() and handle.unpack() == marks }
+  claim (result is not none) == marks.fits()
+  claim if result is some(handle) { handle.is_inline() and handle.unpack() == marks }
 
   [a, b, c, d] = marks.members
   has_cutoff = marks.cutoff != 0
   if not has_cutoff and (a | b | c | d) < 1 << 16 and d < u32(three_tag << 12) {
-    return Handle { bits: u64(a) | (u64(b) << 16) | (u64(c) << 32) | (u64(d) << 48) }
+    return Handle.of_four(marks.members)
   }
 
   [first, second, third, rest] = if has_cutoff { [marks.cutoff, a, b, c | d] } else { [a, b, c, d] }
   if rest != vacant { return none }
 
-  if (first | second | third) < 1 << 20 {
-    fields = (u64(first) << 40) | (u64(second) << 20) | u64(third)
-    return Handle.tagged(three_tag + u64(has_cutoff), fields)
-  }
+  if (first | second | third) < 1 << 20 { return Handle.of_three(has_cutoff, first, second, third) }
 
   if third != vacant or second >= 1 << 28 { return none }
+  Handle.of_two(has_cutoff, first, second)
+}
+
+// Whether one of the forms above has room for the members, in the order that they're in.
+pub spec fn Inline.fits(self) -> Bool {
+  [a, b, c, d] = @members
+  if @cutoff == 0 {
+    (a < 1 << 16 and b < 1 << 16 and c < 1 << 16 and d < 45_056)
+      or (a < 1 << 20 and b < 1 << 20 and c < 1 << 20 and d == 0)
+      or (b < 1 << 28 and c == 0 and d == 0)
+  } else {
+    (@cutoff < 1 << 20 and a < 1 << 20 and b < 1 << 20 and c == 0 and d == 0)
+      or (a < 1 << 28 and b == 0 and c == 0 and d == 0)
+  }
+}
+
+inline fn Handle.of_four(members: Members) -> Handle {
+  proved require members[0] < 1 << 16,
+    members[1] < 1 << 16,
+    members[2] < 1 << 16,
+    members[3] < 45_056
+  claim result.is_short()
+  claim result.field(0, 16) == members[0], result.field(16, 16) == members[1]
+  claim result.field(32, 16) == members[2], result.field(48, 16) == members[3]
+
+  [a, b, c, d] = members
+  Handle { bits: u64(a) | (u64(b) << 16) | (u64(c) << 32) | (u64(d) << 48) }
+}
+
+inline fn Handle.of_three(has_cutoff: Bool, first: u32, second: u32, third: u32) -> Handle {
+  proved require first < 1 << 20, second < 1 << 20, third < 1 << 20
+  claim result.bits >> tag_shift == three_tag + u64(has_cutoff)
+  claim result.field(40, 20) == first, result.field(20, 20) == second, result.field(0, 20) == third
+
+  fields = (u64(first) << 40) | (u64(second) << 20) | u64(third)
+  Handle.tagged(three_tag + u64(has_cutoff), fields)
+}
+
+inline fn Handle.of_two(has_cutoff: Bool, first: u32, second: u32) -> Handle {
+  proved require second < 1 << 28
+  claim result.bits >> tag_shift == two_tag + u64(has_cutoff)
+  claim result.field(28, 32) == first, result.field(0, 28) == second
+
   Handle.tagged(two_tag + u64(has_cutoff), (u64(first) << 28) | u64(second))
 }
 
@@ -117,6 +158,14 @@ pub inline fn Handle.short_size(self) -> Size { (@bits.bit_width() + 15) / 16 }
 
 // Puts a member in front of the others, if the handle is short and can stay so.
 pub inline fn Handle.short_with(self, member: u32) -> Handle? {
+  claim if result is some(longer) {
+    [a, b, c, d] = @short_members()
+    @is_short()
+      and d == vacant
+      and longer.is_short()
+      and longer.short_members() == [member, a, b, c]
+  }
+
   if @bits >= three_tag << (tag_shift - 16) or member >= 1 << 16 { return none }
   Handle { bits: (@bits << 16) | u64(member) }
 }
