@@ -1,6 +1,8 @@
 // Which stories have been published, and which of those have been retired. They're numbered from 1,
 // in the order of publication, and a number is never used again.
 
+part proofs/catalog
+
 const word_bits = 64
 const block_words = 64
 
@@ -25,8 +27,38 @@ pub type Catalog {
   before_block: List<u32>,
   before_word: List<u16>,
 }
+  claim @flags.size == @newest + span
+  claim @words.size == @newest / word_bits + 1, @before_word.size == @words.size
+  claim @before_block.size == @newest / word_bits / block_words + 1
+  // The flags, the list, the bits and the running counts all agree.
+  claim every story in 0..@flags.size {
+    @flags[story] == 0
+      or (@flags[story] == 1 and 1 <= story <= @newest and @retired.has(u32(story)))
+  }
+  claim every story in @retired { 1 <= story <= @newest and @flags[story] == 1 }
+  claim @retired.size == flagged_before(@flags, @newest + 1)
+  claim bits_agree(@words, @flags)
+  claim every block in 0..@before_block.size {
+    @before_block[block] == flagged_before(@flags, block * block_words * word_bits)
+  }
+  claim every word in 0..@words.size {
+    @before_block[word / block_words] + @before_word[word]
+      == flagged_before(@flags, word * word_bits)
+  }
+
+// Whether a story has been published and not retired.
+pub spec fn Catalog.is_live(self, story: Int) -> Bool {
+  1 <= story <= @newest and @flags[story] == 0
+}
+
+// Counts the live stories that are newer than `cutoff`, and no newer than `last`.
+pub spec fn Catalog.live_between(self, cutoff: Int, last: Int) -> Int {
+  range_list(cutoff + 1, last + 1).count(story => @is_live(story))
+}
 
 pub fn Catalog.new() -> Catalog {
+  claim result.newest == 0
+
   Catalog {
     newest: 0,
     retired: [],
@@ -39,12 +71,27 @@ pub fn Catalog.new() -> Catalog {
 
 // Returns the new story's number, or none if every number has been used.
 pub fn Catalog.publish(edit self) -> u32? {
+  claim (result is none) == (old @newest == u32.max_value())
+  claim if result is some(story) {
+    story == @newest
+      and @newest == old @newest + 1
+      and @retired == old @retired
+      and every other: Int {
+        @is_live(other) == ((old self).is_live(other) or other == story)
+      }
+  } else {
+    identical(self, old self)
+  }
+
   @newest = try @newest.checked_add(1)
+  proof flagged_after_push(@flags)
   @flags.push(0)
+  prove flagged_before(@flags, @newest + 1) == flagged_before(@flags, @newest)
   if @newest % word_bits == 0 {
     if @words.size % block_words == 0 { @before_block.push(u32(@retired.size)) }
     @before_word.push(u16(@retired.size - @before_block[@words.size / block_words]))
     @words.push(0)
+    proof zero_has_no_bits()
   }
 
   @newest
@@ -54,9 +101,17 @@ pub fn Catalog.publish(edit self) -> u32? {
 pub fn Catalog.retire(edit self, story: u32) {
   require @has(story)
 
+  claim @newest == old @newest
+  claim @retired == if (old self).is_live(story) { old @retired + [story] } else { old @retired }
+  claim every other: Int {
+    @is_live(other) == ((old self).is_live(other) and other != story)
+  }
+
   if @is_retired(story) { return }
   word = Int(story) / word_bits
   block = word / block_words
+  proof flagged_after_retiring(@flags, story)
+  proof bits_after_retiring(@words, @flags, story)
   @retired.push(story)
   @flags[story] = 1
   @words[word] |= u64(1) << (story % word_bits)
@@ -77,19 +132,33 @@ pub inline fn Catalog.retired_flags(self, start: u32) -> [u8] { @flags[start..In
 
 // Returns a bit for each of 64 stories that have been published, which is set if it's retired.
 pub inline fn Catalog.retired_from(self, start: u32) -> u64 {
+  proved require 1 <= start, start + word_bits - 1 <= @newest
+  claim every bit in 0..word_bits { has_bit(result, bit) == not @is_live(start + bit) }
+
   shift = start % word_bits
   low = @words[start / word_bits]
   high = @words[(Int(start) + word_bits - 1) / word_bits]
+
+  proof joined_bits(low, high, shift)
 
   // If the stories are all in one word, both halves are that word.
   (low >> shift) | (high <<% ((word_bits - shift) % word_bits))
 }
 
-pub inline fn Catalog.live_count(self) -> Size { Int(@newest) - @retired.size }
+pub inline fn Catalog.live_count(self) -> Size {
+  claim result == @live_between(0, @newest) by { live_is_unflagged(self, 0, @newest) }
+
+  Int(@newest) - @retired.size
+}
 
 // Counts the stories that are newer than the cutoff and aren't retired.
 pub inline fn Catalog.live_after(self, cutoff: u32) -> Size {
   require cutoff <= @newest
+
+  claim result == @live_between(cutoff, @newest) by {
+    live_is_unflagged(self, cutoff, @newest)
+    ones_are_flagged(@words, @flags, cutoff)
+  }
 
   word = Int(cutoff) / word_bits
   retired_through = Int(@before_block[word / block_words])

@@ -1,0 +1,97 @@
+// Why the catalog's bits and running counts agree with its flags.
+
+part of catalog
+
+spec fn is_flagged(flags: [u8], story: Int) -> Bool {
+  0 <= story < flags.size and flags[story] != 0
+}
+
+spec fn flagged_before(flags: [u8], end: Int) -> Int {
+  if end <= 0 {
+    0
+  } else {
+    flagged_before(flags, end - 1) + Int(is_flagged(flags, end - 1))
+  }
+}
+
+spec fn bits_agree(words: [u64], flags: [u8]) -> Bool {
+  every story in 0..words.size * word_bits {
+    has_bit(words[story / word_bits], story % word_bits) == is_flagged(flags, story)
+  }
+}
+
+proof fn flagged_after_push(flags: [u8]) {
+  claim every end in 0..flags.size {
+    flagged_before(flags + [0], end) == flagged_before(flags, end)
+  }
+}
+
+proof fn flagged_after_retiring(flags: [u8], story: Int) {
+  require 0 <= story < flags.size, flags[story] == 0
+
+  claim every end in 0..flags.size {
+    flagged_before(flags.with_item_at(story, 1), end)
+      == flagged_before(flags, end) + Int(story < end)
+  }
+}
+
+proof fn bits_after_retiring(words: [u64], flags: [u8], story: u32) {
+  require bits_agree(words, flags), story < flags.size, story / word_bits < words.size
+
+  spec word = story / word_bits
+  claim bits_agree(
+    words.with_item_at(word, words[word] | (u64(1) <<% (story % word_bits))),
+    flags.with_item_at(story, 1),
+  )
+
+  set_bit_if(words[word], story % word_bits, true)
+}
+
+proof fn joined_bits(low: u64, high: u64, shift: u32) {
+  require shift < word_bits, shift != 0 or high == low
+
+  claim every bit in 0..64 {
+    has_bit((low >> shift) | (high <<% ((word_bits - shift) % word_bits)), bit)
+      == if shift + bit < word_bits {
+        has_bit(low, shift + bit)
+      } else {
+        has_bit(high, shift + bit - word_bits)
+      }
+  }
+}
+
+spec fn ones_through(word: u64, bit: Int) -> Int {
+  if 0 <= bit < word_bits { (word <<% (word_bits - 1 - bit)).count_ones() } else { 0 }
+}
+
+proof fn ones_through_next(word: u64, bit: Int) {
+  require 0 <= bit < word_bits
+
+  claim ones_through(word, bit) == ones_through(word, bit - 1) + Int(has_bit(word, bit)) by {
+    cases bit
+  }
+}
+
+proof fn ones_are_flagged(words: [u64], flags: [u8], story: Int) {
+  require bits_agree(words, flags), 0 <= story < words.size * word_bits
+  decreases story
+
+  claim ones_through(words[story / word_bits], story % word_bits)
+    == flagged_before(flags, story + 1) - flagged_before(flags, story / word_bits * word_bits)
+
+  ones_through_next(words[story / word_bits], story % word_bits)
+  if story % word_bits > 0 { ones_are_flagged(words, flags, story - 1) }
+}
+
+proof fn live_is_unflagged(catalog: Catalog, cutoff: Int, last: Int) {
+  require 0 <= cutoff <= last <= catalog.newest
+  decreases last
+
+  claim catalog.live_between(cutoff, last)
+    == last
+      - cutoff
+      - flagged_before(catalog.flags, last + 1)
+      + flagged_before(catalog.flags, cutoff + 1)
+
+  if cutoff < last { live_is_unflagged(catalog, cutoff, last - 1) }
+}
