@@ -18,6 +18,18 @@ type Group {
 }
 
 pub type Directory { groups: List<Group> }
+  // No mark is forgotten.
+  claim every method {
+    every reader: Size {
+      if (old self).is_noted(reader) { @is_noted(reader) }
+    }
+  }
+
+// Whether a mark of this reader's has been noted.
+pub spec fn Directory.is_noted(self, at: Int) -> Bool {
+  0 <= at < @groups.size * group_size
+    and has_bit(@groups[at / group_size].marked[at % group_size / 64], at % 64)
+}
 
 pub fn Directory.new() -> Directory { Directory { groups: [] } }
 
@@ -28,10 +40,14 @@ pub inline fn Directory.add_reader(edit self, at: Size) {
 
 // Whether the reader has never marked anything, so that their handle is empty.
 pub inline fn Directory.is_blank(self, at: Size) -> Bool {
+  claim result == not @is_noted(at)
+
   ((@groups[at / group_size].marked[at % group_size / 64] >> (at % 64)) & 1) == 0
 }
 
 pub inline fn Directory.note_mark(edit self, at: Size) {
+  claim @is_noted(at)
+
   @groups[at / group_size].marked[at % group_size / 64] |= u64(1) << (at % 64)
 }
 

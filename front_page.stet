@@ -6,7 +6,7 @@ import ./window { lanes, window_size }
 
 // The newest page so far whose stories were all published, and none retired. `oldest` is its oldest
 // story, or 0 if there's no such page.
-pub type FrontPage { pub readonly stories: List<Story>, oldest: u32 }
+pub type FrontPage { pub readonly stories: List<Story>, pub readonly oldest: u32 }
 
 pub fn FrontPage.new() -> FrontPage { FrontPage { stories: [], oldest: 0 } }
 
@@ -32,12 +32,15 @@ simd fn copy_if_same(page: [Story], other: [Story]) -> List<Story>? {
     page.size == other.size and same_until(page, other, page.size)
   }
 
+  claim if result is some(stories) { stories == page }
+
   if page.size != other.size or page.size < lanes or page[0] != other[0] { return none }
 
   var copied = List<Story>(), differences = [0; lanes], at: Size = 0
   copied.reserve_exact(page.size)
   while at + lanes < page.size {
     invariant if all_zero(differences) { same_until(page, other, at) }
+    invariant at <= page.size and copied == page[..at]
 
     copied.extend(compared_row(edit differences, page, other, at))
     at += lanes
@@ -65,6 +68,7 @@ inline fn compared_row(
 ) -> [Story; lanes] {
   require at + lanes <= page.size, other.size == page.size
 
+  claim result[..] == page[at..at + lanes]
   claim if all_zero(differences) {
     all_zero(old differences) and every i in at..at + lanes { page[i] == other[i] }
   }

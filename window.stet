@@ -22,13 +22,15 @@ pub simd fn page_mask(page: [Story], start: u32) -> u64 {
   require page.size >= lanes
 
   claim if result != 0 {
-    every i in 0..page.size { is_in_window(page[i], start) }
+    every i in 0..page.size {
+      is_in_window(page[i], start) and has_bit(result, Int(page[i]) - start)
+    }
   }
 
   var masks = [u64(0); lanes], offsets = [u64(0); lanes], at: Size = 0
   while at + lanes < page.size {
     invariant if all_in_window(offsets) {
-      every i in 0..at { is_in_window(page[i], start) }
+      every i in 0..at { is_in_masks(page[i], start, masks) }
     }
 
     add_row(edit masks, edit offsets, page, at, start)
@@ -41,6 +43,11 @@ pub simd fn page_mask(page: [Story], start: u32) -> u64 {
   var mask: u64 = 0, all_offsets: u64 = 0
   for k in 0..lanes { mask |= masks[k] }
   for k in 0..lanes { all_offsets |= offsets[k] }
+  prove if all_offsets < window_size { all_in_window(offsets) }
+  prove every bit in 0..window_size {
+    every k in 0..lanes { not has_bit(masks[k], bit) or has_bit(mask, bit) }
+  }
+
   if all_offsets < window_size { mask } else { 0 }
 }
 
@@ -54,7 +61,11 @@ inline fn add_row(
   require at + lanes <= page.size
 
   claim if all_in_window(offsets) {
-    all_in_window(old offsets) and every i in at..at + lanes { is_in_window(page[i], start) }
+    all_in_window(old offsets) and every i in at..at + lanes { is_in_masks(page[i], start, masks) }
+  }
+
+  claim every story in page {
+    if is_in_masks(story, start, old masks) { is_in_masks(story, start, masks) }
   }
 
   for k in 0..lanes {
@@ -67,17 +78,27 @@ inline fn add_row(
 
 // Returns a story's bit, or 0 if it's outside the window.
 pub inline fn bit_of(story: u32, start: u32) -> u64 {
+  claim if start + window_size <= 1 << 32 {
+    every bit in 0..window_size { has_bit(result, bit) == (story == start + bit) }
+  }
+
   offset = story -% start
   u64(offset < window_size) << Int(offset % window_size)
 }
 
 // Returns a mask of the window's stories that are newer than the cutoff.
 pub inline fn after(cutoff: u32, start: u32) -> u64 {
+  claim every bit in 0..window_size { has_bit(result, bit) == (start + bit > cutoff) }
+
   older = max(Int(cutoff) + 1 - Int(start), 0)
   if older < window_size { u64.max_value() <<% older } else { 0 }
 }
 
 spec fn is_in_window(story: Story, start: u32) -> Bool { start <= Int(story) < start + window_size }
+
+spec fn is_in_masks(story: Story, start: u32, masks: [u64; lanes]) -> Bool {
+  any k in 0..lanes { has_bit(masks[k], Int(story) - start) }
+}
 
 spec fn all_in_window(offsets: [u64; lanes]) -> Bool {
   every k in 0..lanes { offsets[k] < window_size }
