@@ -20,6 +20,9 @@ pub type Bucket<T> = [T; bucket_slots]
 
 // Returns a mask with a bit for each slot that holds the value.
 pub inline fn slots_holding<T: Addable>(bucket: Bucket<T>, value: T) -> u32 {
+  claim result < 1 << bucket_slots
+  claim every slot in 0..bucket_slots { has_bit32(result, slot) == (bucket[slot] == value) }
+
   var mask: u32 = 0
   for slot in 0..bucket_slots {
     mask |= if bucket[slot] == value { u32(1) << slot } else { 0 }

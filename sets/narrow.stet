@@ -165,8 +165,7 @@ pub inline fn NarrowSlab.scan(self, set: Narrow, catalog: Catalog) -> Scan {
 
 // Returns how many members were removed.
 pub fn NarrowSlab.remove_retired(edit self, set: Narrow, catalog: Catalog) -> Size {
-  flags = catalog.retired_flags(set.base)
-  table.remove_where(edit @table_at(set), slot => flags[slot] != 0)
+  table.remove_flagged(edit @table_at(set), catalog.retired_flags(set.base))
 }
 
 pub inline fn extent_of(set: Narrow) -> Extent { set.position / 4 * 4 + max(set.class - 2, 0) }

@@ -41,8 +41,8 @@ test "a table agrees with a Set, even when its members collide" (seed: u64) {
       0 => {
         size_before = model.size
         model.retain(other => other % 3 != member % 3)
-        expect remove_where(edit table, other => other % 3 == member % 3)
-          == size_before - model.size
+        flags = List.filled_by(1 + (candidates.max() else 0), other => u8(other % 3 == member % 3))
+        expect remove_flagged(edit table, flags) == size_before - model.size
       }
       1..=9 => {
         expect remove(edit table, member) == model.has(member)

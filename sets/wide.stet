@@ -129,7 +129,7 @@ pub fn WideSlab.remove_retired(edit self, place: Place, catalog: Catalog) -> Boo
   if missed.size * 2 < before.size {
     for story in missed { _ = @remove(place, story) }
   } else {
-    removed = table.remove_where(edit @table_at(place), story => catalog.is_retired(story))
+    removed = table.remove_flagged(edit @table_at(place), catalog.flags)
     if removed > 0 {
       marked_unread = u32(@members(place).count(member => member <= before.cutoff))
       @set_header(place, Header { ..before, size: before.size - u32(removed), marked_unread })
