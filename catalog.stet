@@ -56,6 +56,20 @@ pub spec fn Catalog.live_between(self, cutoff: Int, last: Int) -> Int {
   range_list(cutoff + 1, last + 1).count(story => @is_live(story))
 }
 
+pub spec fn Catalog.has_all(self, stories: [u32]) -> Bool {
+  every story in stories { 1 <= story <= @newest }
+}
+
+// Whether a set has none of the stories that the first few retirements took.
+pub spec fn Catalog.is_cleared(self, stories: [u32], retirements: Int) -> Bool {
+  retirements <= @retired.size and every at in 0..retirements { not stories.has(@retired[at]) }
+}
+
+// Whether `kept` has just those of the stories that are live.
+pub spec fn Catalog.is_live_part(self, kept: [u32], stories: [u32]) -> Bool {
+  every story: u32 { kept.has(story) == (stories.has(story) and @is_live(story)) }
+}
+
 pub fn Catalog.new() -> Catalog {
   claim result.newest == 0
 

@@ -48,6 +48,13 @@ pub data Inline { cutoff: u32, members: Members }
 // Says where in its slab a wide table starts, and how long it is.
 pub data Place { class: Class, position: Size }
 
+// The bucket after a wide table and its header.
+pub spec fn Place.end(self) -> Int { @position + 1 + (1 << @class) }
+
+pub spec fn Place.is_apart_from(self, other: Place) -> Bool {
+  @end() <= other.position or other.end() <= @position
+}
+
 // The same for a narrow table, with all that it would need a header for. The cutoff is counted from
 // the base as the members are, and is 0 if there's none.
 pub data Narrow { class: NarrowClass, position: Size, size: Size, base: u32, cutoff_slot: u16 }

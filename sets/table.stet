@@ -35,6 +35,9 @@ pub spec fn is_valid<T: Slot + Addable>(table: [Bucket<T>]) -> Bool {
   is_hashed(slots_of(table))
 }
 
+// Whether a table can have this many buckets.
+pub spec fn is_length(buckets: Int) -> Bool { is_table_size(buckets * bucket_slots) }
+
 // How many members a table may hold: 7, 14, 28 and so on. A small table is mostly read whole, so
 // it's kept dense. A large one is at most three quarters full, which keeps searches short.
 pub inline fn capacity(class: Class) -> Size {

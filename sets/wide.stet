@@ -2,6 +2,9 @@
 // header.
 
 import ../catalog { Catalog }
+import ../proofs/lists {
+  count_through, count_with_one_more, counts_of_same, is_set, is_with, is_without, same_stories,
+}
 import ../window { window_size }
 import ./bucket { Bucket, bucket_slots, vacant }
 import ./handle { Class, Place }
@@ -27,17 +30,109 @@ pub data Header {
 
 // `free` has the positions of the tables that no set is using, by class.
 pub type WideSlab { buckets: List<Bucket<u32>>, pub readonly free: List<List<Size>> }
+  // The free tables are inside the slab, and no two of them overlap.
+  claim every class, positions in @free {
+    every position in positions { position + 1 + (1 << class) <= @buckets.size }
+  }
+  claim are_apart(@free)
+
+spec fn are_apart(free: [List<Size>]) -> Bool {
+  every a in 0..free.size {
+    every i in 0..free[a].size {
+      every b in 0..free.size {
+        every j in 0..free[b].size {
+          (a == b and i == j)
+            or free[a][i] + 1 + (1 << a) <= free[b][j]
+            or free[b][j] + 1 + (1 << b) <= free[a][i]
+        }
+      }
+    }
+  }
+}
+
+// Whether a place is inside the slab, and overlaps no free table.
+spec fn WideSlab.is_taken(self, place: Place) -> Bool {
+  place.end() <= @buckets.size and every class, positions in @free {
+    every position in positions {
+      place.end() <= position or position + 1 + (1 << class) <= place.position
+    }
+  }
+}
+
+spec fn WideSlab.table_of(self, place: Place) -> [Bucket<u32>] {
+  if place.end() <= @buckets.size { @buckets[place.position + 1..place.end()] } else { [] }
+}
+
+pub spec fn WideSlab.header_of(self, place: Place) -> Header {
+  bucket = @buckets.get(place.position) else empty_bucket
+  [cutoff, size, marked_unread, newest, retirements_seen, ..] = bucket
+  Header { cutoff, size, marked_unread, newest, retirements_seen }
+}
+
+pub spec fn WideSlab.stories(self, place: Place) -> [u32] { table.contents(@table_of(place)) }
+
+pub spec fn Header.agrees_with(self, stories: [u32]) -> Bool {
+  @size == stories.size
+    and @marked_unread == count_through(stories, @cutoff)
+    and every story in stories { story <= @newest }
+}
+
+// Whether a place has a table that's in use, and a header that agrees with it.
+pub spec fn WideSlab.holds(self, place: Place) -> Bool {
+  claim if result { is_set(@stories(place)) }
+
+  @is_taken(place)
+    and table.is_valid(@table_of(place))
+    and @header_of(place).agrees_with(@stories(place))
+    and @stories(place).size <= table.capacity(place.class)
+}
+
+// Whether a table is still in use, and just as it was.
+pub spec fn WideSlab.keeps(self, before: WideSlab, place: Place) -> Bool {
+  @is_taken(place)
+    and @table_of(place) == before.table_of(place)
+    and @header_of(place) == before.header_of(place)
+}
+
+pub spec fn WideSlab.keeps_all_but(self, before: WideSlab, place: Place) -> Bool {
+  every other: Place {
+    if before.is_taken(other) and other.is_apart_from(place) { @keeps(before, other) }
+  }
+}
+
+// Whether a new table has left all the earlier ones alone.
+pub spec fn WideSlab.has_added(self, before: WideSlab, place: Place) -> Bool {
+  every other: Place {
+    if before.is_taken(other) { other.is_apart_from(place) and @keeps(before, other) }
+  }
+}
+
+// Whether just one table's members have changed.
+pub spec fn WideSlab.has_edited(self, before: WideSlab, place: Place) -> Bool {
+  @holds(place)
+    and @keeps_all_but(before, place)
+    and @header_of(place).cutoff == before.header_of(place).cutoff
+    and @header_of(place).retirements_seen == before.header_of(place).retirements_seen
+}
 
 pub fn WideSlab.new() -> WideSlab { WideSlab { buckets: [], free: [] } }
 
 pub fn WideSlab.bytes(self) -> Size { @buckets.size * bucket_bytes }
 
 pub inline fn WideSlab.header(self, place: Place) -> Header {
+  claim result == @header_of(place)
+
   [cutoff, size, marked_unread, newest, retirements_seen, ..] = @buckets[place.position]
   Header { cutoff, size, marked_unread, newest, retirements_seen }
 }
 
 inline fn WideSlab.set_header(edit self, place: Place, header: Header) {
+  proved require @is_taken(place)
+  claim @is_taken(place),
+    @header_of(place) == header,
+    @table_of(place) == (old self).table_of(place)
+  claim @keeps_all_but(old self, place)
+
   Header { cutoff, size, marked_unread, newest, retirements_seen } = header
   @buckets[place.position] = [cutoff, size, marked_unread, newest, retirements_seen, 0, 0, 0]
 }
@@ -50,10 +145,17 @@ inline fn WideSlab.table_at(self, place: Place) -> edit [Bucket<u32>] {
 pub fn WideSlab.store(edit self, class: Class, cutoff: u32, members: [u32]) -> Place {
   require members.size <= table.capacity(class)
 
+  proved require is_set(members)
+  claim @holds(result), @has_added(old self, result), result.class == class
+  claim same_stories(@stories(result), members)
+  claim @header_of(result).cutoff == cutoff, @header_of(result).retirements_seen == 0
+
   place = Place { class, position: @allocate(class) }
-  edit buckets = @table_at(place)
-  buckets.fill(empty_bucket)
-  for member in members { _ = table.add(edit buckets, member) }
+  spec allocated = self
+  proof table.class_has_length(class)
+  fill(edit @table_at(place), members)
+  prove @keeps_all_but(allocated, place)
+  proof counts_of_same(@stories(place), members, cutoff)
   @set_header(place, Header {
     cutoff,
     size: u32(members.size),
@@ -65,7 +167,26 @@ pub fn WideSlab.store(edit self, class: Class, cutoff: u32, members: [u32]) -> P
   place
 }
 
+inline fn fill(edit buckets: [Bucket<u32>], members: [u32]) {
+  proved require table.is_length(buckets.size),
+    is_set(members),
+    members.size < buckets.size * bucket_slots
+  claim table.is_valid(buckets), same_stories(table.contents(buckets), members)
+
+  buckets.fill(empty_bucket)
+  proof table.empty_is_valid(buckets)
+  for at, member in members {
+    invariant table.is_valid(buckets) and table.contents(buckets).size == at
+    invariant same_stories(table.contents(buckets), members[..at])
+
+    _ = table.add(edit buckets, member)
+  }
+}
+
 fn WideSlab.allocate(edit self, class: Class) -> Size {
+  claim @is_taken(Place { class, position: result })
+  claim @has_added(old self, Place { class, position: result })
+
   if class < @free.size and @free[class].pop() is some(position) { return position }
 
   position = @buckets.size
@@ -74,32 +195,67 @@ fn WideSlab.allocate(edit self, class: Class) -> Size {
 }
 
 pub fn WideSlab.release(edit self, place: Place) {
+  proved require @holds(place)
+  claim @keeps_all_but(old self, place)
+
   @free.grow_to(place.class + 1, [])
   @free[place.class].push(place.position)
 }
 
 pub inline fn WideSlab.has(self, place: Place, member: u32) -> Bool {
+  proved require @holds(place), member != vacant
+  claim result == @stories(place).has(member)
+
   table.has(@table_at(place), member)
 }
 
-pub fn WideSlab.members(self, place: Place) -> List<u32> { table.members(@table_at(place), 0) }
+pub fn WideSlab.members(self, place: Place) -> List<u32> {
+  claim result == @stories(place)
+
+  table.members(@table_at(place), 0)
+}
 
 // Returns a mask of the members that are in a window. It takes the shorter way: reading the whole
 // table, or looking up each of the window's stories.
 pub fn WideSlab.mask_from(self, place: Place, start: u32) -> u64 {
+  proved require @holds(place), 1 <= start, start + window_size <= 1 << 32
+  claim every bit in 0..window_size {
+    has_bit(result, bit) == @stories(place).has(u32(start + bit))
+  }
+
   if 1 << place.class <= window_size { return table.scan_window(@table_at(place), 0, start) }
 
   var mask: u64 = 0
-  for bit in 0..window_size { mask |= u64(@has(place, start + u32(bit))) << bit }
+  for bit in 0..window_size {
+    invariant every k in 0..window_size {
+      has_bit(mask, k) == (k < bit and @stories(place).has(u32(start + k)))
+    }
+
+    mask |= u64(@has(place, start + u32(bit))) << bit
+  }
+
   mask
 }
 
 // Returns false if the table is too full to take the member.
 pub inline fn WideSlab.add(edit self, place: Place, member: u32) -> Bool {
+  spec before = (old self).stories(place)
+
+  proved require @holds(place), member != vacant
+  claim result == (before.has(member) or before.size < table.capacity(place.class))
+  claim if result {
+    @has_edited(old self, place) and is_with(@stories(place), before, member)
+  } else {
+    identical(self, old self)
+  }
+
   var header = @header(place)
   if header.size == table.capacity(place.class) { return @has(place, member) }
 
-  if table.add(edit @table_at(place), member) {
+  is_new = table.add(edit @table_at(place), member)
+  prove @keeps_all_but(old self, place)
+  proof count_with_one_more(@stories(place), before, member, header.cutoff)
+  if is_new {
     header.size += 1
     header.marked_unread += u32(member <= header.cutoff)
     header.newest = max(header.newest, member)
@@ -111,9 +267,21 @@ pub inline fn WideSlab.add(edit self, place: Place, member: u32) -> Bool {
 
 // Returns false if the member wasn't there.
 pub inline fn WideSlab.remove(edit self, place: Place, member: u32) -> Bool {
-  if not table.remove(edit @table_at(place), member) { return false }
+  spec before = (old self).stories(place)
+
+  proved require @holds(place), member != vacant
+  claim result == before.has(member)
+  claim @has_edited(old self, place), is_without(@stories(place), before, member)
+
+  was_there = table.remove(edit @table_at(place), member)
+  prove @keeps_all_but(old self, place)
+  if not was_there {
+    proof counts_of_same(before, @stories(place), @header_of(place).cutoff)
+    return false
+  }
 
   var header = @header(place)
+  proof count_with_one_more(before, @stories(place), member, header.cutoff)
   header.size -= 1
   header.marked_unread -= u32(member <= header.cutoff)
   @set_header(place, header)
@@ -122,14 +290,36 @@ pub inline fn WideSlab.remove(edit self, place: Place, member: u32) -> Bool {
 
 // Returns whether there were any to remove.
 pub fn WideSlab.remove_retired(edit self, place: Place, catalog: Catalog) -> Bool {
+  spec was = (old self).stories(place)
+
+  proved require @holds(place), catalog.has_all(was)
+  proved require catalog.is_cleared(was, @header_of(place).retirements_seen)
+  claim @has_edited(old self, place), catalog.is_live_part(@stories(place), was)
+  claim result == (@stories(place).size < was.size)
+
   before = @header(place)
   missed = catalog.retired[before.retirements_seen..]
 
   // Take the shorter way: look up each story that was retired, or check each one in the set.
   if missed.size * 2 < before.size {
-    for story in missed { _ = @remove(place, story) }
+    for at, story in missed {
+      invariant @has_edited(old self, place)
+      invariant every other: u32 {
+        @stories(place).has(other) == (was.has(other) and not missed[..at].has(other))
+      }
+
+      _ = @remove(place, story)
+    }
+
+    prove every story in was { missed.has(story) == not catalog.is_live(story) }
   } else {
     removed = table.remove_flagged(edit @table_at(place), catalog.flags)
+    prove @keeps_all_but(old self, place)
+    proof {
+      lists.subset_is_no_larger(@stories(place), was)
+      if removed == 0 { counts_of_same(@stories(place), was, before.cutoff) }
+    }
+
     if removed > 0 {
       marked_unread = u32(@members(place).count(member => member <= before.cutoff))
       @set_header(place, Header { ..before, size: before.size - u32(removed), marked_unread })
@@ -141,5 +331,10 @@ pub fn WideSlab.remove_retired(edit self, place: Place, catalog: Catalog) -> Boo
 
 // Records that a table has none of the stories that have been retired so far.
 pub fn WideSlab.note_clear(edit self, place: Place, catalog: Catalog) {
+  proved require @holds(place)
+  claim @holds(place), @keeps_all_but(old self, place), @stories(place) == (old self).stories(place)
+  claim @header_of(place).cutoff == (old self).header_of(place).cutoff
+  claim @header_of(place).retirements_seen == catalog.retired.size
+
   @set_header(place, Header { ..@header(place), retirements_seen: u32(catalog.retired.size) })
 }

@@ -217,15 +217,14 @@ proof fn closing_ends(slots: [u32], hole: Int, next: Int) {
   claim is_hashed(slots.with_item_at(hole, 0))
 }
 
-pub proof fn empty_is_valid<T: Slot + Addable>(table: [Bucket<T>], class: Class) {
-  require table.size == 1 << class
+pub proof fn empty_is_valid<T: Slot + Addable>(table: [Bucket<T>]) {
+  require is_length(table.size)
   require every bucket in table {
     every k in 0..bucket_slots { bucket[k] == 0 }
   }
 
   claim is_valid(table), contents(table).size == 0
 
-  prove is_table_size(table.size * bucket_slots) by { cases class }
   prove every member in slots_of(table) { member == 0 }
   prove slots_of(table)[0] == 0
 }
@@ -287,4 +286,8 @@ spec fn is_mask_of(mask: u64, slots: [u32], end: Int, base: u32, start: u32) -> 
   0 <= end <= slots.size and every bit in 0..window_size {
     has_bit(mask, bit) == any i in 0..end { base + slots[i] == start + bit }
   }
+}
+
+pub proof fn class_has_length(class: Class) {
+  claim is_length(1 << class) by { cases class }
 }
