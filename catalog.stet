@@ -60,6 +60,10 @@ pub spec fn Catalog.has_all(self, stories: [u32]) -> Bool {
   every story in stories { 1 <= story <= @newest }
 }
 
+pub spec fn Catalog.are_live(self, stories: [u32]) -> Bool {
+  every story in stories { @is_live(story) }
+}
+
 // Whether a set has none of the stories that the first few retirements took.
 pub spec fn Catalog.is_cleared(self, stories: [u32], retirements: Int) -> Bool {
   retirements <= @retired.size and every at in 0..retirements { not stories.has(@retired[at]) }

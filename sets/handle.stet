@@ -41,6 +41,16 @@ pub type NarrowClass = Int where 0 <= it <= max_narrow_class
 pub type Members = [u32; max_inline]
 
 pub type Handle { bits: u64 }
+  claim has_valid_class(@bits)
+
+// A table's class is one that exists.
+spec fn has_valid_class(bits: u64) -> Bool {
+  match bits >> 59 {
+    0b11110 => (bits >> position_bits) & 31 <= max_class
+    0b11111 => (bits >> 56) & 7 <= max_narrow_class
+    else => true
+  }
+}
 
 // The marks that are inside a handle.
 pub data Inline { cutoff: u32, members: Members }
@@ -61,6 +71,29 @@ pub data Narrow { class: NarrowClass, position: Size, size: Size, base: u32, cut
 
 pub inline fn Narrow.cutoff(self) -> u32 {
   if @cutoff_slot == 0 { 0 } else { @base + @cutoff_slot }
+}
+
+// The bucket after a narrow table.
+pub spec fn Narrow.end(self) -> Int { @position + (1 << @class) }
+
+pub spec fn Narrow.is_apart_from(self, other: Narrow) -> Bool {
+  @end() <= other.position or other.end() <= @position
+}
+
+pub spec fn is_aligned(position: Int, class: Int) -> Bool {
+  0 <= class <= max_narrow_class and position & ((1 << class) - 1) == 0
+}
+
+pub spec fn is_base(number: Int) -> Bool {
+  number % base_step == 0 and 0 <= number < narrow_bases * base_step
+}
+
+// Whether a handle has room for each field.
+pub spec fn Narrow.fits(self) -> Bool {
+  @position < narrow_positions
+    and is_aligned(@position, @class)
+    and @size < 8 << @class
+    and is_base(@base)
 }
 
 pub fn Handle.empty() -> Handle { Handle { bits: 0 } }
@@ -190,6 +223,8 @@ pub inline fn Handle.place(self) -> Place {
 }
 
 pub inline fn Handle.of_narrow(set: Narrow) -> Handle {
+  proved require set.fits()
+
   fields = (u64(set.class) << 56)
     | (u64(set.base / base_step) << 44)
     | (u64(set.cutoff_slot) << 28)
@@ -214,10 +249,17 @@ pub inline fn Handle.narrow(self) -> Narrow {
 
 // Returns a narrow table's handle after its size has changed.
 pub inline fn Handle.resized_by(self, change: Int) -> Handle {
+  proved require @is_narrow(), 0 <= @narrow().size + change < 8 << @narrow().class
+  claim result.is_narrow()
+  claim result.narrow() == Narrow { ..@narrow(), size: @narrow().size + change }
+
+  proof size_does_not_carry(@bits, @narrow().class, change)
   Handle { bits: @bits +% u64.wrap(change) }
 }
 
 inline fn Handle.tagged(tag: u64, fields: u64) -> Handle {
+  proved require has_valid_class((tag <<% tag_shift) | fields)
+
   Handle { bits: (tag << tag_shift) | fields }
 }
 
@@ -236,13 +278,30 @@ pub proof fn place_comes_back(place: Place) {
 
 // The same for a narrow table, with its size, base and cutoff.
 pub proof fn narrow_comes_back(set: Narrow) {
-  require set.position < narrow_positions, set.position & ((1 << set.class) - 1) == 0
-  require set.size < 8 << set.class
-  require set.base % base_step == 0, set.base / base_step < narrow_bases
+  require set.fits()
 
   claim Handle.of_narrow(set).is_narrow() and Handle.of_narrow(set).narrow() == set
 
+  prove set.position < narrow_positions, set.position & ((1 << set.class) - 1) == 0
+  prove set.size < 8 << set.class, set.base / base_step < narrow_bases
   prove Handle.of_narrow(set).narrow().class == set.class
   prove Handle.of_narrow(set).narrow().size == set.size by bits
   prove Handle.of_narrow(set).narrow().position == set.position by bits
+}
+
+// A size that stays within its bits leaves the other fields alone.
+proof fn size_does_not_carry(bits: u64, class: NarrowClass, change: Int) {
+  spec size_mask = (u64(1) << (class + 3)) - 1
+
+  require -256 < change < 256, 0 <= Int(bits & size_mask) + change < 8 << class
+
+  spec after = bits +% u64.wrap(change)
+  claim after >> 28 == bits >> 28,
+    after >> 44 == bits >> 44,
+    after >> 56 == bits >> 56,
+    after >> 59 == bits >> 59
+  claim after & size_mask == Int(bits & size_mask) + change
+  claim (after & 0xfff_ffff) ^ (after & size_mask) == (bits & 0xfff_ffff) ^ (bits & size_mask)
+
+  cases class
 }

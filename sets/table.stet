@@ -73,7 +73,7 @@ pub fn members<T: Slot + Addable>(table: [Bucket<T>], base: u32) -> List<u32> {
     }
   }
 
-  proof listed_is_occupied(slots_of(table), base, found.size)
+  proof contents_are_listed(table, base)
   found.truncate(size)
   found
 }

@@ -2,7 +2,7 @@
 
 part of table
 
-spec fn slots_of<T: Slot + Addable>(table: [Bucket<T>]) -> [u32] {
+pub spec fn slots_of<T: Slot + Addable>(table: [Bucket<T>]) -> [u32] {
   opaque
 
   claim result.size == table.size * bucket_slots
@@ -91,7 +91,7 @@ proof fn lowest_bit(mask: u32) {
   }
 }
 
-proof fn bucket_is_slots<T: Slot + Addable>(table: [Bucket<T>], at: Int) {
+pub proof fn bucket_is_slots<T: Slot + Addable>(table: [Bucket<T>], at: Int) {
   require 0 <= at < table.size
 
   claim every k in 0..bucket_slots {
@@ -262,7 +262,7 @@ proof fn clearing_step(
 }
 
 // The members that are before `end`, with the base added to each.
-spec fn listed(slots: [u32], base: u32, end: Int) -> [u32] {
+pub spec fn listed(slots: [u32], base: u32, end: Int) -> [u32] {
   if not 0 < end <= slots.size { return [] }
   earlier = listed(slots, base, end - 1)
   if slots[end - 1] == 0 { earlier } else { earlier + [base +% slots[end - 1]] }
@@ -279,6 +279,12 @@ proof fn listed_is_occupied(slots: [u32], base: u32, end: Int) {
     unfold occupied(slots[..end])
     unfold occupied(slots[..end - 1])
   }
+}
+
+pub proof fn contents_are_listed<T: Slot + Addable>(table: [Bucket<T>], base: u32) {
+  claim shifted(contents(table), base) == listed(slots_of(table), base, table.size * bucket_slots)
+
+  listed_is_occupied(slots_of(table), base, table.size * bucket_slots)
 }
 
 // The mask has a bit for each slot before `end` that's in the window, once the base is added.
