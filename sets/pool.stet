@@ -5,13 +5,17 @@
 // A handle owns its table, so there must be only one copy of it, and it's only good for its own
 // pool. That's why this module isn't part of the package's interface.
 
+part proofs/pool
+
 import ../catalog { Catalog }
-import ../window
+import ../proofs/lists { count_through, is_set, is_with, is_without, same_stories }
+import ../window { window_size }
 import ./bucket { vacant }
 import ./handle { Handle, Inline, Members, max_inline, narrow_positions }
+import ./marks as model { Marks }
 import ./narrow { Extent, Limit, NarrowSlab }
 import ./table
-import ./wide { WideSlab }
+import ./wide { Header, WideSlab }
 
 pub type Pool { narrow: NarrowSlab, wide: WideSlab }
 
@@ -21,6 +25,57 @@ pub data Summary {
 
   // Neither the cutoff nor any member is newer than this, so the stories after it are unread.
   newest_mark: u32,
+}
+
+// Whether it's the summary of these marks, and they have no retired story.
+pub spec fn Summary.describes(self, marks: Marks, catalog: Catalog) -> Bool {
+  catalog.are_live(marks.stories)
+    and marks.has_none_after(@newest_mark)
+    and @unread_count == marks.unread_through(catalog.newest, catalog)
+}
+
+pub spec fn inline_marks(set: Handle) -> Marks {
+  require set.is_inline()
+
+  Marks { cutoff: set.unpack().cutoff, stories: stories_of(set.unpack().members) }
+}
+
+// What a handle stands for.
+pub spec fn Pool.marks(self, set: Handle) -> Marks {
+  opaque
+  if set.is_inline() { return inline_marks(set) }
+  if set.is_narrow() {
+    return Marks { cutoff: set.narrow().cutoff(), stories: @narrow.stories(set.narrow()) }
+  }
+
+  Header { cutoff, retirements_seen, .. } = @wide.header_of(set.place())
+  Marks { cutoff, stories: @wide.stories(set.place()), retirements_seen }
+}
+
+// Whether a handle has a set inside it, or the place of a table that's in use.
+pub spec fn Pool.holds(self, set: Handle) -> Bool {
+  opaque
+
+  claim if result { is_set(@marks(set).stories) }
+
+  if set.is_inline() { return is_tidy(set.unpack().members) }
+  if set.is_narrow() { @narrow.holds(set.narrow()) } else { @wide.holds(set.place()) }
+}
+
+// Whether two sets share no memory.
+pub spec fn are_apart(a: Handle, b: Handle) -> Bool {
+  opaque
+  if a.is_narrow() and b.is_narrow() { return a.narrow().is_apart_from(b.narrow()) }
+  not (a.is_wide() and b.is_wide()) or a.place().is_apart_from(b.place())
+}
+
+// Whether one set has changed, from `was` to `set`, and every other has been left alone.
+pub spec fn Pool.keeps_others(self, before: Pool, was: Handle, set: Handle) -> Bool {
+  every other: Handle {
+    if before.holds(other) and are_apart(other, was) {
+      @holds(other) and are_apart(other, set) and @marks(other) == before.marks(other)
+    }
+  }
 }
 
 // Tests lower the limit, to fill the narrow slab with less than 512 MB.
@@ -42,16 +97,24 @@ inline fn class_of(set: Handle) -> Size {
 }
 
 pub fn Pool.size(self, set: Handle) -> Size {
+  proved require @holds(set)
+  claim result == @marks(set).stories.size
+
   if set.is_inline() { return set.unpack().size() }
   if set.is_narrow() { set.narrow().size } else { @wide.header(set.place()).size }
 }
 
 pub inline fn Pool.cutoff(self, set: Handle) -> u32 {
+  claim result == @marks(set).cutoff
+
   if set.is_narrow() { return set.narrow().cutoff() }
   if set.is_inline() { set.unpack().cutoff } else { @wide.header(set.place()).cutoff }
 }
 
 pub inline fn Pool.has(self, set: Handle, member: u32) -> Bool {
+  proved require @holds(set), member != vacant
+  claim result == @marks(set).stories.has(member)
+
   if set.is_inline() { return is_among(set.unpack().members, member) }
   if set.is_narrow() { @narrow.has(set.narrow(), member) } else { @wide.has(set.place(), member) }
 }
@@ -78,6 +141,11 @@ pub inline fn Pool.look_up_each<T>(
 
 // Returns a mask of the members that are in a window.
 pub inline fn Pool.mask_from(self, set: Handle, start: u32) -> u64 {
+  proved require @holds(set), 1 <= start, start + window_size <= 1 << 32
+  claim every bit in 0..window_size {
+    has_bit(result, bit) == @marks(set).stories.has(u32(start + bit))
+  }
+
   if set.is_narrow() { return @narrow.mask_from(set.narrow(), start) }
   if set.is_wide() { return @wide.mask_from(set.place(), start) }
 
@@ -87,6 +155,9 @@ pub inline fn Pool.mask_from(self, set: Handle, start: u32) -> u64 {
 }
 
 fn Pool.members(self, set: Handle) -> List<u32> {
+  proved require @holds(set)
+  claim result == @marks(set).stories
+
   if set.is_inline() {
     return set.unpack().members.filter(member => member != vacant)
   }
@@ -96,20 +167,45 @@ fn Pool.members(self, set: Handle) -> List<u32> {
 
 // Returns the summary of a short handle that has no retired story, or else none.
 pub inline fn short_summary(set: Handle, catalog: Catalog) -> Summary? {
+  proved require not set.is_inline() or is_tidy(set.unpack().members)
+  proved require not set.is_inline() or inline_marks(set).agrees_with(catalog)
+  claim if result is some(summary) {
+    set.is_inline() and summary.describes(inline_marks(set), catalog)
+  }
+
   if not set.is_short() { return none }
 
   members = set.short_members()
   if any_retired(members, catalog.retired_flags(0)) { return none }
+  prove set.short_size() == stories_of(members).size
+  proof model.count_by_exceptions(inline_marks(set), catalog, catalog.newest)
   Summary { unread_count: catalog.live_count() - set.short_size(), newest_mark: newest_of(members) }
 }
 
 // Takes the retired stories out of a set.
 pub inline fn Pool.clear_retired(edit self, edit set: Handle, catalog: Catalog) -> Summary {
+  spec before = (old self).marks(old set)
+
+  proved require @holds(set), before.agrees_with(catalog)
+  claim @holds(set), @keeps_others(old self, old set, set)
+  claim @marks(set).cutoff == before.cutoff
+  claim catalog.is_live_part(@marks(set).stories, before.stories)
+  claim @marks(set).agrees_with(catalog), result.describes(@marks(set), catalog)
+
   @summary_if_clear(set, catalog) else @remove_retired(edit set, catalog)
 }
 
 // Returns none if the set may have a retired story.
 inline fn Pool.summary_if_clear(self, set: Handle, catalog: Catalog) -> Summary? {
+  proved require @holds(set), @marks(set).agrees_with(catalog)
+  claim if result is some(summary) { summary.describes(@marks(set), catalog) }
+
+  proof if catalog.are_live(@marks(set).stories) {
+    model.count_by_exceptions(@marks(set), catalog, catalog.newest)
+  }
+
+  prove count_through(@marks(set).stories, catalog.newest) == @marks(set).stories.size
+
   if set.is_narrow() {
     narrow = set.narrow()
     scan = @narrow.scan(narrow, catalog)
@@ -119,26 +215,63 @@ inline fn Pool.summary_if_clear(self, set: Handle, catalog: Catalog) -> Summary?
     marks = set.unpack()
     if any_retired(marks.members, catalog.flags) { return none }
     marked_unread = marks.members.count(member => member -% 1 < marks.cutoff)
+    proof count_inside_handle(marks.members, marks.cutoff)
+    prove @marks(set) == inline_marks(set), catalog.are_live(@marks(set).stories)
     summarize(catalog, marks.cutoff, marks.size(), marked_unread, newest_of(marks.members))
   } else {
     header = @wide.header(set.place())
     if header.retirements_seen < catalog.retired.size { return none }
+    prove header.agrees_with(@marks(set).stories),
+      @marks(set).retirements_seen == catalog.retired.size
+    prove catalog.are_live(@marks(set).stories)
     summarize(catalog, header.cutoff, header.size, header.marked_unread, header.newest)
   }
 }
 
 fn Pool.remove_retired(edit self, edit set: Handle, catalog: Catalog) -> Summary {
+  spec before = (old self).marks(old set)
+
+  proved require @holds(set), before.agrees_with(catalog)
+  claim @holds(set), @keeps_others(old self, old set, set)
+  claim @marks(set).cutoff == before.cutoff
+  claim catalog.is_live_part(@marks(set).stories, before.stories)
+  claim @marks(set).agrees_with(catalog), result.describes(@marks(set), catalog)
+
+  if @remove_in_place(edit set, catalog) { @shrink(edit set) }
+  if set.is_wide() { @note_clear(set, catalog) }
+  prove catalog.are_live(@marks(set).stories)
+  @summary_if_clear(set, catalog) else panic("the retired stories have just been removed")
+}
+
+// Returns whether the set has a table that may now be too large.
+inline fn Pool.remove_in_place(edit self, edit set: Handle, catalog: Catalog) -> Bool {
+  spec before = (old self).marks(old set)
+
+  proved require @holds(set), before.agrees_with(catalog)
+  claim @holds(set), @keeps_others(old self, old set, set)
+  claim @marks(set).cutoff == before.cutoff
+  claim @marks(set).retirements_seen <= before.retirements_seen
+  claim catalog.is_live_part(@marks(set).stories, before.stories)
+
   if set.is_inline() {
     set = packed_without(set.unpack(), member => catalog.is_retired(member))
+    false
   } else if set.is_narrow() {
     set = set.resized_by(-@narrow.remove_retired(set.narrow(), catalog))
-    @shrink(edit set)
-  } else if @wide.remove_retired(set.place(), catalog) {
-    @shrink(edit set)
+    true
+  } else {
+    @wide.remove_retired(set.place(), catalog)
   }
+}
 
-  if set.is_wide() { @wide.note_clear(set.place(), catalog) }
-  @summary_if_clear(set, catalog) else panic("the retired stories have just been removed")
+inline fn Pool.note_clear(edit self, set: Handle, catalog: Catalog) {
+  proved require @holds(set)
+  claim @holds(set), @keeps_others(old self, set, set)
+  claim @marks(set).cutoff == (old self).marks(set).cutoff
+  claim @marks(set).stories == (old self).marks(set).stories
+  claim @marks(set).retirements_seen == catalog.retired.size
+
+  @wide.note_clear(set.place(), catalog)
 }
 
 inline fn summarize(
@@ -157,11 +290,35 @@ inline fn summarize(
 pub fn Pool.mark(edit self, edit set: Handle, story: u32, is_read: Bool) {
   require story != vacant
 
+  spec before = (old self).marks(old set)
+
+  proved require @holds(set)
+  claim @holds(set), @keeps_others(old self, old set, set)
+  claim @marks(set).cutoff == before.cutoff
+  claim @marks(set).retirements_seen <= before.retirements_seen
+  claim every other: u32 {
+    @marks(set).stories.has(other)
+      == if other == story {
+        is_read != (story <= before.cutoff)
+      } else {
+        before.stories.has(other)
+      }
+  }
+
   if is_read == (story <= @cutoff(set)) { @remove(edit set, story) } else { @add(edit set, story) }
 }
 
 // Marks a story and all the older ones as read.
 pub fn Pool.mark_through(edit self, edit set: Handle, story: u32) {
+  spec before = (old self).marks(old set)
+
+  proved require @holds(set)
+  claim @holds(set), @keeps_others(old self, old set, set)
+  claim @marks(set).cutoff == max(before.cutoff, story), @marks(set).retirements_seen == 0
+  claim every other: u32 {
+    @marks(set).stories.has(other) == (before.stories.has(other) and other > story)
+  }
+
   cutoff = max(@cutoff(set), story)
   if set.is_inline() {
     kept = without(set.unpack(), member => member <= story)
@@ -175,12 +332,24 @@ pub fn Pool.mark_through(edit self, edit set: Handle, story: u32) {
 
 // Leaves just a cutoff.
 pub inline fn Pool.reset(edit self, edit set: Handle, cutoff: u32) {
+  proved require @holds(set)
+  claim @holds(set), @keeps_others(old self, old set, set)
+  claim set.is_inline(), @marks(set) == Marks { cutoff, stories: [] }
+
   @release(set)
   set = Handle.pack(Inline { cutoff, members: [vacant; max_inline] })
     else panic("any cutoff fits by itself")
 }
 
 inline fn Pool.add(edit self, edit set: Handle, member: u32) {
+  spec before = (old self).marks(old set)
+
+  proved require @holds(set), member != vacant
+  claim @holds(set), @keeps_others(old self, old set, set)
+  claim @marks(set).cutoff == before.cutoff
+  claim @marks(set).retirements_seen <= before.retirements_seen
+  claim is_with(@marks(set).stories, before.stories, member)
+
   if set.is_narrow() {
     if @narrow.add(set.narrow(), member) is some(added) {
       set = set.resized_by(added)
@@ -204,6 +373,14 @@ inline fn Pool.add(edit self, edit set: Handle, member: u32) {
 }
 
 fn Pool.remove(edit self, edit set: Handle, member: u32) {
+  spec before = (old self).marks(old set)
+
+  proved require @holds(set), member != vacant
+  claim @holds(set), @keeps_others(old self, old set, set)
+  claim @marks(set).cutoff == before.cutoff
+  claim @marks(set).retirements_seen <= before.retirements_seen
+  claim is_without(@marks(set).stories, before.stories, member)
+
   if set.is_inline() {
     set = packed_without(set.unpack(), other => other == member)
   } else if set.is_narrow() {
@@ -217,6 +394,14 @@ fn Pool.remove(edit self, edit set: Handle, member: u32) {
 
 // Adds a member that doesn't fit in the set as it's stored now.
 fn Pool.grow(edit self, edit set: Handle, member: u32) {
+  spec before = (old self).marks(old set)
+
+  proved require @holds(set), member != vacant, not before.stories.has(member)
+  claim @holds(set), @keeps_others(old self, old set, set)
+  claim @marks(set).cutoff == before.cutoff
+  claim @marks(set).retirements_seen <= before.retirements_seen
+  claim is_with(@marks(set).stories, before.stories, member)
+
   if set.is_inline() {
     marks = set.unpack()
     [a, b, c, d] = marks.members
@@ -232,6 +417,14 @@ fn Pool.grow(edit self, edit set: Handle, member: u32) {
 // large table waits until it's a quarter full, so that adding and removing one member can't copy it
 // each time.
 fn Pool.shrink(edit self, edit set: Handle) {
+  spec before = (old self).marks(old set)
+
+  proved require @holds(set)
+  claim @holds(set), @keeps_others(old self, old set, set)
+  claim @marks(set).cutoff == before.cutoff
+  claim @marks(set).retirements_seen <= before.retirements_seen
+  claim same_stories(@marks(set).stories, before.stories)
+
   if @size(set) <= max(max_inline, 2 << class_of(set)) {
     @rebuild(edit set, @cutoff(set), @members(set))
   }
@@ -239,19 +432,50 @@ fn Pool.shrink(edit self, edit set: Handle) {
 
 // Replaces a reader's marks, and stores them in the smallest form that they fit.
 fn Pool.rebuild(edit self, edit set: Handle, cutoff: u32, members: [u32]) {
+  proved require @holds(set), is_set(members)
+  claim @holds(set), @keeps_others(old self, old set, set)
+  claim @marks(set).cutoff == cutoff, @marks(set).retirements_seen == 0
+  claim same_stories(@marks(set).stories, members)
+
   @release(set)
-  set = pack(cutoff, members)
-    else @narrow.store(cutoff, members).map(narrow => Handle.of_narrow(narrow))
-    else Handle.at(@wide.store(table.class_for(members.size), cutoff, members))
+  set = @store(cutoff, members)
+}
+
+inline fn Pool.store(edit self, cutoff: u32, members: [u32]) -> Handle {
+  proved require is_set(members)
+  claim @holds(result), @keeps_others(old self, Handle.empty(), result)
+  claim @marks(result).cutoff == cutoff, @marks(result).retirements_seen == 0
+  claim same_stories(@marks(result).stories, members)
+
+  if pack(cutoff, members) is some(packed) { return packed }
+  if @narrow.store(cutoff, members) is some(narrow) {
+    proof handle.narrow_comes_back(narrow)
+    return Handle.of_narrow(narrow)
+  }
+
+  place = @wide.store(table.class_for(members.size), cutoff, members)
+  proof handle.place_comes_back(place)
+  Handle.at(place)
 }
 
 inline fn Pool.release(edit self, set: Handle) {
+  proved require @holds(set)
+  claim @keeps_others(old self, set, Handle.empty())
+
   if set.is_narrow() { @narrow.release(set.narrow()) }
   if set.is_wide() { @wide.release(set.place()) }
 }
 
 // Packs members that are in any order, or returns none if no order fits.
 fn pack(cutoff: u32, members: [u32]) -> Handle? {
+  proved require is_set(members)
+  claim if result is some(set) {
+    set.is_inline()
+      and is_tidy(set.unpack().members)
+      and set.unpack().cutoff == cutoff
+      and same_stories(stories_of(set.unpack().members), members)
+  }
+
   if members.size > max_inline { return none }
 
   var sorted: Members = [vacant; max_inline]
@@ -264,6 +488,13 @@ inline fn packed_without(marks: Inline, is_unwanted: fn(u32) -> Bool) -> Handle 
 }
 
 inline fn without(marks: Inline, is_unwanted: fn(u32) -> Bool) -> Inline {
+  proved require is_tidy(marks.members)
+  claim is_tidy(result.members), result.cutoff == marks.cutoff
+  claim every story: u32 {
+    stories_of(result.members).has(story)
+      == (stories_of(marks.members).has(story) and not is_unwanted(story))
+  }
+
   var kept: Members = [vacant; max_inline], size = 0
   for member in marks.members {
     is_kept = not is_unwanted(member)
