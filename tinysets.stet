@@ -2,12 +2,15 @@
 
 pub module
 
+part rules
+
 import ./catalog { Catalog }
 import ./directory { Directory }
 import ./front_page { FrontPage }
 import ./sets/handle { Handle }
+import ./sets/marks { Marks }
 import ./sets/narrow { extent_of }
-import ./sets/pool { Pool, Summary, short_summary, table_capacity }
+import ./sets/pool { Pool, Summary, are_apart, short_summary, table_capacity }
 import ./window
 
 // Readers and stories are numbers that can go in a link or a database, as `Int(story)`, and come
@@ -49,10 +52,26 @@ pub type ReadMarks {
 }
   // That's why the front page needn't be checked again.
   claim every story in @front_page.stories { 1 <= Int(story) <= @catalog.newest }
+  claim @front_page.oldest == 0 or every story in @front_page.stories {
+    Int(story) >= @front_page.oldest and @catalog.is_live(Int(story))
+  }
+  // Every reader's table is in use, and no two readers share one.
+  claim every set in @readers { @pool.holds(set) }
+  claim every a in 0..@readers.size {
+    every b in 0..@readers.size { a == b or are_apart(@readers[a], @readers[b]) }
+  }
+  claim every set in @readers { @pool.marks(set).agrees_with(@catalog) }
+  claim every at, set in @readers { @directory.is_noted(at) or set == Handle.empty() }
+  claim @current == nobody
+    or (0 <= @current < @readers.size
+      and @catalog.are_live(@pool.marks(@readers[@current]).stories)
+      and @pool.marks(@readers[@current]).has_none_after(@newest_mark))
 
 const nobody = -1
 
 pub fn ReadMarks.new() -> ReadMarks {
+  claim result.readers.size == 0, result.catalog.newest == 0
+
   ReadMarks {
     catalog: Catalog.new(),
     front_page: FrontPage.new(),
@@ -66,6 +85,15 @@ pub fn ReadMarks.new() -> ReadMarks {
 
 // Adds a reader, who hasn't read anything.
 pub fn ReadMarks.add_reader(edit self) -> Reader {
+  claim Int(result) == @readers.size, @readers.size == old @readers.size + 1
+  claim identical(@catalog, old @catalog)
+  claim every who: Reader {
+    every story: Int {
+      @has_unread(who, story)
+        == if who == result { @catalog.is_live(story) } else { (old self).has_unread(who, story) }
+    }
+  }
+
   @directory.add_reader(@readers.size)
   @readers.push(Handle.empty())
   Reader(@readers.size)
@@ -73,6 +101,26 @@ pub fn ReadMarks.add_reader(edit self) -> Reader {
 
 // Adds a story, which is unread for everyone.
 pub fn ReadMarks.publish(edit self) -> Story fails Problem {
+  claim fails == (old @catalog.newest == 4_294_967_295)
+  claim if fails { identical(self, old self) }
+  claim @readers == old @readers
+  claim if succeeds {
+    Int(result) == @catalog.newest
+      and @catalog.newest == old @catalog.newest + 1
+      and every story: Int {
+        @catalog.is_live(story) == (story == Int(result) or (old @catalog).is_live(story))
+      }
+  }
+
+  claim if succeeds {
+    every who: Reader {
+      every story: Int {
+        @has_unread(who, story)
+          == if story == Int(result) { @has_reader(who) } else { (old self).has_unread(who, story) }
+      }
+    }
+  }
+
   number = @catalog.publish() else fail :out_of_story_numbers
   Story(Int(number))
 }
@@ -82,6 +130,20 @@ pub fn ReadMarks.publish(edit self) -> Story fails Problem {
 pub fn ReadMarks.retire(edit self, story: Story) fails Problem {
   claim fails == not (old self).has_story(story)
   claim if fails { identical(self, old self) }
+  claim @readers == old @readers, @catalog.newest == old @catalog.newest
+  claim if succeeds {
+    every it: Int {
+      @catalog.is_live(it) == ((old @catalog).is_live(it) and it != Int(story))
+    }
+  }
+
+  claim if succeeds {
+    every who: Reader {
+      every it: Int {
+        @has_unread(who, it) == ((old self).has_unread(who, it) and it != Int(story))
+      }
+    }
+  }
 
   number = @number_of(story)
   @catalog.retire(number)
@@ -92,6 +154,15 @@ pub fn ReadMarks.retire(edit self, story: Story) fails Problem {
 pub fn ReadMarks.mark_read(edit self, reader: Reader, story: Story) fails Problem {
   claim fails == not ((old self).has_reader(reader) and (old self).has_story(story))
   claim if fails { identical(self, old self) }
+  claim if succeeds { @has_touched(old self, reader.position()) }
+  claim if succeeds {
+    every who: Reader {
+      every it: Int {
+        @has_unread(who, it)
+          == ((old self).has_unread(who, it) and not (who == reader and it == Int(story)))
+      }
+    }
+  }
 
   @mark(reader, story, is_read: true)
 }
@@ -99,6 +170,16 @@ pub fn ReadMarks.mark_read(edit self, reader: Reader, story: Story) fails Proble
 pub fn ReadMarks.mark_unread(edit self, reader: Reader, story: Story) fails Problem {
   claim fails == not ((old self).has_reader(reader) and (old self).has_story(story))
   claim if fails { identical(self, old self) }
+  claim if succeeds { @has_touched(old self, reader.position()) }
+  claim if succeeds {
+    every who: Reader {
+      every it: Int {
+        @has_unread(who, it)
+          == ((old self).has_unread(who, it)
+            or (who == reader and it == Int(story) and @catalog.is_live(it)))
+      }
+    }
+  }
 
   @mark(reader, story, is_read: false)
 }
@@ -107,6 +188,15 @@ pub fn ReadMarks.mark_unread(edit self, reader: Reader, story: Story) fails Prob
 pub fn ReadMarks.mark_all_read(edit self, reader: Reader) fails Problem {
   claim fails == not (old self).has_reader(reader)
   claim if fails { identical(self, old self) }
+  claim if succeeds { @has_touched(old self, reader.position()) }
+  claim if succeeds { @set_at(reader.position()).is_inline() }
+  claim if succeeds {
+    every who: Reader {
+      every it: Int {
+        @has_unread(who, it) == ((old self).has_unread(who, it) and who != reader)
+      }
+    }
+  }
 
   at = @position_of(reader)
   @directory.note_mark(at)
@@ -119,6 +209,15 @@ pub fn ReadMarks.mark_all_read(edit self, reader: Reader) fails Problem {
 pub fn ReadMarks.mark_read_through(edit self, reader: Reader, story: Story) fails Problem {
   claim fails == not ((old self).has_reader(reader) and (old self).has_story(story))
   claim if fails { identical(self, old self) }
+  claim if succeeds { @has_touched(old self, reader.position()) }
+  claim if succeeds {
+    every who: Reader {
+      every it: Int {
+        @has_unread(who, it)
+          == ((old self).has_unread(who, it) and not (who == reader and it <= Int(story)))
+      }
+    }
+  }
 
   at = @position_of(reader)
   number = @number_of(story)
@@ -126,11 +225,15 @@ pub fn ReadMarks.mark_read_through(edit self, reader: Reader, story: Story) fail
   @directory.note_mark(at)
   @pool.mark_through(edit @readers[at], number)
   @newest_mark = max(@newest_mark, number)
+  proof pool.apart_both_ways(@readers[at])
+  prove @catalog.are_live(@pool.marks(@readers[at]).stories)
+  prove @pool.marks(@readers[at]).agrees_with(@catalog)
 }
 
 // This only looks, so it leaves any retired stories in the reader's set.
 pub fn ReadMarks.is_unread(self, reader: Reader, story: Story) -> Bool fails Problem {
   claim fails == not (@has_reader(reader) and @has_story(story))
+  claim if succeeds { result == @has_unread(reader, Int(story)) }
 
   set = @readers[@position_of(reader)]
   number = @number_of(story)
@@ -140,6 +243,13 @@ pub fn ReadMarks.is_unread(self, reader: Reader, story: Story) -> Bool fails Pro
 pub fn ReadMarks.unread_count(edit self, reader: Reader) -> Size fails Problem {
   claim fails == not (old self).has_reader(reader)
   claim if fails { identical(self, old self) }
+  claim if succeeds {
+    @has_touched(old self, reader.position()) and @has_same_answers(old self)
+  }
+
+  claim if succeeds {
+    result == range_list(1, @catalog.newest + 1).count(story => @has_unread(reader, story))
+  }
 
   @clear_retired(@position_of(reader))
 }
@@ -149,6 +259,11 @@ pub fn ReadMarks.filter_unread(edit self, reader: Reader, page: [Story]) -> List
     fails Problem {
   claim fails == not ((old self).has_reader(reader) and page.all(it => (old self).has_story(it)))
   claim if fails { identical(self, old self) }
+  claim if succeeds {
+    @has_touched(old self, reader.position()) and @has_same_answers(old self)
+  }
+
+  claim if succeeds { result == page.filter(it => @has_unread(reader, Int(it))) }
 
   at = @position_of(reader)
   if at == @current and @front_page.copy_if_unread(page, @newest_mark) is some(all) { return all }
@@ -156,8 +271,11 @@ pub fn ReadMarks.filter_unread(edit self, reader: Reader, page: [Story]) -> List
 }
 
 fn ReadMarks.filter_by_masks(edit self, at: Size, page: [Story]) -> List<Story> fails Problem {
+  proved require at < @readers.size
   claim fails == not page.all(it => (old self).has_story(it))
   claim if fails { identical(self, old self) }
+  claim if succeeds { @has_only_cleared(old self, at) }
+  claim if succeeds { result == page.filter(it => @has_unread_at(at, Int(it))) }
 
   start = window.likely_start(page, @catalog.newest) else return @filter_scattered(at, page)
   on_page = window.page_mask(page, start)
@@ -172,13 +290,28 @@ fn ReadMarks.filter_by_masks(edit self, at: Size, page: [Story]) -> List<Story> 
     unread &= window.after(@pool.cutoff(set), start) ^ @pool.mask_from(set, start)
   }
 
+  prove every story in page {
+    has_bit(unread, Int(story) - start) == @has_unread_at(at, Int(story))
+  }
+
+  stories_in_mask(page, start, unread, on_page)
+}
+
+inline fn stories_in_mask(page: [Story], start: u32, unread: u64, on_page: u64) -> List<Story> {
+  proved require start + window.window_size <= 1 << 32
+  proved require every story in page { has_bit(on_page, Int(story) - start) }
+  claim result == page.filter(story => has_bit(unread, Int(story) - start))
+
   if unread == on_page { return copy page }
   if unread == 0 { return [] }
 
   // Each story is written to the next place, which only an unread one keeps. A branch would often
   // be mispredicted.
   var kept = copy page, count = 0
-  for story in page {
+  for done, story in page {
+    invariant 0 <= count <= done
+      and kept[..count] == page[..done].filter(it => has_bit(unread, Int(it) - start))
+
     kept[count] = story
     count += Int((unread & window.bit_of(story.number(), start)) != 0)
   }
@@ -189,8 +322,11 @@ fn ReadMarks.filter_by_masks(edit self, at: Size, page: [Story]) -> List<Story> 
 
 // Filters a page that isn't within a window, by looking up each of its stories.
 fn ReadMarks.filter_scattered(edit self, at: Size, page: [Story]) -> List<Story> fails Problem {
+  proved require at < @readers.size
   claim fails == not page.all(it => (old self).has_story(it))
   claim if fails { identical(self, old self) }
+  claim if succeeds { @has_only_cleared(old self, at) }
+  claim if succeeds { result == page.filter(it => @has_unread_at(at, Int(it))) }
 
   for story in page { _ = @number_of(story) }
   @touch(at)
@@ -201,7 +337,11 @@ fn ReadMarks.filter_scattered(edit self, at: Size, page: [Story]) -> List<Story>
     set,
     page,
     story => story.number(),
-    (story, is_exception) => {
+    (_done, story, is_exception) => {
+      invariant 0 <= count <= _done <= page.size
+      invariant kept[..count] == page[.._done].filter(it => @has_unread_at(at, Int(it)))
+
+      prove story == page[_done], is_exception == @marks_at(at).stories.has(story.number())
       kept[count] = story
       count += Int(@is_unread_given(story.number(), cutoff, is_exception))
     },
@@ -213,6 +353,9 @@ fn ReadMarks.filter_scattered(edit self, at: Size, page: [Story]) -> List<Story>
 
 // This only looks, so it leaves any retired stories in the reader's set.
 pub fn ReadMarks.set_usage(self, reader: Reader) -> SetUsage fails Problem {
+  claim fails == not @has_reader(reader)
+  claim if succeeds { result.size == @marks_at(reader.position()).stories.size }
+
   set = @readers[@position_of(reader)]
   SetUsage { size: @pool.size(set), table_capacity: table_capacity(set) }
 }
@@ -225,30 +368,63 @@ inline fn ReadMarks.is_unread_given(self, story: u32, cutoff: u32, is_exception:
 }
 
 inline fn ReadMarks.mark(edit self, reader: Reader, story: Story, is_read: Bool) fails Problem {
+  claim fails == not ((old self).has_reader(reader) and (old self).has_story(story))
+  claim if fails { identical(self, old self) }
+  claim if succeeds { @has_touched(old self, reader.position()) }
+  claim if succeeds {
+    every it: Int {
+      @has_unread(reader, it)
+        == if it == Int(story) {
+          @catalog.is_live(it) and not is_read
+        } else {
+          (old self).has_unread(reader, it)
+        }
+    }
+  }
+
   at = @position_of(reader)
   number = @number_of(story)
 
   // This comes first, so that a retired story's slot is free before the set can outgrow its table.
   @touch(at)
-  if @catalog.is_retired(number) { return }
+  if not @catalog.is_retired(number) { @mark_current(at, number, is_read) }
+}
+
+inline fn ReadMarks.mark_current(edit self, at: Size, number: u32, is_read: Bool) {
+  proved require at == @current, @catalog.is_live(number)
+  claim @has_touched(old self, at)
+  claim every it: Int {
+    @has_unread_at(at, it)
+      == if it == number { not is_read } else { (old self).has_unread_at(at, it) }
+  }
 
   @directory.note_mark(at)
   if is_read and number > @newest_mark and @readers[at].short_with(number) is some(longer) {
+    proof pool.short_with_adds(@pool, @readers[at], number, longer)
     @readers[at] = longer
   } else {
     @pool.mark(edit @readers[at], number, is_read)
   }
 
   @newest_mark = max(@newest_mark, number)
+  proof pool.apart_both_ways(@readers[at])
+  prove @catalog.are_live(@pool.marks(@readers[at]).stories)
+  prove @pool.marks(@readers[at]).agrees_with(@catalog)
 }
 
 // Makes a reader the current one.
 inline fn ReadMarks.touch(edit self, at: Size) {
+  proved require at < @readers.size
+  claim @current == at, @has_only_cleared(old self, at)
+
   if at != @current { @switch_to(at) }
 }
 
 // This is apart from `touch`, and not inline, since most calls are for the current reader.
 fn ReadMarks.switch_to(edit self, at: Size) {
+  proved require at < @readers.size
+  claim @current == at, @has_only_cleared(old self, at)
+
   // Until a story is retired there's nothing to clear, as while a site loads its saved marks.
   if @catalog.retired.is_empty() {
     (@current, @newest_mark) = (at, @catalog.newest)
@@ -259,6 +435,10 @@ fn ReadMarks.switch_to(edit self, at: Size) {
 
 // Makes a reader the current one, and returns their unread count.
 inline fn ReadMarks.clear_retired(edit self, at: Size) -> Size {
+  proved require at < @readers.size
+  claim @current == at, @has_only_cleared(old self, at)
+  claim result == @marks_at(at).unread_through(@catalog.newest, @catalog)
+
   // Even a blank handle is wanted soon, if the reader goes on to open a story.
   @readers.prefetch(at)
   if @directory.is_blank(at) {
@@ -274,6 +454,9 @@ inline fn ReadMarks.clear_retired(edit self, at: Size) -> Size {
 
 // Handles whatever `short_summary` doesn't.
 fn ReadMarks.clear_longer(edit self, at: Size) -> Summary {
+  proved require at < @readers.size, @directory.is_noted(at)
+  claim @has_only_cleared(old self, at), result.describes(@marks_at(at), @catalog)
+
   edit set = @readers[at]
   if set.is_narrow() { @directory.note_table(at, extent_of(set.narrow())) }
   @pool.clear_retired(edit set, @catalog)
@@ -290,6 +473,3 @@ inline fn ReadMarks.number_of(self, story: Story) -> u32 fails Problem {
 }
 
 inline fn Story.number(self) -> u32 { u32(Int(self)) }
-
-spec fn ReadMarks.has_reader(self, reader: Reader) -> Bool { 1 <= Int(reader) <= @readers.size }
-spec fn ReadMarks.has_story(self, story: Story) -> Bool { 1 <= Int(story) <= @catalog.newest }

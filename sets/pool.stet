@@ -119,23 +119,26 @@ pub inline fn Pool.has(self, set: Handle, member: u32) -> Bool {
   if set.is_narrow() { @narrow.has(set.narrow(), member) } else { @wide.has(set.place(), member) }
 }
 
-// Looks up each of a page's stories, having worked out just once how the set is stored.
+// Looks up each of a page's stories, having worked out just once how the set is stored. It reports
+// each one's place on the page, the story, and whether it's in the set.
 pub inline fn Pool.look_up_each<T>(
   self,
   set: Handle,
   page: [T],
   number_of: fn(T) -> u32,
-  report: fn(T, Bool),
+  report: fn(Int, T, Bool),
 ) {
+  proved require @holds(set), every story in page { number_of(story) != vacant }
+
   if set.is_inline() {
     members = set.unpack().members
-    for story in page { report(story, is_among(members, number_of(story))) }
+    for at, story in page { report(at, story, is_among(members, number_of(story))) }
   } else if set.is_narrow() {
     narrow = set.narrow()
-    for story in page { report(story, @narrow.has(narrow, number_of(story))) }
+    for at, story in page { report(at, story, @narrow.has(narrow, number_of(story))) }
   } else {
     place = set.place()
-    for story in page { report(story, @wide.has(place, number_of(story))) }
+    for at, story in page { report(at, story, @wide.has(place, number_of(story))) }
   }
 }
 

@@ -1,0 +1,47 @@
+// The words that the claims in tinysets.stet use. None of this is compiled.
+
+part of tinysets
+
+spec fn ReadMarks.has_reader(self, reader: Reader) -> Bool { 1 <= Int(reader) <= @readers.size }
+spec fn ReadMarks.has_story(self, story: Story) -> Bool { 1 <= Int(story) <= @catalog.newest }
+
+spec fn ReadMarks.set_at(self, at: Int) -> Handle { @readers.get(at) else Handle.empty() }
+spec fn ReadMarks.marks_at(self, at: Int) -> Marks { @pool.marks(@set_at(at)) }
+spec fn Reader.position(self) -> Int { Int(self) - 1 }
+
+// What `is_unread` answers. It's false if the reader or the story is unknown.
+spec fn ReadMarks.has_unread(self, reader: Reader, story: Int) -> Bool {
+  @has_reader(reader) and @has_unread_at(reader.position(), story)
+}
+
+spec fn ReadMarks.has_unread_at(self, at: Int, story: Int) -> Bool {
+  @marks_at(at).is_unread(story, @catalog)
+}
+
+// Just the same stories are unread for everyone as before.
+spec fn ReadMarks.has_same_answers(self, before: ReadMarks) -> Bool {
+  every reader: Reader {
+    every story: Int {
+      @has_unread(reader, story) == before.has_unread(reader, story)
+    }
+  }
+}
+
+// What's true after any call that touches one reader's set. It has no retired story, and no other
+// reader's set has changed or moved.
+spec fn ReadMarks.has_touched(self, before: ReadMarks, at: Int) -> Bool {
+  identical(@catalog, before.catalog)
+    and @readers.size == before.readers.size
+    and @catalog.are_live(@marks_at(at).stories)
+    and every other in 0..@readers.size {
+      other == at
+        or (@readers[other] == before.readers[other] and @marks_at(other) == before.marks_at(other))
+    }
+}
+
+// The same, for a call that marks nothing.
+spec fn ReadMarks.has_only_cleared(self, before: ReadMarks, at: Int) -> Bool {
+  @has_touched(before, at)
+    and @marks_at(at).cutoff == before.marks_at(at).cutoff
+    and @catalog.is_live_part(@marks_at(at).stories, before.marks_at(at).stories)
+}
