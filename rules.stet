@@ -44,4 +44,12 @@ spec fn ReadMarks.has_only_cleared(self, before: ReadMarks, at: Int) -> Bool {
   @has_touched(before, at)
     and @marks_at(at).cutoff == before.marks_at(at).cutoff
     and @catalog.is_live_part(@marks_at(at).stories, before.marks_at(at).stories)
+    and @pool.is_within(@set_at(at), storage_of(before.set_at(at)))
+}
+
+// Whether a set has no retired story, and still doesn't fit where it was.
+spec fn ReadMarks.has_outgrown(self, before: ReadMarks, at: Int) -> Bool {
+  marks = @marks_at(at)
+  @catalog.are_live(marks.stories)
+    and not storage_of(before.set_at(at)).has_room_for(marks.cutoff, marks.stories)
 }

@@ -11,6 +11,7 @@ import ./sets/handle { Handle }
 import ./sets/marks { Marks }
 import ./sets/narrow { extent_of }
 import ./sets/pool { Pool, Summary, are_apart, short_summary, table_capacity }
+import ./sets/storage { storage_of }
 import ./window
 
 // Readers and stories are numbers that can go in a link or a database, as `Int(story)`, and come
@@ -66,6 +67,16 @@ pub type ReadMarks {
     or (0 <= @current < @readers.size
       and @catalog.are_live(@pool.marks(@readers[@current]).stories)
       and @pool.marks(@readers[@current]).has_none_after(@newest_mark))
+  // A set that's small enough for its handle takes no other memory.
+  claim every set in @readers { @pool.is_compact(set) }
+  // A set moves to a larger table only if it still doesn't fit once retired stories are removed.
+  claim every pub method {
+    every at in 0..old @readers.size {
+      if storage_of(@set_at(at)).is_larger_than(storage_of((old self).set_at(at))) {
+        @has_outgrown(old self, at)
+      }
+    }
+  }
 
 const nobody = -1
 
@@ -355,6 +366,9 @@ fn ReadMarks.filter_scattered(edit self, at: Size, page: [Story]) -> List<Story>
 pub fn ReadMarks.set_usage(self, reader: Reader) -> SetUsage fails Problem {
   claim fails == not @has_reader(reader)
   claim if succeeds { result.size == @marks_at(reader.position()).stories.size }
+  claim if succeeds {
+    result.table_capacity == storage_of(@set_at(reader.position())).capacity()
+  }
 
   set = @readers[@position_of(reader)]
   SetUsage { size: @pool.size(set), table_capacity: table_capacity(set) }
@@ -393,6 +407,7 @@ inline fn ReadMarks.mark(edit self, reader: Reader, story: Story, is_read: Bool)
 inline fn ReadMarks.mark_current(edit self, at: Size, number: u32, is_read: Bool) {
   proved require at == @current, @catalog.is_live(number)
   claim @has_touched(old self, at)
+  claim @pool.is_sparing(old @pool, (old self).set_at(at), @set_at(at))
   claim every it: Int {
     @has_unread_at(at, it)
       == if it == number { not is_read } else { (old self).has_unread_at(at, it) }

@@ -14,6 +14,7 @@ import ./bucket { vacant }
 import ./handle { Handle, Inline, Members, max_inline, narrow_positions }
 import ./marks as model { Marks }
 import ./narrow { Extent, Limit, NarrowSlab }
+import ./storage { Storage, fits_handle, part_fits, storage_of }
 import ./table
 import ./wide { Header, WideSlab }
 
@@ -74,6 +75,38 @@ pub spec fn Pool.keeps_others(self, before: Pool, was: Handle, set: Handle) -> B
   every other: Handle {
     if before.holds(other) and are_apart(other, was) {
       @holds(other) and are_apart(other, set) and @marks(other) == before.marks(other)
+    }
+  }
+}
+
+// Whether a set is inside its handle, if it fits there.
+pub spec fn Pool.is_compact(self, set: Handle) -> Bool {
+  set.is_inline() or not fits_handle(@marks(set).cutoff, @marks(set).stories)
+}
+
+// Whether a set of this size, which fits in some storage, is sure to find a place that's no larger.
+// That's only in doubt for a narrow table, since their slab may be full.
+spec fn Pool.can_spare(self, room: Storage, size: Int) -> Bool {
+  :narrow(class) = room else return true
+  @narrow.has_free(class) or (@narrow.has_free(class - 1) and 2 * size <= room.capacity())
+}
+
+// Whether a set takes no more than this room, and needn't for one more story that fits in it.
+pub spec fn Pool.is_within(self, set: Handle, room: Storage) -> Bool {
+  if storage_of(set).is_larger_than(room) { return false }
+
+  :narrow(class) = room else return true
+  @narrow.has_free(class)
+    or (set.is_narrow()
+      and (set.narrow().class == class
+        or (set.narrow().class == class - 1 and 2 * (set.narrow().size + 1) <= room.capacity())))
+}
+
+// A set that was within some room has only taken more if it no longer fits there.
+pub spec fn Pool.is_sparing(self, before: Pool, was: Handle, set: Handle) -> Bool {
+  every room: Storage {
+    if before.is_within(was, room) and storage_of(set).is_larger_than(room) {
+      not room.has_room_for(@marks(set).cutoff, @marks(set).stories)
     }
   }
 }
@@ -194,6 +227,8 @@ pub inline fn Pool.clear_retired(edit self, edit set: Handle, catalog: Catalog) 
   claim @marks(set).cutoff == before.cutoff
   claim catalog.is_live_part(@marks(set).stories, before.stories)
   claim @marks(set).agrees_with(catalog), result.describes(@marks(set), catalog)
+  claim @is_within(set, storage_of(old set))
+  claim if (old self).is_compact(old set) { @is_compact(set) }
 
   @summary_if_clear(set, catalog) else @remove_retired(edit set, catalog)
 }
@@ -239,6 +274,8 @@ fn Pool.remove_retired(edit self, edit set: Handle, catalog: Catalog) -> Summary
   claim @marks(set).cutoff == before.cutoff
   claim catalog.is_live_part(@marks(set).stories, before.stories)
   claim @marks(set).agrees_with(catalog), result.describes(@marks(set), catalog)
+  claim @is_within(set, storage_of(old set))
+  claim if (old self).is_compact(old set) { @is_compact(set) }
 
   if @remove_in_place(edit set, catalog) { @shrink(edit set) }
   if set.is_wide() { @note_clear(set, catalog) }
@@ -255,6 +292,8 @@ inline fn Pool.remove_in_place(edit self, edit set: Handle, catalog: Catalog) ->
   claim @marks(set).cutoff == before.cutoff
   claim @marks(set).retirements_seen <= before.retirements_seen
   claim catalog.is_live_part(@marks(set).stories, before.stories)
+  claim storage_of(set) == storage_of(old set), not (result and set.is_inline())
+  claim if (old self).is_compact(old set) { result or @is_compact(set) }
 
   if set.is_inline() {
     set = packed_without(set.unpack(), member => catalog.is_retired(member))
@@ -263,7 +302,15 @@ inline fn Pool.remove_in_place(edit self, edit set: Handle, catalog: Catalog) ->
     set = set.resized_by(-@narrow.remove_retired(set.narrow(), catalog))
     true
   } else {
-    @wide.remove_retired(set.place(), catalog)
+    has_shrunk = @wide.remove_retired(set.place(), catalog)
+    proof {
+      lists.subset_is_no_larger(@marks(set).stories, before.stories)
+      if not has_shrunk {
+        part_fits(before.stories, @marks(set).stories, before.cutoff)
+      }
+    }
+
+    has_shrunk
   }
 }
 
@@ -308,6 +355,9 @@ pub fn Pool.mark(edit self, edit set: Handle, story: u32, is_read: Bool) {
       }
   }
 
+  claim @is_sparing(old self, old set, set)
+  claim if (old self).is_compact(old set) { @is_compact(set) }
+
   if is_read == (story <= @cutoff(set)) { @remove(edit set, story) } else { @add(edit set, story) }
 }
 
@@ -322,9 +372,12 @@ pub fn Pool.mark_through(edit self, edit set: Handle, story: u32) {
     @marks(set).stories.has(other) == (before.stories.has(other) and other > story)
   }
 
+  claim @is_sparing(old self, old set, set), @is_compact(set)
+
   cutoff = max(@cutoff(set), story)
   if set.is_inline() {
     kept = without(set.unpack(), member => member <= story)
+    proof lists.subset_is_no_larger(stories_of(kept.members), before.stories)
     return @rebuild(edit set, cutoff, kept.members[..kept.size()])
   }
 
@@ -352,10 +405,13 @@ inline fn Pool.add(edit self, edit set: Handle, member: u32) {
   claim @marks(set).cutoff == before.cutoff
   claim @marks(set).retirements_seen <= before.retirements_seen
   claim is_with(@marks(set).stories, before.stories, member)
+  claim @is_sparing(old self, old set, set)
+  claim if (old self).is_compact(old set) { @is_compact(set) }
 
   if set.is_narrow() {
     if @narrow.add(set.narrow(), member) is some(added) {
       set = set.resized_by(added)
+      proof part_fits(before.stories, @marks(set).stories, before.cutoff)
       return
     }
   } else if set.is_inline() {
@@ -369,6 +425,7 @@ inline fn Pool.add(edit self, edit set: Handle, member: u32) {
       return
     }
   } else if @wide.add(set.place(), member) {
+    proof part_fits(before.stories, @marks(set).stories, before.cutoff)
     return
   }
 
@@ -383,15 +440,22 @@ fn Pool.remove(edit self, edit set: Handle, member: u32) {
   claim @marks(set).cutoff == before.cutoff
   claim @marks(set).retirements_seen <= before.retirements_seen
   claim is_without(@marks(set).stories, before.stories, member)
+  claim not storage_of(set).is_larger_than(storage_of(old set))
+  claim if (old self).is_compact(old set) { @is_compact(set) }
 
   if set.is_inline() {
     set = packed_without(set.unpack(), other => other == member)
   } else if set.is_narrow() {
-    if not @narrow.remove(set.narrow(), member) { return }
-    set = set.resized_by(-1)
-    @shrink(edit set)
+    if @narrow.remove(set.narrow(), member) {
+      set = set.resized_by(-1)
+      @shrink(edit set)
+    }
   } else if @wide.remove(set.place(), member) {
     @shrink(edit set)
+  }
+
+  proof if not before.stories.has(member) {
+    part_fits(before.stories, @marks(set).stories, before.cutoff)
   }
 }
 
@@ -404,6 +468,7 @@ fn Pool.grow(edit self, edit set: Handle, member: u32) {
   claim @marks(set).cutoff == before.cutoff
   claim @marks(set).retirements_seen <= before.retirements_seen
   claim is_with(@marks(set).stories, before.stories, member)
+  claim @is_sparing(old self, old set, set), @is_compact(set)
 
   if set.is_inline() {
     marks = set.unpack()
@@ -422,26 +487,43 @@ fn Pool.grow(edit self, edit set: Handle, member: u32) {
 fn Pool.shrink(edit self, edit set: Handle) {
   spec before = (old self).marks(old set)
 
-  proved require @holds(set)
+  proved require @holds(set), not set.is_inline()
   claim @holds(set), @keeps_others(old self, old set, set)
   claim @marks(set).cutoff == before.cutoff
   claim @marks(set).retirements_seen <= before.retirements_seen
   claim same_stories(@marks(set).stories, before.stories)
+  claim @is_within(set, storage_of(old set)), @is_compact(set)
 
+  prove storage_of(set).has_room_for(before.cutoff, before.stories)
   if @size(set) <= max(max_inline, 2 << class_of(set)) {
     @rebuild(edit set, @cutoff(set), @members(set))
+    proof part_fits(@marks(set).stories, before.stories, before.cutoff)
   }
 }
 
 // Replaces a reader's marks, and stores them in the smallest form that they fit.
 fn Pool.rebuild(edit self, edit set: Handle, cutoff: u32, members: [u32]) {
-  proved require @holds(set), is_set(members)
+  proved require @holds(set), is_set(members), members.size <= @marks(set).stories.size + 1
   claim @holds(set), @keeps_others(old self, old set, set)
   claim @marks(set).cutoff == cutoff, @marks(set).retirements_seen == 0
   claim same_stories(@marks(set).stories, members)
+  claim @is_compact(set), @marks(set).stories.size == members.size
+  claim @is_sparing(old self, old set, set)
+
+  // A narrow table that it gave up is still free, unless it took all or half of one like it.
+  claim if storage_of(old set) is :narrow(class) {
+    @narrow.has_free(class) or (set.is_narrow() and set.narrow().class + 1 >= class)
+  }
 
   @release(set)
+  prove every room: Storage {
+    if (old self).is_within(set, room) { @can_spare(room, members.size) }
+  }
+
   set = @store(cutoff, members)
+  proof part_fits(@marks(set).stories, members, cutoff)
+  proof part_fits(members, @marks(set).stories, cutoff)
+  proof lists.counts_of_same(members, @marks(set).stories, cutoff)
 }
 
 inline fn Pool.store(edit self, cutoff: u32, members: [u32]) -> Handle {
@@ -449,6 +531,17 @@ inline fn Pool.store(edit self, cutoff: u32, members: [u32]) -> Handle {
   claim @holds(result), @keeps_others(old self, Handle.empty(), result)
   claim @marks(result).cutoff == cutoff, @marks(result).retirements_seen == 0
   claim same_stories(@marks(result).stories, members)
+  claim result.is_inline() == fits_handle(cutoff, members)
+  claim every room: Storage {
+    if room.has_room_for(cutoff, members) and (old self).can_spare(room, members.size) {
+      not storage_of(result).is_larger_than(room)
+    }
+  }
+
+  claim @narrow.keeps_free_above(
+    old @narrow,
+    if result.is_narrow() { result.narrow().class + 1 } else { -1 },
+  )
 
   if pack(cutoff, members) is some(packed) { return packed }
   if @narrow.store(cutoff, members) is some(narrow) {
@@ -464,6 +557,9 @@ inline fn Pool.store(edit self, cutoff: u32, members: [u32]) -> Handle {
 inline fn Pool.release(edit self, set: Handle) {
   proved require @holds(set)
   claim @keeps_others(old self, set, Handle.empty())
+  claim every class in 0..=handle.max_narrow_class {
+    @narrow.has_free(class) == ((old @narrow).has_free(class) or storage_of(set) == :narrow(class))
+  }
 
   if set.is_narrow() { @narrow.release(set.narrow()) }
   if set.is_wide() { @wide.release(set.place()) }
@@ -472,6 +568,7 @@ inline fn Pool.release(edit self, set: Handle) {
 // Packs members that are in any order, or returns none if no order fits.
 fn pack(cutoff: u32, members: [u32]) -> Handle? {
   proved require is_set(members)
+  claim (result is not none) == fits_handle(cutoff, members)
   claim if result is some(set) {
     set.is_inline()
       and is_tidy(set.unpack().members)
