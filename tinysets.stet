@@ -2,6 +2,8 @@
 
 pub module
 
+must terminate
+
 part rules
 
 import ./catalog { Catalog }
