@@ -36,7 +36,7 @@ pub type Catalog {
       or (@flags[story] == 1 and 1 <= story <= @newest and @retired.has(u32(story)))
   }
   claim every story in @retired { 1 <= story <= @newest and @flags[story] == 1 }
-  claim @retired.size == flagged_before(@flags, @newest + 1)
+  claim @retired.size == flagged_before(@flags, @newest + 1), @retired.size <= @newest
   claim bits_agree(@words, @flags)
   claim every block in 0..@before_block.size {
     @before_block[block] == flagged_before(@flags, block * block_words * word_bits)
@@ -107,6 +107,7 @@ pub fn Catalog.publish(edit self) -> u32? {
   prove flagged_before(@flags, @newest + 1) == flagged_before(@flags, @newest)
   if @newest % word_bits == 0 {
     if @words.size % block_words == 0 { @before_block.push(u32(@retired.size)) }
+    proof flagged_within(@flags, @words.size / block_words * block_words * word_bits, @newest)
     @before_word.push(u16(@retired.size - @before_block[@words.size / block_words]))
     @words.push(0)
     proof zero_has_no_bits()
@@ -119,6 +120,7 @@ pub fn Catalog.publish(edit self) -> u32? {
 pub fn Catalog.retire(edit self, story: u32) {
   require @has(story)
 
+  claim never panics
   claim @newest == old @newest
   claim @retired == if (old self).is_live(story) { old @retired + [story] } else { old @retired }
   claim every other: Int {
@@ -128,6 +130,7 @@ pub fn Catalog.retire(edit self, story: u32) {
   if @is_retired(story) { return }
   word = Int(story) / word_bits
   block = word / block_words
+  proof counts_have_room(self)
   proof flagged_after_retiring(@flags, story)
   proof bits_after_retiring(@words, @flags, story)
   @retired.push(story)
@@ -164,8 +167,10 @@ pub inline fn Catalog.retired_from(self, start: u32) -> u64 {
 }
 
 pub inline fn Catalog.live_count(self) -> Size {
-  claim result == @live_between(0, @newest) by { live_is_unflagged(self, 0, @newest) }
+  claim never panics
+  claim result == @live_between(0, @newest)
 
+  proof live_is_unflagged(self, 0, @newest)
   Int(@newest) - @retired.size
 }
 
@@ -173,11 +178,11 @@ pub inline fn Catalog.live_count(self) -> Size {
 pub inline fn Catalog.live_after(self, cutoff: u32) -> Size {
   require cutoff <= @newest
 
-  claim result == @live_between(cutoff, @newest) by {
-    live_is_unflagged(self, cutoff, @newest)
-    ones_are_flagged(@words, @flags, cutoff)
-  }
+  claim never panics
+  claim result == @live_between(cutoff, @newest)
 
+  proof live_is_unflagged(self, cutoff, @newest)
+  proof ones_are_flagged(@words, @flags, cutoff)
   word = Int(cutoff) / word_bits
   retired_through = Int(@before_block[word / block_words])
     + Int(@before_word[word])

@@ -31,6 +31,11 @@ pub spec fn Directory.is_noted(self, at: Int) -> Bool {
     and has_bit(@groups[at / group_size].marked[at % group_size / 64], at % 64)
 }
 
+// Whether it has just enough groups for this many readers.
+pub spec fn Directory.is_for(self, readers: Int) -> Bool {
+  readers <= @groups.size * group_size < readers + group_size
+}
+
 pub fn Directory.new() -> Directory { Directory { groups: [] } }
 
 // Readers are known by their positions, and have to be added in order.

@@ -64,6 +64,7 @@ pub type ReadMarks {
     every b in 0..@readers.size { a == b or are_apart(@readers[a], @readers[b]) }
   }
   claim every set in @readers { @pool.marks(set).agrees_with(@catalog) }
+  claim @directory.is_for(@readers.size)
   claim every at, set in @readers { @directory.is_noted(at) or set == Handle.empty() }
   claim @current == nobody
     or (0 <= @current < @readers.size
@@ -83,6 +84,7 @@ pub type ReadMarks {
 const nobody = -1
 
 pub fn ReadMarks.new() -> ReadMarks {
+  claim never panics
   claim result.readers.size == 0, result.catalog.newest == 0
 
   ReadMarks {
@@ -98,6 +100,7 @@ pub fn ReadMarks.new() -> ReadMarks {
 
 // Adds a reader, who hasn't read anything.
 pub fn ReadMarks.add_reader(edit self) -> Reader {
+  claim never panics
   claim Int(result) == @readers.size, @readers.size == old @readers.size + 1
   claim identical(@catalog, old @catalog)
   claim every who: Reader {
@@ -114,6 +117,7 @@ pub fn ReadMarks.add_reader(edit self) -> Reader {
 
 // Adds a story, which is unread for everyone.
 pub fn ReadMarks.publish(edit self) -> Story fails Problem {
+  claim never panics
   claim fails == (old @catalog.newest == 4_294_967_295)
   claim if fails { identical(self, old self) }
   claim @readers == old @readers
@@ -141,6 +145,7 @@ pub fn ReadMarks.publish(edit self) -> Story fails Problem {
 // Takes a story off the site for good. It's no longer unread for anyone, and marking or retiring it
 // again has no effect. This visits no reader: the story leaves each set when that's next touched.
 pub fn ReadMarks.retire(edit self, story: Story) fails Problem {
+  claim never panics
   claim fails == not (old self).has_story(story)
   claim if fails { identical(self, old self) }
   claim @readers == old @readers, @catalog.newest == old @catalog.newest
@@ -165,6 +170,7 @@ pub fn ReadMarks.retire(edit self, story: Story) fails Problem {
 }
 
 pub fn ReadMarks.mark_read(edit self, reader: Reader, story: Story) fails Problem {
+  claim never panics
   claim fails == not ((old self).has_reader(reader) and (old self).has_story(story))
   claim if fails { identical(self, old self) }
   claim if succeeds { @has_touched(old self, reader.position()) }
@@ -181,6 +187,7 @@ pub fn ReadMarks.mark_read(edit self, reader: Reader, story: Story) fails Proble
 }
 
 pub fn ReadMarks.mark_unread(edit self, reader: Reader, story: Story) fails Problem {
+  claim never panics
   claim fails == not ((old self).has_reader(reader) and (old self).has_story(story))
   claim if fails { identical(self, old self) }
   claim if succeeds { @has_touched(old self, reader.position()) }
@@ -199,6 +206,7 @@ pub fn ReadMarks.mark_unread(edit self, reader: Reader, story: Story) fails Prob
 
 // Marks every story that has been published so far as read, and empties the reader's set.
 pub fn ReadMarks.mark_all_read(edit self, reader: Reader) fails Problem {
+  claim never panics
   claim fails == not (old self).has_reader(reader)
   claim if fails { identical(self, old self) }
   claim if succeeds { @has_touched(old self, reader.position()) }
@@ -220,6 +228,7 @@ pub fn ReadMarks.mark_all_read(edit self, reader: Reader) fails Problem {
 // Marks a story and all the older ones as read, and leaves the newer ones as they are. Give it the
 // newest story that the reader was shown, so that one published since then stays unread.
 pub fn ReadMarks.mark_read_through(edit self, reader: Reader, story: Story) fails Problem {
+  claim never panics
   claim fails == not ((old self).has_reader(reader) and (old self).has_story(story))
   claim if fails { identical(self, old self) }
   claim if succeeds { @has_touched(old self, reader.position()) }
@@ -245,6 +254,7 @@ pub fn ReadMarks.mark_read_through(edit self, reader: Reader, story: Story) fail
 
 // This only looks, so it leaves any retired stories in the reader's set.
 pub fn ReadMarks.is_unread(self, reader: Reader, story: Story) -> Bool fails Problem {
+  claim never panics
   claim fails == not (@has_reader(reader) and @has_story(story))
   claim if succeeds { result == @has_unread(reader, Int(story)) }
 
@@ -254,6 +264,7 @@ pub fn ReadMarks.is_unread(self, reader: Reader, story: Story) -> Bool fails Pro
 }
 
 pub fn ReadMarks.unread_count(edit self, reader: Reader) -> Size fails Problem {
+  claim never panics
   claim fails == not (old self).has_reader(reader)
   claim if fails { identical(self, old self) }
   claim if succeeds {
@@ -270,6 +281,7 @@ pub fn ReadMarks.unread_count(edit self, reader: Reader) -> Size fails Problem {
 // Returns the stories of a page that are unread, in the page's order.
 pub fn ReadMarks.filter_unread(edit self, reader: Reader, page: [Story]) -> List<Story>
     fails Problem {
+  claim never panics
   claim fails == not ((old self).has_reader(reader) and page.all(it => (old self).has_story(it)))
   claim if fails { identical(self, old self) }
   claim if succeeds {
@@ -285,6 +297,7 @@ pub fn ReadMarks.filter_unread(edit self, reader: Reader, page: [Story]) -> List
 
 fn ReadMarks.filter_by_masks(edit self, at: Size, page: [Story]) -> List<Story> fails Problem {
   proved require at < @readers.size
+  claim never panics
   claim fails == not page.all(it => (old self).has_story(it))
   claim if fails { identical(self, old self) }
   claim if succeeds { @has_only_cleared(old self, at) }
@@ -313,6 +326,7 @@ fn ReadMarks.filter_by_masks(edit self, at: Size, page: [Story]) -> List<Story> 
 inline fn stories_in_mask(page: [Story], start: u32, unread: u64, on_page: u64) -> List<Story> {
   proved require start + window.window_size <= 1 << 32
   proved require every story in page { has_bit(on_page, Int(story) - start) }
+  claim never panics
   claim result == page.filter(story => has_bit(unread, Int(story) - start))
 
   if unread == on_page { return copy page }
@@ -336,6 +350,7 @@ inline fn stories_in_mask(page: [Story], start: u32, unread: u64, on_page: u64) 
 // Filters a page that isn't within a window, by looking up each of its stories.
 fn ReadMarks.filter_scattered(edit self, at: Size, page: [Story]) -> List<Story> fails Problem {
   proved require at < @readers.size
+  claim never panics
   claim fails == not page.all(it => (old self).has_story(it))
   claim if fails { identical(self, old self) }
   claim if succeeds { @has_only_cleared(old self, at) }
@@ -366,6 +381,7 @@ fn ReadMarks.filter_scattered(edit self, at: Size, page: [Story]) -> List<Story>
 
 // This only looks, so it leaves any retired stories in the reader's set.
 pub fn ReadMarks.set_usage(self, reader: Reader) -> SetUsage fails Problem {
+  claim never panics
   claim fails == not @has_reader(reader)
   claim if succeeds { result.size == @marks_at(reader.position()).stories.size }
   claim if succeeds {
@@ -377,13 +393,18 @@ pub fn ReadMarks.set_usage(self, reader: Reader) -> SetUsage fails Problem {
 }
 
 // The bytes that the shared slabs take, including tables that are waiting to be used again.
-pub fn ReadMarks.slab_bytes(self) -> Size { @pool.slab_bytes() }
+pub fn ReadMarks.slab_bytes(self) -> Size {
+  claim never panics
+
+  @pool.slab_bytes()
+}
 
 inline fn ReadMarks.is_unread_given(self, story: u32, cutoff: u32, is_exception: Bool) -> Bool {
   ((story <= cutoff) == is_exception) & (not @catalog.is_retired(story))
 }
 
 inline fn ReadMarks.mark(edit self, reader: Reader, story: Story, is_read: Bool) fails Problem {
+  claim never panics
   claim fails == not ((old self).has_reader(reader) and (old self).has_story(story))
   claim if fails { identical(self, old self) }
   claim if succeeds { @has_touched(old self, reader.position()) }
@@ -408,6 +429,7 @@ inline fn ReadMarks.mark(edit self, reader: Reader, story: Story, is_read: Bool)
 
 inline fn ReadMarks.mark_current(edit self, at: Size, number: u32, is_read: Bool) {
   proved require at == @current, @catalog.is_live(number)
+  claim never panics
   claim @has_touched(old self, at)
   claim @pool.is_sparing(old @pool, (old self).set_at(at), @set_at(at))
   claim every it: Int {
@@ -432,6 +454,7 @@ inline fn ReadMarks.mark_current(edit self, at: Size, number: u32, is_read: Bool
 // Makes a reader the current one.
 inline fn ReadMarks.touch(edit self, at: Size) {
   proved require at < @readers.size
+  claim never panics
   claim @current == at, @has_only_cleared(old self, at)
 
   if at != @current { @switch_to(at) }
@@ -440,6 +463,7 @@ inline fn ReadMarks.touch(edit self, at: Size) {
 // This is apart from `touch`, and not inline, since most calls are for the current reader.
 fn ReadMarks.switch_to(edit self, at: Size) {
   proved require at < @readers.size
+  claim never panics
   claim @current == at, @has_only_cleared(old self, at)
 
   // Until a story is retired there's nothing to clear, as while a site loads its saved marks.
@@ -453,6 +477,7 @@ fn ReadMarks.switch_to(edit self, at: Size) {
 // Makes a reader the current one, and returns their unread count.
 inline fn ReadMarks.clear_retired(edit self, at: Size) -> Size {
   proved require at < @readers.size
+  claim never panics
   claim @current == at, @has_only_cleared(old self, at)
   claim result == @marks_at(at).unread_through(@catalog.newest, @catalog)
 
@@ -472,6 +497,7 @@ inline fn ReadMarks.clear_retired(edit self, at: Size) -> Size {
 // Handles whatever `short_summary` doesn't.
 fn ReadMarks.clear_longer(edit self, at: Size) -> Summary {
   proved require at < @readers.size, @directory.is_noted(at)
+  claim never panics
   claim @has_only_cleared(old self, at), result.describes(@marks_at(at), @catalog)
 
   edit set = @readers[at]

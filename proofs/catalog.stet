@@ -7,6 +7,8 @@ spec fn is_flagged(flags: [u8], story: Int) -> Bool {
 }
 
 spec fn flagged_before(flags: [u8], end: Int) -> Int {
+  claim 0 <= result <= max(end - Int(not is_flagged(flags, 0)), 0)
+
   if end <= 0 {
     0
   } else {
@@ -94,4 +96,19 @@ proof fn live_is_unflagged(catalog: Catalog, cutoff: Int, last: Int) {
       + flagged_before(catalog.flags, cutoff + 1)
 
   if cutoff < last { live_is_unflagged(catalog, cutoff, last - 1) }
+}
+
+proof fn flagged_within(flags: [u8], start: Int, end: Int) {
+  require 0 <= start <= end
+
+  claim 0 <= flagged_before(flags, end) - flagged_before(flags, start) <= end - start
+}
+
+proof fn counts_have_room(catalog: Catalog) {
+  claim every count in catalog.before_block { count < u32.max_value() }
+  claim every word in 0..catalog.before_word.size {
+    catalog.before_word[word] < block_words * word_bits
+  } by {
+    flagged_within(catalog.flags, word / block_words * block_words * word_bits, word * word_bits)
+  }
 }

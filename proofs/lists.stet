@@ -68,3 +68,11 @@ pub proof fn count_with_one_more(after: [u32], before: [u32], added: u32, last: 
   count_through_next(before, last)
   if last > 0 { count_with_one_more(after, before, added, last - 1) }
 }
+
+pub proof fn size_fits_u32(stories: [u32]) {
+  require is_set(stories)
+
+  claim stories.size <= u32.max_value()
+
+  pigeonhole_in_range(stories, story => Int(story), 1, 1 << 32)
+}

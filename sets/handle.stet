@@ -174,6 +174,8 @@ inline fn Handle.of_two(has_cutoff: Bool, first: u32, second: u32) -> Handle {
 pub inline fn Handle.unpack(self) -> Inline {
   require @is_inline()
 
+  claim result.fits()
+
   if @is_short() { return Inline { cutoff: 0, members: @short_members() } }
 
   tag = @bits >> tag_shift

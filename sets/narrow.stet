@@ -138,7 +138,8 @@ inline fn NarrowSlab.table_at(self, set: Narrow) -> edit [Bucket<u16>] {
 // Makes a table of different members. Returns none if they're too many or too far apart, or if the
 // slab has no position left that a handle could hold.
 pub fn NarrowSlab.store(edit self, cutoff: u32, members: [u32]) -> Narrow? {
-  proved require is_set(members)
+  proved require is_set(members), members.size <= u32.max_value()
+  claim never panics
   claim if result is some(made) {
     @holds(made)
       and @has_added(old self, made.position, made.class)
@@ -182,6 +183,7 @@ pub fn NarrowSlab.store(edit self, cutoff: u32, members: [u32]) -> Narrow? {
 inline fn fill(edit buckets: [Bucket<u16>], base: u32, members: [u32]) {
   proved require table.is_length(buckets.size), members.size < buckets.size * bucket_slots
   proved require is_set(members), reaches(base, 0, members)
+  claim never panics
   claim table.is_valid(buckets), table.contents(buckets).size == members.size
   claim same_stories(stories_in(buckets, base), members)
 
@@ -227,6 +229,7 @@ inline fn base_for(cutoff: u32, members: [u32]) -> u32? {
 
 // A table starts at a multiple of its length, so that it takes as few cache lines as it can.
 inline fn NarrowSlab.allocate(edit self, class: NarrowClass) -> Size? {
+  claim never panics
   claim if result is some(start) {
     @has_added(old self, start, class)
   } else {
@@ -306,6 +309,7 @@ pub inline fn NarrowSlab.has(self, set: Narrow, story: u32) -> Bool {
 // Returns how many members were added, or none if the table can't take the story.
 pub inline fn NarrowSlab.add(edit self, set: Narrow, story: u32) -> Size? {
   proved require @holds(set)
+  claim never panics
   claim if result is some(added) {
     @has_edited(old self, set, added) and is_with(@stories(set), (old self).stories(set), story)
   } else {
@@ -325,6 +329,7 @@ pub inline fn NarrowSlab.add(edit self, set: Narrow, story: u32) -> Size? {
 // Returns false if the story wasn't there.
 pub inline fn NarrowSlab.remove(edit self, set: Narrow, story: u32) -> Bool {
   proved require @holds(set)
+  claim never panics
   claim @has_edited(old self, set, -Int(result))
   claim is_without(@stories(set), (old self).stories(set), story)
 
@@ -335,14 +340,18 @@ pub inline fn NarrowSlab.remove(edit self, set: Narrow, story: u32) -> Bool {
 }
 
 pub fn NarrowSlab.members(self, set: Narrow) -> List<u32> {
+  proved require @holds(set)
+  claim never panics
   claim result == @stories(set)
 
+  proof slots_are_short(@table_of(set))
   table.members(@table_at(set), set.base)
 }
 
 // Returns a mask of the members that are in a window.
 pub inline fn NarrowSlab.mask_from(self, set: Narrow, start: u32) -> u64 {
   proved require @holds(set), start + window_size <= 1 << 32
+  claim never panics
   claim every bit in 0..window_size { has_bit(result, bit) == @stories(set).has(u32(start + bit)) }
 
   proof slots_are_short(@table_of(set))
@@ -352,6 +361,8 @@ pub inline fn NarrowSlab.mask_from(self, set: Narrow, start: u32) -> u64 {
 
 pub inline fn NarrowSlab.scan(self, set: Narrow, catalog: Catalog) -> Scan {
   proved require @holds(set), catalog.has_all(@stories(set))
+  proved require set.base <= catalog.newest
+  claim never panics
   claim result.has_retired == not catalog.are_live(@stories(set))
   claim result.marked_unread == count_through(@stories(set), set.cutoff())
   claim every story in @stories(set) { story <= result.newest }
@@ -422,6 +433,8 @@ inline fn older_and_newest(buckets: [Bucket<u16>], cutoff_slot: u16) -> (u16, u1
 inline fn sum_of_flags(buckets: [Bucket<u16>], flags: [u8]) -> u8 {
   spec slots = table.slots_of(buckets)
 
+  proved require flags.size >= (1 << 16) + 3
+  claim never panics
   claim result == flags_before(slots, flags, slots.size) % 256
 
   var sum: u32 = 0
@@ -442,6 +455,8 @@ inline fn sum_of_flags(buckets: [Bucket<u16>], flags: [u8]) -> u8 {
 // Returns how many members were removed.
 pub fn NarrowSlab.remove_retired(edit self, set: Narrow, catalog: Catalog) -> Size {
   proved require @holds(set), catalog.has_all(@stories(set))
+  proved require set.base <= catalog.newest
+  claim never panics
   claim @has_edited(old self, set, -result)
   claim catalog.is_live_part(@stories(set), (old self).stories(set))
 

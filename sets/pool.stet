@@ -138,6 +138,8 @@ pub fn Pool.size(self, set: Handle) -> Size {
 }
 
 pub inline fn Pool.cutoff(self, set: Handle) -> u32 {
+  proved require @holds(set)
+  claim never panics
   claim result == @marks(set).cutoff
 
   if set.is_narrow() { return set.narrow().cutoff() }
@@ -178,6 +180,7 @@ pub inline fn Pool.look_up_each<T>(
 // Returns a mask of the members that are in a window.
 pub inline fn Pool.mask_from(self, set: Handle, start: u32) -> u64 {
   proved require @holds(set), 1 <= start, start + window_size <= 1 << 32
+  claim never panics
   claim every bit in 0..window_size {
     has_bit(result, bit) == @marks(set).stories.has(u32(start + bit))
   }
@@ -192,6 +195,7 @@ pub inline fn Pool.mask_from(self, set: Handle, start: u32) -> u64 {
 
 fn Pool.members(self, set: Handle) -> List<u32> {
   proved require @holds(set)
+  claim never panics
   claim result == @marks(set).stories
 
   if set.is_inline() {
@@ -205,6 +209,7 @@ fn Pool.members(self, set: Handle) -> List<u32> {
 pub inline fn short_summary(set: Handle, catalog: Catalog) -> Summary? {
   proved require not set.is_inline() or is_tidy(set.unpack().members)
   proved require not set.is_inline() or inline_marks(set).agrees_with(catalog)
+  claim never panics
   claim if result is some(summary) {
     set.is_inline() and summary.describes(inline_marks(set), catalog)
   }
@@ -223,6 +228,8 @@ pub inline fn Pool.clear_retired(edit self, edit set: Handle, catalog: Catalog) 
   spec before = (old self).marks(old set)
 
   proved require @holds(set), before.agrees_with(catalog)
+  proved require @is_compact(set)
+  claim never panics
   claim @holds(set), @keeps_others(old self, old set, set)
   claim @marks(set).cutoff == before.cutoff
   claim catalog.is_live_part(@marks(set).stories, before.stories)
@@ -236,6 +243,12 @@ pub inline fn Pool.clear_retired(edit self, edit set: Handle, catalog: Catalog) 
 // Returns none if the set may have a retired story.
 inline fn Pool.summary_if_clear(self, set: Handle, catalog: Catalog) -> Summary? {
   proved require @holds(set), @marks(set).agrees_with(catalog)
+  proved require @is_compact(set)
+  claim never panics
+  claim if catalog.are_live(@marks(set).stories) {
+    result is not none or (set.is_wide() and @marks(set).retirements_seen < catalog.retired.size)
+  }
+
   claim if result is some(summary) { summary.describes(@marks(set), catalog) }
 
   proof if catalog.are_live(@marks(set).stories) {
@@ -246,6 +259,7 @@ inline fn Pool.summary_if_clear(self, set: Handle, catalog: Catalog) -> Summary?
 
   if set.is_narrow() {
     narrow = set.narrow()
+    prove @marks(set).stories.size > 0, narrow.base < @marks(set).stories[0]
     scan = @narrow.scan(narrow, catalog)
     if scan.has_retired { return none }
     summarize(catalog, narrow.cutoff(), narrow.size, scan.marked_unread, scan.newest)
@@ -270,6 +284,8 @@ fn Pool.remove_retired(edit self, edit set: Handle, catalog: Catalog) -> Summary
   spec before = (old self).marks(old set)
 
   proved require @holds(set), before.agrees_with(catalog)
+  proved require @is_compact(set)
+  claim never panics
   claim @holds(set), @keeps_others(old self, old set, set)
   claim @marks(set).cutoff == before.cutoff
   claim catalog.is_live_part(@marks(set).stories, before.stories)
@@ -288,6 +304,8 @@ inline fn Pool.remove_in_place(edit self, edit set: Handle, catalog: Catalog) ->
   spec before = (old self).marks(old set)
 
   proved require @holds(set), before.agrees_with(catalog)
+  proved require @is_compact(set)
+  claim never panics
   claim @holds(set), @keeps_others(old self, old set, set)
   claim @marks(set).cutoff == before.cutoff
   claim @marks(set).retirements_seen <= before.retirements_seen
@@ -299,6 +317,7 @@ inline fn Pool.remove_in_place(edit self, edit set: Handle, catalog: Catalog) ->
     set = packed_without(set.unpack(), member => catalog.is_retired(member))
     false
   } else if set.is_narrow() {
+    prove before.stories.size > 0, set.narrow().base < before.stories[0]
     set = set.resized_by(-@narrow.remove_retired(set.narrow(), catalog))
     true
   } else {
@@ -316,6 +335,8 @@ inline fn Pool.remove_in_place(edit self, edit set: Handle, catalog: Catalog) ->
 
 inline fn Pool.note_clear(edit self, set: Handle, catalog: Catalog) {
   proved require @holds(set)
+  proved require set.is_wide()
+  claim never panics
   claim @holds(set), @keeps_others(old self, set, set)
   claim @marks(set).cutoff == (old self).marks(set).cutoff
   claim @marks(set).stories == (old self).marks(set).stories
@@ -343,6 +364,7 @@ pub fn Pool.mark(edit self, edit set: Handle, story: u32, is_read: Bool) {
   spec before = (old self).marks(old set)
 
   proved require @holds(set)
+  claim never panics
   claim @holds(set), @keeps_others(old self, old set, set)
   claim @marks(set).cutoff == before.cutoff
   claim @marks(set).retirements_seen <= before.retirements_seen
@@ -366,6 +388,7 @@ pub fn Pool.mark_through(edit self, edit set: Handle, story: u32) {
   spec before = (old self).marks(old set)
 
   proved require @holds(set)
+  claim never panics
   claim @holds(set), @keeps_others(old self, old set, set)
   claim @marks(set).cutoff == max(before.cutoff, story), @marks(set).retirements_seen == 0
   claim every other: u32 {
@@ -401,6 +424,7 @@ inline fn Pool.add(edit self, edit set: Handle, member: u32) {
   spec before = (old self).marks(old set)
 
   proved require @holds(set), member != vacant
+  claim never panics
   claim @holds(set), @keeps_others(old self, old set, set)
   claim @marks(set).cutoff == before.cutoff
   claim @marks(set).retirements_seen <= before.retirements_seen
@@ -436,6 +460,7 @@ fn Pool.remove(edit self, edit set: Handle, member: u32) {
   spec before = (old self).marks(old set)
 
   proved require @holds(set), member != vacant
+  claim never panics
   claim @holds(set), @keeps_others(old self, old set, set)
   claim @marks(set).cutoff == before.cutoff
   claim @marks(set).retirements_seen <= before.retirements_seen
@@ -464,6 +489,7 @@ fn Pool.grow(edit self, edit set: Handle, member: u32) {
   spec before = (old self).marks(old set)
 
   proved require @holds(set), member != vacant, not before.stories.has(member)
+  claim never panics
   claim @holds(set), @keeps_others(old self, old set, set)
   claim @marks(set).cutoff == before.cutoff
   claim @marks(set).retirements_seen <= before.retirements_seen
@@ -488,6 +514,7 @@ fn Pool.shrink(edit self, edit set: Handle) {
   spec before = (old self).marks(old set)
 
   proved require @holds(set), not set.is_inline()
+  claim never panics
   claim @holds(set), @keeps_others(old self, old set, set)
   claim @marks(set).cutoff == before.cutoff
   claim @marks(set).retirements_seen <= before.retirements_seen
@@ -504,6 +531,7 @@ fn Pool.shrink(edit self, edit set: Handle) {
 // Replaces a reader's marks, and stores them in the smallest form that they fit.
 fn Pool.rebuild(edit self, edit set: Handle, cutoff: u32, members: [u32]) {
   proved require @holds(set), is_set(members), members.size <= @marks(set).stories.size + 1
+  claim never panics
   claim @holds(set), @keeps_others(old self, old set, set)
   claim @marks(set).cutoff == cutoff, @marks(set).retirements_seen == 0
   claim same_stories(@marks(set).stories, members)
@@ -528,6 +556,7 @@ fn Pool.rebuild(edit self, edit set: Handle, cutoff: u32, members: [u32]) {
 
 inline fn Pool.store(edit self, cutoff: u32, members: [u32]) -> Handle {
   proved require is_set(members)
+  claim never panics
   claim @holds(result), @keeps_others(old self, Handle.empty(), result)
   claim @marks(result).cutoff == cutoff, @marks(result).retirements_seen == 0
   claim same_stories(@marks(result).stories, members)
@@ -544,6 +573,7 @@ inline fn Pool.store(edit self, cutoff: u32, members: [u32]) -> Handle {
   )
 
   if pack(cutoff, members) is some(packed) { return packed }
+  proof lists.size_fits_u32(members)
   if @narrow.store(cutoff, members) is some(narrow) {
     proof handle.narrow_comes_back(narrow)
     return Handle.of_narrow(narrow)
@@ -568,6 +598,7 @@ inline fn Pool.release(edit self, set: Handle) {
 // Packs members that are in any order, or returns none if no order fits.
 fn pack(cutoff: u32, members: [u32]) -> Handle? {
   proved require is_set(members)
+  claim never panics
   claim (result is not none) == fits_handle(cutoff, members)
   claim if result is some(set) {
     set.is_inline()
@@ -590,6 +621,7 @@ inline fn packed_without(marks: Inline, is_unwanted: fn(u32) -> Bool) -> Handle 
 inline fn without(marks: Inline, is_unwanted: fn(u32) -> Bool) -> Inline {
   proved require is_tidy(marks.members)
   claim is_tidy(result.members), result.cutoff == marks.cutoff
+  claim if marks.fits() { result.fits() }
   claim every story: u32 {
     stories_of(result.members).has(story)
       == (stories_of(marks.members).has(story) and not is_unwanted(story))

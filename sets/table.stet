@@ -46,6 +46,9 @@ pub inline fn capacity(class: Class) -> Size {
 
 // The smallest class of table that has room for this many members.
 pub fn class_for(size: Size) -> Class {
+  proved require size <= u32.max_value()
+  claim never panics
+  claim terminates
   claim size <= capacity(result), result == 0 or size > capacity(result - 1)
 
   var class = 0
@@ -55,7 +58,11 @@ pub fn class_for(size: Size) -> Class {
 
 // Lists the members, with the base added to each.
 pub fn members<T: Slot + Addable>(table: [Bucket<T>], base: u32) -> List<u32> {
+  proved require every member in contents(table) { base + member < 1 << 32 }
+  claim never panics
   claim result == shifted(contents(table), base)
+
+  prove every member in slots_of(table) { base + member < 1 << 32 }
 
   // Each slot is written to the next place, which only a member keeps.
   var found = List.filled(table.size * bucket_slots, u32(0)), size = 0
@@ -90,6 +97,7 @@ pub inline fn has<T: Slot + Addable>(table: [Bucket<T>], member: T) -> Bool {
 pub fn scan_window<T: Slot + Addable>(table: [Bucket<T>], base: u32, start: u32) -> u64 {
   proved require start + window_size <= 1 << 32
   proved require every member in contents(table) { base + member < 1 << 32 }
+  claim never panics
   claim every bit in 0..window_size {
     has_bit(result, bit) == shifted(contents(table), base).has(u32(start + bit))
   }
@@ -125,6 +133,7 @@ pub fn scan_window<T: Slot + Addable>(table: [Bucket<T>], base: u32, start: u32)
 // Returns false if the member was there already. The table has to be below its capacity.
 pub inline fn add<T: Slot + Addable>(edit table: [Bucket<T>], member: T) -> Bool {
   proved require is_valid(table), member != 0, contents(table).size + 1 < table.size * bucket_slots
+  claim never panics
   claim is_valid(table), is_with(contents(table), contents(old table), member.number())
   claim result == not contents(old table).has(member.number())
   claim contents(table).size == contents(old table).size + Int(result)
@@ -138,6 +147,7 @@ pub inline fn add<T: Slot + Addable>(edit table: [Bucket<T>], member: T) -> Bool
 // Returns false if the member wasn't there.
 pub inline fn remove<T: Slot + Addable>(edit table: [Bucket<T>], member: T) -> Bool {
   proved require is_valid(table), member != 0
+  claim never panics
   claim is_valid(table), is_without(contents(table), contents(old table), member.number())
   claim result == contents(old table).has(member.number())
   claim contents(table).size == contents(old table).size - Int(result)
@@ -150,6 +160,8 @@ pub inline fn remove<T: Slot + Addable>(edit table: [Bucket<T>], member: T) -> B
 // Removes the members whose flags aren't 0, and returns how many there were.
 pub inline fn remove_flagged<T: Slot + Addable>(edit table: [Bucket<T>], flags: [u8]) -> Size {
   proved require is_valid(table)
+  proved require flags.size > 0, every member in contents(table) { member < flags.size }
+  claim never panics
   claim terminates
   claim is_valid(table), contents(table).size == contents(old table).size - result
   claim every member: u32 {
@@ -167,11 +179,10 @@ pub inline fn remove_flagged<T: Slot + Addable>(edit table: [Bucket<T>], flags: 
       decreases occupied(slots_of(table)).size
 
       spec slots = slots_of(table)
+      proof bucket_is_slots(table, at)
+      prove every member in slots { member < flags.size }
       unwanted = flagged_slots(table[at], flags)
-      proof {
-        bucket_is_slots(table, at)
-        lowest_bit(unwanted)
-      }
+      proof lowest_bit(unwanted)
 
       if unwanted == 0 {
         prove every slot in at * bucket_slots..(at + 1) * bucket_slots {
@@ -202,6 +213,8 @@ pub inline fn remove_flagged<T: Slot + Addable>(edit table: [Bucket<T>], flags: 
 // Returns a mask of a bucket's flagged members. To save a branch, it reads a flag for each vacant
 // slot too.
 inline fn flagged_slots<T: Slot + Addable>(bucket: Bucket<T>, flags: [u8]) -> u32 {
+  proved require every k in 0..bucket_slots { bucket[k].number() < flags.size }
+  claim never panics
   claim result < 1 << bucket_slots
   claim every slot in 0..bucket_slots {
     has_bit32(result, slot) == is_flagged(flags, bucket[slot].number())
@@ -220,6 +233,7 @@ inline fn probe<T: Slot + Addable>(table: [Bucket<T>], member: T) -> Probe {
   spec slots = slots_of(table)
 
   proved require is_hashed(slots), member != 0
+  claim never panics
   claim terminates
   claim is_search_end(slots, member.number(), result.slot)
   claim result.is_found == slots.has(member.number()), result.is_found == (slots[result.slot] != 0)
@@ -264,6 +278,7 @@ fn vacate<T: Slot + Addable>(edit table: [Bucket<T>], slot: Size) {
   spec bucket_start = slot / bucket_slots * bucket_slots
 
   proved require is_hashed(before), slot < before.size, before[slot] != 0
+  claim never panics
   claim terminates
   claim is_hashed(slots_of(table))
   claim is_without(occupied(slots_of(table)), occupied(before), before[slot])

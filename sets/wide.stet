@@ -146,12 +146,14 @@ pub fn WideSlab.store(edit self, class: Class, cutoff: u32, members: [u32]) -> P
   require members.size <= table.capacity(class)
 
   proved require is_set(members)
+  claim never panics
   claim @holds(result), @has_added(old self, result), result.class == class
   claim same_stories(@stories(result), members)
   claim @header_of(result).cutoff == cutoff, @header_of(result).retirements_seen == 0
 
   place = Place { class, position: @allocate(class) }
   spec allocated = self
+  proof lists.size_fits_u32(members)
   proof table.class_has_length(class)
   fill(edit @table_at(place), members)
   prove @keeps_all_but(allocated, place)
@@ -171,6 +173,7 @@ inline fn fill(edit buckets: [Bucket<u32>], members: [u32]) {
   proved require table.is_length(buckets.size),
     is_set(members),
     members.size < buckets.size * bucket_slots
+  claim never panics
   claim table.is_valid(buckets), same_stories(table.contents(buckets), members)
 
   buckets.fill(empty_bucket)
@@ -210,6 +213,8 @@ pub inline fn WideSlab.has(self, place: Place, member: u32) -> Bool {
 }
 
 pub fn WideSlab.members(self, place: Place) -> List<u32> {
+  proved require @is_taken(place)
+  claim never panics
   claim result == @stories(place)
 
   table.members(@table_at(place), 0)
@@ -219,6 +224,7 @@ pub fn WideSlab.members(self, place: Place) -> List<u32> {
 // table, or looking up each of the window's stories.
 pub fn WideSlab.mask_from(self, place: Place, start: u32) -> u64 {
   proved require @holds(place), 1 <= start, start + window_size <= 1 << 32
+  claim never panics
   claim every bit in 0..window_size {
     has_bit(result, bit) == @stories(place).has(u32(start + bit))
   }
@@ -242,6 +248,7 @@ pub inline fn WideSlab.add(edit self, place: Place, member: u32) -> Bool {
   spec before = (old self).stories(place)
 
   proved require @holds(place), member != vacant
+  claim never panics
   claim result == (before.has(member) or before.size < table.capacity(place.class))
   claim if result {
     @has_edited(old self, place) and is_with(@stories(place), before, member)
@@ -256,6 +263,7 @@ pub inline fn WideSlab.add(edit self, place: Place, member: u32) -> Bool {
   prove @keeps_all_but(old self, place)
   proof count_with_one_more(@stories(place), before, member, header.cutoff)
   if is_new {
+    proof lists.size_fits_u32(@stories(place))
     header.size += 1
     header.marked_unread += u32(member <= header.cutoff)
     header.newest = max(header.newest, member)
@@ -270,6 +278,7 @@ pub inline fn WideSlab.remove(edit self, place: Place, member: u32) -> Bool {
   spec before = (old self).stories(place)
 
   proved require @holds(place), member != vacant
+  claim never panics
   claim result == before.has(member)
   claim @has_edited(old self, place), is_without(@stories(place), before, member)
 
@@ -294,6 +303,7 @@ pub fn WideSlab.remove_retired(edit self, place: Place, catalog: Catalog) -> Boo
 
   proved require @holds(place), catalog.has_all(was)
   proved require catalog.is_cleared(was, @header_of(place).retirements_seen)
+  claim never panics
   claim @has_edited(old self, place), catalog.is_live_part(@stories(place), was)
   claim result == (@stories(place).size < was.size)
 
@@ -326,12 +336,14 @@ pub fn WideSlab.remove_retired(edit self, place: Place, catalog: Catalog) -> Boo
     }
   }
 
+  prove @holds(place), place.position < @buckets.size
   @header(place).size < before.size
 }
 
 // Records that a table has none of the stories that have been retired so far.
 pub fn WideSlab.note_clear(edit self, place: Place, catalog: Catalog) {
   proved require @holds(place)
+  claim never panics
   claim @holds(place), @keeps_all_but(old self, place), @stories(place) == (old self).stories(place)
   claim @header_of(place).cutoff == (old self).header_of(place).cutoff
   claim @header_of(place).retirements_seen == catalog.retired.size
