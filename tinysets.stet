@@ -64,8 +64,10 @@ pub type ReadMarks {
     every b in 0..@readers.size { a == b or are_apart(@readers[a], @readers[b]) }
   }
   claim every set in @readers { @pool.marks(set).agrees_with(@catalog) }
+  // A reader who is blank in the directory has an empty handle.
   claim @directory.is_for(@readers.size)
   claim every at, set in @readers { @directory.is_noted(at) or set == Handle.empty() }
+  // The current reader's set has no retired story, and no mark after `newest_mark`.
   claim @current == nobody
     or (0 <= @current < @readers.size
       and @catalog.are_live(@pool.marks(@readers[@current]).stories)
@@ -79,6 +81,17 @@ pub type ReadMarks {
         @has_outgrown(old self, at)
       }
     }
+  }
+  // No call changes the marks of two readers, or brings a retired story back.
+  claim every pub method {
+    every b in 0..old @readers.size {
+      every a in 0..b {
+        @marks_at(a) == (old self).marks_at(a) or @marks_at(b) == (old self).marks_at(b)
+      }
+    }
+  }
+  claim every pub method {
+    every gone in old @catalog.retired { not @catalog.is_live(gone) }
   }
 
 const nobody = -1

@@ -238,6 +238,7 @@ test "an unknown reader is refused" {
   expect marks.mark_read_through(stranger, Story(1)) fails :unknown_reader(_)
   expect marks.is_unread(stranger, Story(1)) fails :unknown_reader(_)
   expect marks.filter_unread(stranger, []) fails :unknown_reader(_)
+  expect marks.filter_unread(stranger, [Story(4)]) fails :unknown_reader(_)
   expect marks.set_usage(stranger) fails :unknown_reader(_)
   expect marks.unread_count(stranger) fails :unknown_reader(_)
   expect marks == site(3)
@@ -253,6 +254,17 @@ test "an unknown story is refused" {
   expect marks.filter_unread(ann, [unknown]) fails :unknown_story(_)
   expect marks.is_unread(ann, unknown) fails :unknown_story(_)
   expect marks == site(3)
+}
+
+test "a retired story can't push a set from a narrow table to a wide one" {
+  var marks = site(100_000)
+  for number in 20_001..=20_005 { marks.mark_read(ann, Story(number)) }
+  marks.mark_read(ann, Story(1))
+  is_retired = each(false, true)
+  if is_retired { marks.retire(Story(1)) }
+
+  marks.mark_read(ann, Story(66_000))
+  expect marks.set_usage(ann).table_capacity == 7 and marks.set_of(ann).is_narrow() == is_retired
 }
 
 test "a problem names what was wrong" {

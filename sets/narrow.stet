@@ -460,7 +460,9 @@ pub fn NarrowSlab.remove_retired(edit self, set: Narrow, catalog: Catalog) -> Si
   claim @has_edited(old self, set, -result)
   claim catalog.is_live_part(@stories(set), (old self).stories(set))
 
-  table.remove_flagged(edit @table_at(set), catalog.retired_flags(set.base))
+  removed = table.remove_flagged(edit @table_at(set), catalog.retired_flags(set.base))
+  proof removing_flagged_slots(@table_of(set), (old self).table_of(set), set.base, catalog)
+  removed
 }
 
 pub inline fn extent_of(set: Narrow) -> Extent { set.position / 4 * 4 + max(set.class - 2, 0) }

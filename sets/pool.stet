@@ -235,7 +235,7 @@ pub inline fn Pool.clear_retired(edit self, edit set: Handle, catalog: Catalog) 
   claim catalog.is_live_part(@marks(set).stories, before.stories)
   claim @marks(set).agrees_with(catalog), result.describes(@marks(set), catalog)
   claim @is_within(set, storage_of(old set))
-  claim if (old self).is_compact(old set) { @is_compact(set) }
+  claim @is_compact(set)
 
   @summary_if_clear(set, catalog) else @remove_retired(edit set, catalog)
 }
@@ -291,7 +291,7 @@ fn Pool.remove_retired(edit self, edit set: Handle, catalog: Catalog) -> Summary
   claim catalog.is_live_part(@marks(set).stories, before.stories)
   claim @marks(set).agrees_with(catalog), result.describes(@marks(set), catalog)
   claim @is_within(set, storage_of(old set))
-  claim if (old self).is_compact(old set) { @is_compact(set) }
+  claim @is_compact(set)
 
   if @remove_in_place(edit set, catalog) { @shrink(edit set) }
   if set.is_wide() { @note_clear(set, catalog) }
@@ -311,7 +311,7 @@ inline fn Pool.remove_in_place(edit self, edit set: Handle, catalog: Catalog) ->
   claim @marks(set).retirements_seen <= before.retirements_seen
   claim catalog.is_live_part(@marks(set).stories, before.stories)
   claim storage_of(set) == storage_of(old set), not (result and set.is_inline())
-  claim if (old self).is_compact(old set) { result or @is_compact(set) }
+  claim result or @is_compact(set)
 
   if set.is_inline() {
     set = packed_without(set.unpack(), member => catalog.is_retired(member))

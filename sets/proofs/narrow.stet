@@ -133,3 +133,31 @@ proof fn removing_a_slot(after: [Bucket<u16>], before: [Bucket<u16>], base: u32,
     }
   }
 }
+
+proof fn removing_flagged_slots(
+  after: [Bucket<u16>],
+  before: [Bucket<u16>],
+  base: u32,
+  catalog: Catalog,
+) {
+  require table.is_valid(after), table.is_valid(before), is_base(base), base <= catalog.newest
+  require catalog.has_all(stories_in(before, base))
+  require every slot: u32 {
+    table.contents(after).has(slot)
+      == (table.contents(before).has(slot)
+        and not table.is_flagged(catalog.retired_flags(base), slot))
+  }
+
+  claim catalog.is_live_part(stories_in(after, base), stories_in(before, base))
+
+  prove every story: u32 {
+    stories_in(after, base).has(story)
+      == (stories_in(before, base).has(story) and catalog.is_live(story))
+  } by {
+    if stories_in(before, base).has(story) {
+      prove table.is_flagged(catalog.retired_flags(base), story - base)
+        == not catalog.is_live(story)
+      prove table.contents(after).has(story - base) == catalog.is_live(story)
+    }
+  }
+}
