@@ -104,13 +104,11 @@ pub fn Catalog.publish(edit self) -> u32? {
   @newest = try @newest.checked_add(1)
   proof flagged_after_push(@flags)
   @flags.push(0)
-  prove flagged_before(@flags, @newest + 1) == flagged_before(@flags, @newest)
   if @newest % word_bits == 0 {
     if @words.size % block_words == 0 { @before_block.push(u32(@retired.size)) }
     proof flagged_within(@flags, @words.size / block_words * block_words * word_bits, @newest)
     @before_word.push(u16(@retired.size - @before_block[@words.size / block_words]))
     @words.push(0)
-    proof zero_has_no_bits()
   }
 
   @newest
@@ -159,8 +157,6 @@ pub inline fn Catalog.retired_from(self, start: u32) -> u64 {
   shift = start % word_bits
   low = @words[start / word_bits]
   high = @words[(Int(start) + word_bits - 1) / word_bits]
-
-  proof joined_bits(low, high, shift)
 
   // If the stories are all in one word, both halves are that word.
   (low >> shift) | (high <<% ((word_bits - shift) % word_bits))

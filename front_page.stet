@@ -40,7 +40,6 @@ simd fn copy_if_same(page: [Story], other: [Story]) -> List<Story>? {
   copied.reserve_exact(page.size)
   while at + lanes < page.size {
     invariant if all_zero(differences) { same_until(page, other, at) }
-    invariant at <= page.size and copied == page[..at]
 
     copied.extend(compared_row(edit differences, page, other, at))
     at += lanes

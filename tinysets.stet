@@ -53,7 +53,8 @@ pub type ReadMarks {
   // The current reader has no mark on any story that's newer than this.
   newest_mark: u32,
 }
-  // That's why the front page needn't be checked again.
+  // The front page needn't be checked again. Its stories are published, and while it's in use, none
+  // is retired or older than `oldest`.
   claim every story in @front_page.stories { 1 <= Int(story) <= @catalog.newest }
   claim @front_page.oldest == 0 or every story in @front_page.stories {
     Int(story) >= @front_page.oldest and @catalog.is_live(Int(story))
@@ -63,6 +64,7 @@ pub type ReadMarks {
   claim every a in 0..@readers.size {
     every b in 0..@readers.size { a == b or are_apart(@readers[a], @readers[b]) }
   }
+  // Marks are only on published stories, and a wide table has none that it has seen retired.
   claim every set in @readers { @pool.marks(set).agrees_with(@catalog) }
   // A reader who is blank in the directory has an empty handle.
   claim @directory.is_for(@readers.size)
@@ -336,6 +338,7 @@ fn ReadMarks.filter_by_masks(edit self, at: Size, page: [Story]) -> List<Story> 
   stories_in_mask(page, start, unread, on_page)
 }
 
+// Returns the stories of a page whose bits are in `unread`.
 inline fn stories_in_mask(page: [Story], start: u32, unread: u64, on_page: u64) -> List<Story> {
   proved require start + window.window_size <= 1 << 32
   proved require every story in page { has_bit(on_page, Int(story) - start) }
@@ -380,6 +383,8 @@ fn ReadMarks.filter_scattered(edit self, at: Size, page: [Story]) -> List<Story>
     story => story.number(),
     (_done, story, is_exception) => {
       invariant 0 <= count <= _done <= page.size
+
+      // The first `count` places have the unread stories so far.
       invariant kept[..count] == page[.._done].filter(it => @has_unread_at(at, Int(it)))
 
       prove story == page[_done], is_exception == @marks_at(at).stories.has(story.number())
@@ -515,7 +520,9 @@ fn ReadMarks.clear_longer(edit self, at: Size) -> Summary {
 
   edit set = @readers[at]
   if set.is_narrow() { @directory.note_table(at, extent_of(set.narrow())) }
-  @pool.clear_retired(edit set, @catalog)
+  summary = @pool.clear_retired(edit set, @catalog)
+  proof pool.apart_both_ways(set)
+  summary
 }
 
 inline fn ReadMarks.position_of(self, reader: Reader) -> Size fails Problem {

@@ -45,21 +45,6 @@ proof fn bits_after_retiring(words: [u64], flags: [u8], story: u32) {
     words.with_item_at(word, words[word] | (u64(1) <<% (story % word_bits))),
     flags.with_item_at(story, 1),
   )
-
-  set_bit_if(words[word], story % word_bits, true)
-}
-
-proof fn joined_bits(low: u64, high: u64, shift: u32) {
-  require shift < word_bits, shift != 0 or high == low
-
-  claim every bit in 0..64 {
-    has_bit((low >> shift) | (high <<% ((word_bits - shift) % word_bits)), bit)
-      == if shift + bit < word_bits {
-        has_bit(low, shift + bit)
-      } else {
-        has_bit(high, shift + bit - word_bits)
-      }
-  }
 }
 
 spec fn ones_through(word: u64, bit: Int) -> Int {
@@ -69,9 +54,7 @@ spec fn ones_through(word: u64, bit: Int) -> Int {
 proof fn ones_through_next(word: u64, bit: Int) {
   require 0 <= bit < word_bits
 
-  claim ones_through(word, bit) == ones_through(word, bit - 1) + Int(has_bit(word, bit)) by {
-    cases bit
-  }
+  claim ones_through(word, bit) == ones_through(word, bit - 1) + Int(has_bit(word, bit))
 }
 
 proof fn ones_are_flagged(words: [u64], flags: [u8], story: Int) {

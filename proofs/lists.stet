@@ -53,7 +53,6 @@ pub proof fn counts_of_same(a: [u32], b: [u32], last: u32) {
   subset_is_no_larger(a, b)
   subset_is_no_larger(b, a)
   count_through_next(a, last)
-  count_through_next(b, last)
   if last > 0 { counts_of_same(a, b, last - 1) }
 }
 
@@ -65,7 +64,6 @@ pub proof fn count_with_one_more(after: [u32], before: [u32], added: u32, last: 
     == count_through(before, last) + Int(added <= last and not before.has(added))
 
   count_through_next(after, last)
-  count_through_next(before, last)
   if last > 0 { count_with_one_more(after, before, added, last - 1) }
 }
 

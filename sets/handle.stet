@@ -304,6 +304,4 @@ proof fn size_does_not_carry(bits: u64, class: NarrowClass, change: Int) {
     after >> 59 == bits >> 59
   claim after & size_mask == Int(bits & size_mask) + change
   claim (after & 0xfff_ffff) ^ (after & size_mask) == (bits & 0xfff_ffff) ^ (bits & size_mask)
-
-  cases class
 }

@@ -173,10 +173,7 @@ pub fn NarrowSlab.store(edit self, cutoff: u32, members: [u32]) -> Narrow? {
     cutoff_slot: if cutoff == 0 { 0 } else { u16(cutoff - base) },
   }
 
-  spec allocated = self
-  proof table.class_has_length(class)
   fill(edit @table_at(set), base, members)
-  prove @keeps_all_but(allocated, set)
   set
 }
 
@@ -188,7 +185,6 @@ inline fn fill(edit buckets: [Bucket<u16>], base: u32, members: [u32]) {
   claim same_stories(stories_in(buckets, base), members)
 
   buckets.fill([vacant; bucket_slots])
-  proof table.empty_is_valid(buckets)
   for at, member in members {
     invariant table.is_valid(buckets) and table.contents(buckets).size == at
     invariant same_stories(stories_in(buckets, base), members[..at])
@@ -213,7 +209,6 @@ inline fn base_for(cutoff: u32, members: [u32]) -> u32? {
   for at, member in members {
     invariant cutoff == 0 or oldest <= cutoff <= newest
     invariant every i in 0..at { oldest <= members[i] <= newest }
-    invariant newest == cutoff or members.has(newest)
     invariant (oldest == cutoff and cutoff != 0)
       or members.has(oldest)
       or (newest == 0 and oldest == u32.max_value())
@@ -246,10 +241,6 @@ inline fn NarrowSlab.allocate(edit self, class: NarrowClass) -> Size? {
   for smaller in 0..class {
     invariant is_aligned(@buckets.size, smaller)
       and @buckets.size < old @buckets.size + (1 << smaller)
-    invariant (old @buckets).is_prefix_of(@buckets) and @keeps_free_above(old self, class)
-    invariant every other: Narrow {
-      if (old self).is_taken(other.position, other.end()) { @is_taken(other.position, other.end()) }
-    }
 
     if ((@buckets.size >> smaller) & 1) == 1 { @free[smaller].push(u32(@extend(smaller))) }
   }
@@ -344,7 +335,6 @@ pub fn NarrowSlab.members(self, set: Narrow) -> List<u32> {
   claim never panics
   claim result == @stories(set)
 
-  proof slots_are_short(@table_of(set))
   table.members(@table_at(set), set.base)
 }
 
@@ -353,8 +343,6 @@ pub inline fn NarrowSlab.mask_from(self, set: Narrow, start: u32) -> u64 {
   proved require @holds(set), start + window_size <= 1 << 32
   claim never panics
   claim every bit in 0..window_size { has_bit(result, bit) == @stories(set).has(u32(start + bit)) }
-
-  proof slots_are_short(@table_of(set))
 
   table.scan_window(@table_at(set), set.base, start)
 }
@@ -373,7 +361,6 @@ pub inline fn NarrowSlab.scan(self, set: Narrow, catalog: Catalog) -> Scan {
   flagged = sum_of_flags(buckets, flags)
 
   proof {
-    slots_are_short(buckets)
     table.contents_are_listed(buckets, set.base)
     prove @stories(set)
       == table.listed(table.slots_of(buckets), set.base, buckets.size * bucket_slots)
@@ -384,9 +371,6 @@ pub inline fn NarrowSlab.scan(self, set: Narrow, catalog: Catalog) -> Scan {
       catalog,
       buckets.size * bucket_slots,
     )
-    spec retired = @stories(set).count(story => catalog.flags.get(story) == 1)
-    prove 0 <= retired < 256
-    prove (retired == 0) == catalog.are_live(@stories(set))
   }
 
   // Each vacant slot has read the flag of the base, which may itself be retired. The sums wrap, but
@@ -410,21 +394,15 @@ inline fn older_and_newest(buckets: [Bucket<u16>], cutoff_slot: u16) -> (u16, u1
   var older = [u16(0); bucket_slots], newest = [u16(0); bucket_slots]
   for at, bucket in buckets {
     invariant total(older) == older_before(slots, cutoff_slot, at * bucket_slots)
-    invariant every i in 0..at {
-      every k in 0..bucket_slots { buckets[i][k] <= newest[k] }
-    }
 
     proof older_in_bucket(buckets, cutoff_slot, at)
-    spec was = older
     for k in 0..bucket_slots { older[k] +%= u16(bucket[k] <= cutoff_slot) }
-    prove every k in 0..bucket_slots { older[k] == was[k] + Int(bucket[k] <= cutoff_slot) }
     for k in 0..bucket_slots { newest[k] = max(newest[k], bucket[k]) }
   }
 
   var older_slots: u16 = 0, newest_slot: u16 = 0
   for k in 0..bucket_slots { older_slots +%= older[k] }
   for k in 0..bucket_slots { newest_slot = max(newest_slot, newest[k]) }
-  prove every k in 0..bucket_slots { newest[k] <= newest_slot }
   (older_slots, newest_slot)
 }
 
@@ -441,7 +419,6 @@ inline fn sum_of_flags(buckets: [Bucket<u16>], flags: [u8]) -> u8 {
   for at, bucket in buckets {
     invariant sum % 256 == flags_before(slots, flags, at * bucket_slots) % 256
 
-    proof table.bucket_is_slots(buckets, at)
     for k, slot in bucket {
       invariant sum % 256 == flags_before(slots, flags, at * bucket_slots + k) % 256
 

@@ -227,23 +227,20 @@ pub inline fn short_summary(set: Handle, catalog: Catalog) -> Summary? {
 pub inline fn Pool.clear_retired(edit self, edit set: Handle, catalog: Catalog) -> Summary {
   spec before = (old self).marks(old set)
 
-  proved require @holds(set), before.agrees_with(catalog)
-  proved require @is_compact(set)
+  proved require @holds(set), before.agrees_with(catalog), @is_compact(set)
   claim never panics
   claim @holds(set), @keeps_others(old self, old set, set)
   claim @marks(set).cutoff == before.cutoff
   claim catalog.is_live_part(@marks(set).stories, before.stories)
   claim @marks(set).agrees_with(catalog), result.describes(@marks(set), catalog)
-  claim @is_within(set, storage_of(old set))
-  claim @is_compact(set)
+  claim @is_within(set, storage_of(old set)), @is_compact(set)
 
   @summary_if_clear(set, catalog) else @remove_retired(edit set, catalog)
 }
 
 // Returns none if the set may have a retired story.
 inline fn Pool.summary_if_clear(self, set: Handle, catalog: Catalog) -> Summary? {
-  proved require @holds(set), @marks(set).agrees_with(catalog)
-  proved require @is_compact(set)
+  proved require @holds(set), @marks(set).agrees_with(catalog), @is_compact(set)
   claim never panics
   claim if catalog.are_live(@marks(set).stories) {
     result is not none or (set.is_wide() and @marks(set).retirements_seen < catalog.retired.size)
@@ -265,6 +262,7 @@ inline fn Pool.summary_if_clear(self, set: Handle, catalog: Catalog) -> Summary?
     summarize(catalog, narrow.cutoff(), narrow.size, scan.marked_unread, scan.newest)
   } else if set.is_inline() {
     marks = set.unpack()
+    proof retired_inside_handle(marks.members, catalog)
     if any_retired(marks.members, catalog.flags) { return none }
     marked_unread = marks.members.count(member => member -% 1 < marks.cutoff)
     proof count_inside_handle(marks.members, marks.cutoff)
@@ -283,15 +281,13 @@ inline fn Pool.summary_if_clear(self, set: Handle, catalog: Catalog) -> Summary?
 fn Pool.remove_retired(edit self, edit set: Handle, catalog: Catalog) -> Summary {
   spec before = (old self).marks(old set)
 
-  proved require @holds(set), before.agrees_with(catalog)
-  proved require @is_compact(set)
+  proved require @holds(set), before.agrees_with(catalog), @is_compact(set)
   claim never panics
   claim @holds(set), @keeps_others(old self, old set, set)
   claim @marks(set).cutoff == before.cutoff
   claim catalog.is_live_part(@marks(set).stories, before.stories)
   claim @marks(set).agrees_with(catalog), result.describes(@marks(set), catalog)
-  claim @is_within(set, storage_of(old set))
-  claim @is_compact(set)
+  claim @is_within(set, storage_of(old set)), @is_compact(set)
 
   if @remove_in_place(edit set, catalog) { @shrink(edit set) }
   if set.is_wide() { @note_clear(set, catalog) }
@@ -303,8 +299,7 @@ fn Pool.remove_retired(edit self, edit set: Handle, catalog: Catalog) -> Summary
 inline fn Pool.remove_in_place(edit self, edit set: Handle, catalog: Catalog) -> Bool {
   spec before = (old self).marks(old set)
 
-  proved require @holds(set), before.agrees_with(catalog)
-  proved require @is_compact(set)
+  proved require @holds(set), before.agrees_with(catalog), @is_compact(set)
   claim never panics
   claim @holds(set), @keeps_others(old self, old set, set)
   claim @marks(set).cutoff == before.cutoff
@@ -334,8 +329,7 @@ inline fn Pool.remove_in_place(edit self, edit set: Handle, catalog: Catalog) ->
 }
 
 inline fn Pool.note_clear(edit self, set: Handle, catalog: Catalog) {
-  proved require @holds(set)
-  proved require set.is_wide()
+  proved require @holds(set), set.is_wide()
   claim never panics
   claim @holds(set), @keeps_others(old self, set, set)
   claim @marks(set).cutoff == (old self).marks(set).cutoff
@@ -521,7 +515,6 @@ fn Pool.shrink(edit self, edit set: Handle) {
   claim same_stories(@marks(set).stories, before.stories)
   claim @is_within(set, storage_of(old set)), @is_compact(set)
 
-  prove storage_of(set).has_room_for(before.cutoff, before.stories)
   if @size(set) <= max(max_inline, 2 << class_of(set)) {
     @rebuild(edit set, @cutoff(set), @members(set))
     proof part_fits(@marks(set).stories, before.stories, before.cutoff)
@@ -544,12 +537,13 @@ fn Pool.rebuild(edit self, edit set: Handle, cutoff: u32, members: [u32]) {
   }
 
   @release(set)
+
+  // Releasing first leaves a table that's large enough, even if the narrow slab is full.
   prove every room: Storage {
     if (old self).is_within(set, room) { @can_spare(room, members.size) }
   }
 
   set = @store(cutoff, members)
-  proof part_fits(@marks(set).stories, members, cutoff)
   proof part_fits(members, @marks(set).stories, cutoff)
   proof lists.counts_of_same(members, @marks(set).stories, cutoff)
 }

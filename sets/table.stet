@@ -67,12 +67,8 @@ pub fn members<T: Slot + Addable>(table: [Bucket<T>], base: u32) -> List<u32> {
   // Each slot is written to the next place, which only a member keeps.
   var found = List.filled(table.size * bucket_slots, u32(0)), size = 0
   for at, bucket in table {
-    invariant 0 <= size <= at * bucket_slots
-    invariant found[..size] == listed(slots_of(table), base, at * bucket_slots)
-
     proof bucket_is_slots(table, at)
     for k, member in bucket {
-      invariant 0 <= size <= at * bucket_slots + k
       invariant found[..size] == listed(slots_of(table), base, at * bucket_slots + k)
 
       found[size] = base + member.number()
@@ -103,7 +99,6 @@ pub fn scan_window<T: Slot + Addable>(table: [Bucket<T>], base: u32, start: u32)
   }
 
   spec slots = slots_of(table)
-  prove every member in slots { base + member < 1 << 32 }
   var mask: u64 = 0
   for at, bucket in table {
     invariant is_mask_of(mask, slots, at * bucket_slots, base, start)
@@ -239,7 +234,6 @@ inline fn probe<T: Slot + Addable>(table: [Bucket<T>], member: T) -> Probe {
   claim result.is_found == slots.has(member.number()), result.is_found == (slots[result.slot] != 0)
 
   var at = home_bucket(table, member)
-  prove table.size & (table.size - 1) == 0
   loop {
     invariant 0 <= at < table.size and is_searched(slots, member.number(), at * bucket_slots)
     decreases distance(at, first_vacant(slots) / bucket_slots, table.size)
@@ -256,7 +250,6 @@ inline fn probe<T: Slot + Addable>(table: [Bucket<T>], member: T) -> Probe {
 
     proof lowest_bit(stops)
     if stops != 0 {
-      proof lowest_bit(matches)
       proof search_is_complete(slots, member.number(), at * bucket_slots + stops.trailing_zeros())
       return Probe { slot: at * bucket_slots + stops.trailing_zeros(), is_found: matches != 0 }
     }

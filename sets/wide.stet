@@ -177,7 +177,6 @@ inline fn fill(edit buckets: [Bucket<u32>], members: [u32]) {
   claim table.is_valid(buckets), same_stories(table.contents(buckets), members)
 
   buckets.fill(empty_bucket)
-  proof table.empty_is_valid(buckets)
   for at, member in members {
     invariant table.is_valid(buckets) and table.contents(buckets).size == at
     invariant same_stories(table.contents(buckets), members[..at])

@@ -93,7 +93,6 @@ proof fn older_in_bucket(buckets: [Bucket<u16>], last: u16, at: Int) {
       + (Int(bucket[6] <= last) + Int(bucket[7] <= last))
 
   table.bucket_is_slots(buckets, at)
-  unfold older_before(table.slots_of(buckets), last, (at + 1) * bucket_slots) 8
 }
 
 proof fn adding_a_slot(after: [Bucket<u16>], before: [Bucket<u16>], base: u32, story: u32) {
@@ -123,15 +122,6 @@ proof fn removing_a_slot(after: [Bucket<u16>], before: [Bucket<u16>], base: u32,
   require is_without(table.contents(after), table.contents(before), story - base)
 
   claim is_without(stories_in(after, base), stories_in(before, base), story)
-
-  prove every other: u32 {
-    stories_in(after, base).has(other) == (stories_in(before, base).has(other) and other != story)
-  } by {
-    if other > base {
-      prove table.contents(after).has(other - base)
-        == (table.contents(before).has(other - base) and other != story)
-    }
-  }
 }
 
 proof fn removing_flagged_slots(
@@ -155,8 +145,6 @@ proof fn removing_flagged_slots(
       == (stories_in(before, base).has(story) and catalog.is_live(story))
   } by {
     if stories_in(before, base).has(story) {
-      prove table.is_flagged(catalog.retired_flags(base), story - base)
-        == not catalog.is_live(story)
       prove table.contents(after).has(story - base) == catalog.is_live(story)
     }
   }

@@ -1,4 +1,4 @@
-// What the pool's proofs need to know about a set that's inside its handle.
+// What the pool's proofs need to know about handles, and mostly about a set that's inside one.
 
 part of pool
 
@@ -42,4 +42,11 @@ pub proof fn short_with_adds(pool: Pool, set: Handle, story: u32, longer: Handle
   claim longer.is_inline(), pool.holds(longer)
   claim pool.marks(longer).cutoff == 0, pool.marks(set).cutoff == 0
   claim is_with(pool.marks(longer).stories, pool.marks(set).stories, story)
+}
+
+proof fn retired_inside_handle(members: Members, catalog: Catalog) {
+  require is_tidy(members), catalog.has_all(stories_of(members))
+
+  claim every member in members { member <= catalog.newest }
+  claim any_retired(members, catalog.flags) == not catalog.are_live(stories_of(members))
 }

@@ -105,10 +105,7 @@ proof fn occupied_is_set(slots: [u32]) {
   claim is_set(occupied(slots))
 
   unfold occupied(slots)
-  if slots.size > 0 {
-    occupied_is_set(slots[..slots.size - 1])
-    unfold occupied(slots[..slots.size - 1])
-  }
+  if slots.size > 0 { occupied_is_set(slots[..slots.size - 1]) }
 }
 
 // Where a search for a member ends: at the first slot from its home that has it or is vacant.
@@ -137,10 +134,6 @@ proof fn filling_adds(slots: [u32], member: u32, end: Int) {
   spec after = slots.with_item_at(end, member)
   claim is_hashed(after), is_with(occupied(after), occupied(slots), member)
   claim occupied(after).size == occupied(slots).size + Int(slots[end] == 0)
-
-  search_is_complete(slots, member, end)
-  prove after.count(other => other != 0) < after.size
-  prove after.has(0)
 }
 
 spec fn following(slot: Int, size: Int) -> Int {
@@ -202,12 +195,6 @@ proof fn moving_keeps_the_rest(slots: [u32], hole: Int, next: Int, before: [u32]
     hole != next
 
   claim has_the_rest(slots.with_item_at(hole, slots[next]), next, before, removed)
-
-  spec was = slots.with_item_at(hole, 0)
-  spec now = slots.with_item_at(hole, slots[next]).with_item_at(next, 0)
-  prove now == was.swapped(hole, next)
-  permutation_swapped(was, hole, next)
-  permutation_has_same_items(now, was)
 }
 
 proof fn closing_ends(slots: [u32], hole: Int, next: Int) {
@@ -215,18 +202,6 @@ proof fn closing_ends(slots: [u32], hole: Int, next: Int) {
   require is_table_size(slots.size), slots[next] == 0
 
   claim is_hashed(slots.with_item_at(hole, 0))
-}
-
-pub proof fn empty_is_valid<T: Slot + Addable>(table: [Bucket<T>]) {
-  require is_length(table.size)
-  require every bucket in table {
-    every k in 0..bucket_slots { bucket[k] == 0 }
-  }
-
-  claim is_valid(table), contents(table).size == 0
-
-  prove every member in slots_of(table) { member == 0 }
-  prove slots_of(table)[0] == 0
 }
 
 // Only flagged members have gone, and none is left before `end`.
@@ -274,11 +249,7 @@ proof fn listed_is_occupied(slots: [u32], base: u32, end: Int) {
 
   claim listed(slots, base, end) == shifted(occupied(slots[..end]), base)
 
-  if end > 0 {
-    listed_is_occupied(slots, base, end - 1)
-    unfold occupied(slots[..end])
-    unfold occupied(slots[..end - 1])
-  }
+  if end > 0 { listed_is_occupied(slots, base, end - 1) }
 }
 
 pub proof fn contents_are_listed<T: Slot + Addable>(table: [Bucket<T>], base: u32) {
@@ -294,6 +265,4 @@ spec fn is_mask_of(mask: u64, slots: [u32], end: Int, base: u32, start: u32) -> 
   }
 }
 
-pub proof fn class_has_length(class: Class) {
-  claim is_length(1 << class) by { cases class }
-}
+pub proof fn class_has_length(class: Class) { claim is_length(1 << class) }
