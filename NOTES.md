@@ -4,6 +4,7 @@
 - **Should marks outlive the process?** SPEC.md doesn't mention saving, so they're only kept in memory.
 - **Who numbers the stories?** A cutoff needs them in order of publication, so the package does. A site that has ids of its own has to keep each story's number beside its id.
 - **Is a new reader behind on everything?** We took it that they are: every story that isn't retired starts unread. A site that wants otherwise can mark everything as read for them.
+- **What makes a table larger?** We took it to be either more bytes or room for more stories. So a set only leaves a narrow table for a wide one of the same capacity if a narrow one can't reach all its stories and its cutoff.
 
 ## Rules that must always hold
 1. Nothing that another reader does changes my marks.

@@ -43,7 +43,7 @@ Readers and stories are numbered from 1. Store one as `Int(story)`, and bring it
 - **A reader takes eight bytes and two bits.** The bytes are a handle for their cutoff and their set. Stories up to the cutoff are read, and later ones are unread. The set has the exceptions.
 - **A small set lives in its handle.** That has room for four stories numbered below 2^16 (if the oldest is below 45,056), three below 2^20, two of which the older is below 2^28, or any one. A cutoff takes the place of one story, and leaves room for at most two.
 - **A larger set is a hash table** for 7, 14, 28, … stories, in a shared slab. It's searched eight slots at a time. A set that shrinks moves back down, and its table goes to the next set that needs one. The slabs themselves never shrink.
-- **A table is narrow if it can be,** with two bytes a slot. It can then have up to 224 stories, which have to be numbered below 2^26, and within about 50,000 of each other and of the cutoff. Any other is wide, with four bytes a slot and a 32-byte header.
+- **A table is narrow if it can be,** with two bytes a slot. It can then have up to 224 stories, which have to be numbered below about 2^26, and within about 50,000 of each other and of the cutoff. Any other is wide, with four bytes a slot and a 32-byte header. So is a new one once the narrow tables take 512 MB, unless one is free.
 - **Retiring a story visits no reader.** Marking, counting and filtering first clear the retired stories out of that reader's set, which is why they all edit the `ReadMarks`. Only the first of a run of calls for one reader has to look, apart from a count.
 - **A reader's two bits are in a directory** that's small enough to stay in the processor's cache. It says who has never marked anything, and which table to fetch along with a handle.
 - **A page is filtered with bit masks** if it's sorted and its stories are within 64 numbers. The newest page is remembered, so filtering it is usually a comparison and a copy.
@@ -75,8 +75,22 @@ A count reads the whole of a narrow table, which takes about 70 ns for the large
 To repeat these, run `stet build bench/news.stet -o tmp/news`, and then `tmp/news`, `tmp/news old-site` and `tmp/news small`. For the second table, build bench/main.stet, and run it with `package` and with `plain`.
 
 ## What's proved and what's tested
-Proved, for calls that return:
-- Retiring, marking, counting, filtering and `is_unread` are refused exactly when the reader or a story is unknown, and a refused call changes nothing.
-- A handle gives back the table's place that was put in it, and for a narrow table its size and cutoff too. That the pool only puts in ones that fit is only tested.
+Proved of the public calls, in any order and for any readers and stories:
+- **Readers don't affect each other.** A call for one reader changes no other reader's answers, and doesn't change or move their set. No two sets share a table, and a free table isn't in use.
+- **Each call changes just the answers that the table above says.** A new story is unread for everyone, a new reader has read nothing, and a retired story is never unread again.
+- **Counts and pages are exact.** A count is the number of stories for which `is_unread` is true, including those marked unread after a cutoff. A filtered page has just those stories, in its order.
+- **A set moves to a larger table only if it still doesn't fit once retired stories are removed.** A table is larger if it takes more bytes or has room for more stories. A set also doesn't fit a narrow table if its stories and cutoff are too far apart or too high for one.
+- A set that fits in its handle has no table, and one that has just been touched has no retired story. `set_usage` gives a set's true size and capacity.
+- A call is refused exactly when its reader or a story is unknown, or for `publish`, when the numbers have run out. A refused call changes nothing.
+- Every call comes to an end, and none panics, unless memory runs out.
 
-Everything else is only tested, including all the rules in NOTES.md: that readers don't affect each other, that counts and pages are exact, and that a set only moves to a larger table when it doesn't fit without its retired stories. tests/model.tests checks those after random steps against a plain version. test/years.stet checks every answer in five years of a news page, and test/millions.stet checks the counts and pages of two million readers. Each module has tests of its own. Indexes and arithmetic that the compiler can't prove safe are checked at run time.
+Those claims are in tinysets.stet. Their words are defined in rules.stet, sets/marks.stet and sets/storage.stet, and most lemmas are in proofs/ and sets/proofs/. `stet doc FILE --code` prints a file without its proofs. A program that imports the package proves some of this again, which takes about half a minute the first time.
+
+The proofs assume Stet's standard library. The claims about where a set is stored read its handle with the code's own functions, which are proved to give back what was put in.
+
+Only tested:
+- Which `Problem` a refused call gives, and its message.
+- How much memory is used, beyond the rules above: that a table that's given up is used again, that a shrinking set moves to a smaller table, and what `slab_bytes` says.
+- That the masks, the front page and the directory's hints each recognize the cases that they're for. The answers are proved either way, and only the benchmarks would show that a call had stopped using one.
+
+The tests also check the proved rules on running code. tests/model.tests compares random steps with a plain version, test/years.stet checks every answer in five years of a news page, test/millions.stet checks two million readers, and test/full_slab.stet fills all 512 MB of narrow tables and goes on.
