@@ -48,7 +48,7 @@ Readers and stories are numbered from 1. Store one as `Int(story)`, and bring it
 - **A reader's two bits are in a directory** that's small enough to stay in the processor's cache. It says who has never marked anything, and which table to fetch along with a handle.
 - **A page is filtered with bit masks** if it's sorted and its stories are within 64 numbers. The newest page is remembered, so filtering it is usually a comparison and a copy.
 
-The stories take a little over a byte each, four more once they're retired, and 64 kB to begin with. Apart from clearing out retired stories, counting, marking and asking about one story take constant time on average.
+The stories take a little over a byte each, four more once they're retired, and 64 kB to begin with. Apart from clearing out retired stories, a count takes constant time on average, and so does marking or asking about one story. `mark_read_through` takes time for the stories from the set's oldest up to the one that it's given, or for the whole set if that's less.
 
 ## Speed
 bench/news.stet runs two years of a busy news page, with 5 million readers and 30 million visits. Each visit counts, filters a page of 30 and opens up to three stories. These times are from a virtual machine on which a cache miss takes about 160 ns. Most of a visit goes on waiting for one, and the times vary by a fifth with the machine's load.

@@ -384,12 +384,18 @@ pub fn Pool.mark_through(edit self, edit set: Handle, story: u32) {
   proved require @holds(set)
   claim never panics
   claim @holds(set), @keeps_others(old self, old set, set)
-  claim @marks(set).cutoff == max(before.cutoff, story), @marks(set).retirements_seen == 0
+  claim @marks(set).cutoff == max(before.cutoff, story)
+  claim @marks(set).retirements_seen <= before.retirements_seen
   claim every other: u32 {
     @marks(set).stories.has(other) == (before.stories.has(other) and other > story)
   }
 
   claim @is_sparing(old self, old set, set), @is_compact(set)
+
+  if set.is_wide() and @wide.has_few_through(set.place(), story) {
+    @wide.mark_through(set.place(), story)
+    return @shrink(edit set)
+  }
 
   cutoff = max(@cutoff(set), story)
   if set.is_inline() {

@@ -21,7 +21,8 @@ pub data Header {
   // How many members are no newer than the cutoff.
   marked_unread: u32,
 
-  // No member is newer than this.
+  // Every member is newer than `floor`, and none is newer than `newest`.
+  floor: u32,
   newest: u32,
 
   // How many stories had been retired when the table was last cleared of them.
@@ -65,8 +66,8 @@ spec fn WideSlab.table_of(self, place: Place) -> [Bucket<u32>] {
 
 pub spec fn WideSlab.header_of(self, place: Place) -> Header {
   bucket = @buckets.get(place.position) else empty_bucket
-  [cutoff, size, marked_unread, newest, retirements_seen, ..] = bucket
-  Header { cutoff, size, marked_unread, newest, retirements_seen }
+  [cutoff, size, marked_unread, floor, newest, retirements_seen, ..] = bucket
+  Header { cutoff, size, marked_unread, floor, newest, retirements_seen }
 }
 
 pub spec fn WideSlab.stories(self, place: Place) -> [u32] { table.contents(@table_of(place)) }
@@ -74,7 +75,7 @@ pub spec fn WideSlab.stories(self, place: Place) -> [u32] { table.contents(@tabl
 pub spec fn Header.agrees_with(self, stories: [u32]) -> Bool {
   @size == stories.size
     and @marked_unread == count_through(stories, @cutoff)
-    and every story in stories { story <= @newest }
+    and every story in stories { @floor < story <= @newest }
 }
 
 // Whether a place has a table that's in use, and a header that agrees with it.
@@ -122,8 +123,8 @@ pub fn WideSlab.bytes(self) -> Size { @buckets.size * bucket_bytes }
 pub inline fn WideSlab.header(self, place: Place) -> Header {
   claim result == @header_of(place)
 
-  [cutoff, size, marked_unread, newest, retirements_seen, ..] = @buckets[place.position]
-  Header { cutoff, size, marked_unread, newest, retirements_seen }
+  [cutoff, size, marked_unread, floor, newest, retirements_seen, ..] = @buckets[place.position]
+  Header { cutoff, size, marked_unread, floor, newest, retirements_seen }
 }
 
 inline fn WideSlab.set_header(edit self, place: Place, header: Header) {
@@ -133,8 +134,8 @@ inline fn WideSlab.set_header(edit self, place: Place, header: Header) {
     @table_of(place) == (old self).table_of(place)
   claim @keeps_all_but(old self, place)
 
-  Header { cutoff, size, marked_unread, newest, retirements_seen } = header
-  @buckets[place.position] = [cutoff, size, marked_unread, newest, retirements_seen, 0, 0, 0]
+  Header { cutoff, size, marked_unread, floor, newest, retirements_seen } = header
+  @buckets[place.position] = [cutoff, size, marked_unread, floor, newest, retirements_seen, 0, 0]
 }
 
 inline fn WideSlab.table_at(self, place: Place) -> edit [Bucket<u32>] {
@@ -162,6 +163,7 @@ pub fn WideSlab.store(edit self, class: Class, cutoff: u32, members: [u32]) -> P
     cutoff,
     size: u32(members.size),
     marked_unread: u32(members.count(member => member <= cutoff)),
+    floor: (members.min() else 1) - 1,
     newest: members.max() else 0,
     retirements_seen: 0,
   })
@@ -265,6 +267,7 @@ pub inline fn WideSlab.add(edit self, place: Place, member: u32) -> Bool {
     proof lists.size_fits_u32(@stories(place))
     header.size += 1
     header.marked_unread += u32(member <= header.cutoff)
+    header.floor = min(header.floor, member - 1)
     header.newest = max(header.newest, member)
     @set_header(place, header)
   }
@@ -294,6 +297,45 @@ pub inline fn WideSlab.remove(edit self, place: Place, member: u32) -> Bool {
   header.marked_unread -= u32(member <= header.cutoff)
   @set_header(place, header)
   true
+}
+
+// Whether looking up each story that could be a member, up to this one, is quicker than reading the
+// whole table.
+pub inline fn WideSlab.has_few_through(self, place: Place, story: u32) -> Bool {
+  header = @header(place)
+  (Int(story) - header.floor) * 2 < header.size
+}
+
+// Removes a story and all the older ones, by looking up each, and moves the cutoff up to it.
+pub fn WideSlab.mark_through(edit self, place: Place, story: u32) {
+  spec was = (old self).stories(place)
+
+  proved require @holds(place)
+  claim never panics
+  claim @holds(place), @keeps_all_but(old self, place)
+  claim @header_of(place).cutoff == max((old self).header_of(place).cutoff, story)
+  claim @header_of(place).retirements_seen == (old self).header_of(place).retirements_seen
+  claim every other: u32 {
+    @stories(place).has(other) == (was.has(other) and other > story)
+  }
+
+  floor = @header(place).floor
+  for done in floor..story {
+    invariant @has_edited(old self, place)
+    invariant every other: u32 {
+      @stories(place).has(other) == (was.has(other) and other > done)
+    }
+
+    _ = @remove(place, done + 1)
+  }
+
+  // A cutoff that moves has no member left behind it, so `marked_unread` is right either way.
+  header = @header(place)
+  @set_header(place, Header {
+    ..header,
+    cutoff: max(header.cutoff, story),
+    floor: max(floor, story),
+  })
 }
 
 // Returns whether there were any to remove.

@@ -4,7 +4,21 @@ test "a header keeps count as members come and go" {
   expect slab.add(place, 3) and slab.add(place, 3) and slab.add(place, 90)
   expect slab.remove(place, 50) and slab.remove(place, 51) and not slab.remove(place, 51)
   expect slab.header(place)
-    == Header { cutoff: 50, size: 3, marked_unread: 2, newest: 90, retirements_seen: 0 }
+    == Header { cutoff: 50, size: 3, marked_unread: 2, floor: 2, newest: 90, retirements_seen: 0 }
+}
+
+test "marking through a story leaves the newer members, and never takes the cutoff back" {
+  var slab = WideSlab.new()
+  members: List<u32> = [40, 49, 50, 51, 60]
+  place = slab.store(0, 50, members)
+  story = u32(each(1, 39, 40, 49, 50, 51, 55, 70))
+  slab.mark_through(place, story)
+
+  kept = members.filter(member => member > story)
+  expect slab.members(place).sorted() == kept
+  header = slab.header(place)
+  expect header.cutoff == max(story, 50) and header.floor == max(story, 39)
+  expect header.marked_unread == kept.count(member => member <= 50)
 }
 
 test "a full table refuses only a new member" {
