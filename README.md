@@ -81,7 +81,7 @@ Proved of the public calls, in any order and for any readers and stories:
 - **Counts and pages are exact.** A count is the number of stories for which `is_unread` is true, including those marked unread after a cutoff. A filtered page has just those stories, in its order.
 - **A set moves to a larger table only if it still doesn't fit once retired stories are removed.** A table is larger if it takes more bytes or has room for more stories. A set also doesn't fit a narrow table if its stories and cutoff are too far apart or too high for one.
 - A set that fits in its handle has no table, and one that has just been touched has no retired story. `set_usage` gives a set's true size and capacity.
-- A call is refused exactly when its reader or a story is unknown, or for `publish`, when the numbers have run out. A refused call changes nothing.
+- A call is refused exactly when its reader or a story is unknown, or for `publish`, when the numbers have run out. Its `Problem` names the unknown reader, or else an unknown story that it was given. A refused call changes nothing.
 - Every call comes to an end, and none panics, unless memory runs out.
 
 Those claims are in tinysets.stet. Their words are defined in rules.stet, sets/marks.stet and sets/storage.stet, and most lemmas are in proofs/ and sets/proofs/. `stet doc FILE --code` prints a file without its proofs. A program that imports the package proves some of this again, which takes about half a minute the first time.
@@ -89,7 +89,7 @@ Those claims are in tinysets.stet. Their words are defined in rules.stet, sets/m
 The proofs assume Stet's standard library. The claims about where a set is stored read its handle with the code's own functions, which are proved to give back what was put in.
 
 Only tested:
-- Which `Problem` a refused call gives, and its message.
+- The words of a `Problem`'s message.
 - How much memory is used, beyond the rules above: that a table that's given up is used again, that a shrinking set moves to a smaller table, and what `slab_bytes` says.
 - That the masks, the front page and the directory's hints each recognize the cases that they're for. The answers are proved either way, and only the benchmarks would show that a call had stopped using one.
 

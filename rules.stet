@@ -5,6 +5,20 @@ part of tinysets
 spec fn ReadMarks.has_reader(self, reader: Reader) -> Bool { 1 <= Int(reader) <= @readers.size }
 spec fn ReadMarks.has_story(self, story: Story) -> Bool { 1 <= Int(story) <= @catalog.newest }
 
+// Whether a problem names the call's reader, who is unknown, or else an unknown story that it gave.
+spec fn ReadMarks.is_true_problem(
+  self,
+  problem: Problem,
+  reader: Reader,
+  stories: [Story],
+) -> Bool {
+  match problem {
+    :unknown_reader(who) => who == reader and not @has_reader(reader)
+    :unknown_story(story) => @has_reader(reader) and stories.has(story) and not @has_story(story)
+    :out_of_story_numbers => false
+  }
+}
+
 spec fn ReadMarks.set_at(self, at: Int) -> Handle { @readers.get(at) else Handle.empty() }
 spec fn ReadMarks.marks_at(self, at: Int) -> Marks { @pool.marks(@set_at(at)) }
 spec fn Reader.position(self) -> Int { Int(self) - 1 }

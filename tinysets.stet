@@ -134,6 +134,7 @@ pub fn ReadMarks.add_reader(edit self) -> Reader {
 pub fn ReadMarks.publish(edit self) -> Story fails Problem {
   claim never panics
   claim fails == (old @catalog.newest == 4_294_967_295)
+  claim if fails { fails :out_of_story_numbers }
   claim if fails { identical(self, old self) }
   claim @readers == old @readers
   claim if succeeds {
@@ -162,6 +163,7 @@ pub fn ReadMarks.publish(edit self) -> Story fails Problem {
 pub fn ReadMarks.retire(edit self, story: Story) fails Problem {
   claim never panics
   claim fails == not (old self).has_story(story)
+  claim if fails { fails :unknown_story(story) }
   claim if fails { identical(self, old self) }
   claim @readers == old @readers, @catalog.newest == old @catalog.newest
   claim if succeeds {
@@ -187,6 +189,7 @@ pub fn ReadMarks.retire(edit self, story: Story) fails Problem {
 pub fn ReadMarks.mark_read(edit self, reader: Reader, story: Story) fails Problem {
   claim never panics
   claim fails == not ((old self).has_reader(reader) and (old self).has_story(story))
+  claim if fails problem { @is_true_problem(problem, reader, [story]) }
   claim if fails { identical(self, old self) }
   claim if succeeds { @has_touched(old self, reader.position()) }
   claim if succeeds {
@@ -204,6 +207,7 @@ pub fn ReadMarks.mark_read(edit self, reader: Reader, story: Story) fails Proble
 pub fn ReadMarks.mark_unread(edit self, reader: Reader, story: Story) fails Problem {
   claim never panics
   claim fails == not ((old self).has_reader(reader) and (old self).has_story(story))
+  claim if fails problem { @is_true_problem(problem, reader, [story]) }
   claim if fails { identical(self, old self) }
   claim if succeeds { @has_touched(old self, reader.position()) }
   claim if succeeds {
@@ -223,6 +227,7 @@ pub fn ReadMarks.mark_unread(edit self, reader: Reader, story: Story) fails Prob
 pub fn ReadMarks.mark_all_read(edit self, reader: Reader) fails Problem {
   claim never panics
   claim fails == not (old self).has_reader(reader)
+  claim if fails { fails :unknown_reader(reader) }
   claim if fails { identical(self, old self) }
   claim if succeeds { @has_touched(old self, reader.position()) }
   claim if succeeds { @set_at(reader.position()).is_inline() }
@@ -245,6 +250,7 @@ pub fn ReadMarks.mark_all_read(edit self, reader: Reader) fails Problem {
 pub fn ReadMarks.mark_read_through(edit self, reader: Reader, story: Story) fails Problem {
   claim never panics
   claim fails == not ((old self).has_reader(reader) and (old self).has_story(story))
+  claim if fails problem { @is_true_problem(problem, reader, [story]) }
   claim if fails { identical(self, old self) }
   claim if succeeds { @has_touched(old self, reader.position()) }
   claim if succeeds {
@@ -271,6 +277,7 @@ pub fn ReadMarks.mark_read_through(edit self, reader: Reader, story: Story) fail
 pub fn ReadMarks.is_unread(self, reader: Reader, story: Story) -> Bool fails Problem {
   claim never panics
   claim fails == not (@has_reader(reader) and @has_story(story))
+  claim if fails problem { @is_true_problem(problem, reader, [story]) }
   claim if succeeds { result == @has_unread(reader, Int(story)) }
 
   set = @readers[@position_of(reader)]
@@ -281,6 +288,7 @@ pub fn ReadMarks.is_unread(self, reader: Reader, story: Story) -> Bool fails Pro
 pub fn ReadMarks.unread_count(edit self, reader: Reader) -> Size fails Problem {
   claim never panics
   claim fails == not (old self).has_reader(reader)
+  claim if fails { fails :unknown_reader(reader) }
   claim if fails { identical(self, old self) }
   claim if succeeds {
     @has_touched(old self, reader.position()) and @has_same_answers(old self)
@@ -298,6 +306,7 @@ pub fn ReadMarks.filter_unread(edit self, reader: Reader, page: [Story]) -> List
     fails Problem {
   claim never panics
   claim fails == not ((old self).has_reader(reader) and page.all(it => (old self).has_story(it)))
+  claim if fails problem { @is_true_problem(problem, reader, page) }
   claim if fails { identical(self, old self) }
   claim if succeeds {
     @has_touched(old self, reader.position()) and @has_same_answers(old self)
@@ -314,6 +323,7 @@ fn ReadMarks.filter_by_masks(edit self, at: Size, page: [Story]) -> List<Story> 
   proved require at < @readers.size
   claim never panics
   claim fails == not page.all(it => (old self).has_story(it))
+  claim if fails problem { @is_true_problem(problem, Reader(at + 1), page) }
   claim if fails { identical(self, old self) }
   claim if succeeds { @has_only_cleared(old self, at) }
   claim if succeeds { result == page.filter(it => @has_unread_at(at, Int(it))) }
@@ -368,6 +378,7 @@ fn ReadMarks.filter_scattered(edit self, at: Size, page: [Story]) -> List<Story>
   proved require at < @readers.size
   claim never panics
   claim fails == not page.all(it => (old self).has_story(it))
+  claim if fails problem { @is_true_problem(problem, Reader(at + 1), page) }
   claim if fails { identical(self, old self) }
   claim if succeeds { @has_only_cleared(old self, at) }
   claim if succeeds { result == page.filter(it => @has_unread_at(at, Int(it))) }
@@ -401,6 +412,7 @@ fn ReadMarks.filter_scattered(edit self, at: Size, page: [Story]) -> List<Story>
 pub fn ReadMarks.set_usage(self, reader: Reader) -> SetUsage fails Problem {
   claim never panics
   claim fails == not @has_reader(reader)
+  claim if fails { fails :unknown_reader(reader) }
   claim if succeeds { result.size == @marks_at(reader.position()).stories.size }
   claim if succeeds {
     result.table_capacity == storage_of(@set_at(reader.position())).capacity()
@@ -424,6 +436,7 @@ inline fn ReadMarks.is_unread_given(self, story: u32, cutoff: u32, is_exception:
 inline fn ReadMarks.mark(edit self, reader: Reader, story: Story, is_read: Bool) fails Problem {
   claim never panics
   claim fails == not ((old self).has_reader(reader) and (old self).has_story(story))
+  claim if fails problem { @is_true_problem(problem, reader, [story]) }
   claim if fails { identical(self, old self) }
   claim if succeeds { @has_touched(old self, reader.position()) }
   claim if succeeds {

@@ -270,4 +270,5 @@ test "a retired story can't push a set from a narrow table to a wide one" {
 test "a problem names what was wrong" {
   expect "{Problem.unknown_reader(Reader(7))}" == "there's no reader 7"
   expect "{Problem.unknown_story(Story(9))}" == "story 9 hasn't been published"
+  expect "{Problem.out_of_story_numbers}" == "all 4,294,967,295 story numbers have been used"
 }
