@@ -153,6 +153,31 @@ test "a full set stays where it is if a retired story makes room" {
   expect marks.set_usage(ann).table_capacity == next
 }
 
+test "a set leaves a table before it's down to two sevenths full, however it shrinks" {
+  // The table is narrow, or wide for being too far apart, or wide for being too many.
+  (opened, stride) = each((200, 1), (200, 400), (2000, 1))
+  var marks = site(opened * stride)
+  stories = List.filled_by(opened, at => Story((at + 1) * stride))
+  for story in stories { marks.mark_read(ann, story) }
+
+  way = each(0..3)
+  for lost in stories.chunks(each(1, 70)) {
+    for story in lost {
+      match way {
+        0 => marks.mark_unread(ann, story)
+        1 => marks.mark_read_through(ann, story)
+        else => marks.retire(story)
+      }
+    }
+
+    _ = marks.unread_count(ann)
+    usage = marks.set_usage(ann)
+    expect usage.table_capacity <= 7 or 7 * usage.size > 2 * usage.table_capacity
+  }
+
+  expect marks.set_usage(ann) == SetUsage { size: 0, table_capacity: 0 }
+}
+
 test "a page keeps its order and its repeats, and loses read and retired stories" {
   var marks = site(6)
   marks.mark_read_through(ann, Story(3))
