@@ -1,10 +1,13 @@
 # Notes
 
 ## Open questions
-- **Should marks outlive the process?** SPEC.md doesn't mention saving, so they're only kept in memory.
+- **Should marks outlive the process?** SPEC.md doesn't mention saving, so they're only kept in memory. No call lists a reader's marks, so a site that wants them after a restart has to record each call and replay it.
 - **Who numbers the stories?** A cutoff needs them in order of publication, so the package does. A site that has ids of its own has to keep each story's number beside its id.
 - **Is a new reader behind on everything?** We took it that they are: every story that isn't retired starts unread. A site that wants otherwise can mark everything as read for them.
 - **What makes a table larger?** We took it to be either more bytes or room for more stories. So a set only leaves a narrow table for a wide one of the same capacity if a narrow one can't reach all its stories and its cutoff.
+- **Should a cutoff be dropped once all its stories are retired?** It's kept, and still takes room. A reader who marked through story 1 and then opens three stories near 90,000 gets a wide table, though with story 1 retired they'd fit in their handle. Dropping it would cost a check on each touch.
+- **Should a free table be used for a set of another size?** It isn't, until the narrow slab is full, and then only for the next size down. If 100,000 readers all grow to 200 stories together, the slabs take 101 MB for 51 MB of tables. Splitting and joining free tables would save that, and slow each move.
+- **Might a reader try to slow the site down?** We took it that they won't, so the hash is fixed. One who opens just the 125,000 of 500,000 stories that collide makes their own marks take 4 µs, and the call that clears them out take 6 s. With 20,000 stories that call takes 10 ms. A secret seed would stop it, but the site would have to supply one.
 
 ## Rules that must always hold
 1. Nothing that another reader does changes my marks.

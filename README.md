@@ -42,13 +42,13 @@ Readers and stories are numbered from 1. Store one as `Int(story)`, and bring it
 ## How it works
 - **A reader takes eight bytes and two bits.** The bytes are a handle for their cutoff and their set. Stories up to the cutoff are read, and later ones are unread. The set has the exceptions.
 - **A small set lives in its handle.** That has room for four stories numbered below 2^16 (if the oldest is below 45,056), three below 2^20, two of which the older is below 2^28, or any one. A cutoff takes the place of one story, and leaves room for at most two.
-- **A larger set is a hash table** for 7, 14, 28, … stories, in a shared slab. It's searched eight slots at a time. A set that shrinks moves back down, and its table goes to the next set that needs one. The slabs themselves never shrink.
-- **A table is narrow if it can be,** with two bytes a slot. It can then have up to 224 stories, which have to be numbered below about 2^26, and within about 50,000 of each other and of the cutoff. Any other is wide, with four bytes a slot and a 32-byte header. So is a new one once the narrow tables take 512 MB, unless one is free.
+- **A larger set is a hash table** for 7, 14, 28, … stories, in a shared slab. It's searched eight slots at a time. A set moves back down once its table is about a third full. The table that it leaves goes to the next set that needs one of that size and width. The slabs themselves never shrink.
+- **A new table is narrow if it can be,** with two bytes a slot. It can then have up to 224 stories, which have to be numbered below about 2^26, and within about 50,000 of each other and of the cutoff. Any other is wide, with four bytes a slot and a 32-byte header. So is a new one once the narrow tables take 512 MB, unless one of its size or the next is free. A wide table stays wide until its set next moves.
 - **Retiring a story visits no reader.** Marking, counting and filtering first clear the retired stories out of that reader's set, which is why they all edit the `ReadMarks`. Only the first of a run of calls for one reader has to look, apart from a count.
 - **A reader's two bits are in a directory** that's small enough to stay in the processor's cache. It says who has never marked anything, and which table to fetch along with a handle.
-- **A page is filtered with bit masks** if it's sorted and its stories are within 64 numbers. The newest page is remembered, so filtering it is usually a comparison and a copy.
+- **A page is filtered with bit masks** if it's sorted and has eight or more stories, all within 64 numbers. The page whose oldest story is newest is remembered, so after a count, filtering it is usually a comparison and a copy.
 
-The stories take a little over a byte each, four more once they're retired, and 64 kB to begin with. Apart from clearing out retired stories, a count takes constant time on average, and so does marking or asking about one story. `mark_read_through` takes time for the stories from the set's oldest up to the one that it's given, or for the whole set if that's less.
+The stories take a little over a byte each, four more once they're retired, and 64 kB to begin with. Apart from clearing out retired stories, a count takes constant time on average, and so does marking or asking about one story. `mark_read_through` takes time for the stories from the set's oldest up to the one that it's given, or for the whole set if that's less. Retiring a story updates a counter for every 4,096 newer ones.
 
 ## Speed
 bench/news.stet runs two years of a busy news page, with 5 million readers and 30 million visits. Each visit counts, filters a page of 30 and opens up to three stories. These times are from a virtual machine on which a cache miss takes about 160 ns. Most of a visit goes on waiting for one, and the times vary by a fifth with the machine's load.
@@ -91,6 +91,7 @@ The proofs assume Stet's standard library. The claims about where a set is store
 Only tested:
 - The words of a `Problem`'s message.
 - How much memory is used, beyond the rules above: that a table that's given up is used again, that a shrinking set moves to a smaller table, and what `slab_bytes` says.
+- That calls don't take time for the whole of a large set, beyond what's said above (tests/large_sets.tests).
 - That the masks, the front page and the directory's hints each recognize the cases that they're for. The answers are proved either way, and only the benchmarks would show that a call had stopped using one.
 
 The tests also check the proved rules on running code. tests/model.tests compares random steps with a plain version, test/years.stet checks every answer in five years of a news page, test/millions.stet checks two million readers, and test/full_slab.stet fills all 512 MB of narrow tables and goes on.
