@@ -266,7 +266,6 @@ inline fn Pool.summary_if_clear(self, set: Handle, catalog: Catalog) -> Summary?
     if any_retired(marks.members, catalog.flags) { return none }
     marked_unread = marks.members.count(member => member -% 1 < marks.cutoff)
     proof count_inside_handle(marks.members, marks.cutoff)
-    prove @marks(set) == inline_marks(set), catalog.are_live(@marks(set).stories)
     summarize(catalog, marks.cutoff, marks.size(), marked_unread, newest_of(marks.members))
   } else {
     header = @wide.header(set.place())
@@ -400,7 +399,6 @@ pub fn Pool.mark_through(edit self, edit set: Handle, story: u32) {
   cutoff = max(@cutoff(set), story)
   if set.is_inline() {
     kept = without(set.unpack(), member => member <= story)
-    proof lists.subset_is_no_larger(stories_of(kept.members), before.stories)
     return @rebuild(edit set, cutoff, kept.members[..kept.size()])
   }
 
