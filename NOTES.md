@@ -1,13 +1,7 @@
 # Notes
 
 ## Open questions
-- **Should marks outlive the process?** SPEC.md doesn't mention saving, so they're only kept in memory. No call lists a reader's marks, so a site that wants them after a restart has to record each call and replay it.
-- **Who numbers the stories?** A cutoff needs them in order of publication, so the package does. A site that has ids of its own has to keep each story's number beside its id.
-- **Is a new reader behind on everything?** We took it that they are: every story that isn't retired starts unread. A site that wants otherwise can mark everything as read for them.
-- **What makes a table larger?** We took it to be either more bytes or room for more stories. So a set only leaves a narrow table for a wide one of the same capacity if a narrow one can't reach all its stories and its cutoff.
-- **Should a cutoff be dropped once all its stories are retired?** It's kept, and still takes room. A reader who marked through story 1 and then opens three stories near 90,000 gets a wide table, though with story 1 retired they'd fit in their handle. Dropping it would cost a check on each touch.
-- **Should a free table be used for a set of another size?** It isn't, until the narrow slab is full, and then only for the next size down. If 100,000 readers all grow to 200 stories together, the slabs take 101 MB for 51 MB of tables. Splitting and joining free tables would save that, and slow each move.
-- **Might a reader try to slow the site down?** We took it that they won't, so the hash is fixed. One who opens just the 125,000 of 500,000 stories that collide makes their own marks take 4 µs, and the call that clears them out take 6 s. With 20,000 stories that call takes 10 ms. A secret seed would stop it, but the site would have to supply one.
+There are none.
 
 ## Rules that must always hold
 1. Nothing that another reader does changes my marks.
@@ -17,6 +11,9 @@
 5. A retired story is never counted or shown as unread, and is cleared out of my set the next time that it's touched.
 6. My set moves to a larger table only if it still doesn't fit once retired stories are removed.
 7. A set that's small enough for its eight-byte handle takes no other memory.
+8. A loaded site gives the same read marks, counts, pages, new numbers and refusals as the saved one would have, at once and after any further calls. Only the reports of memory may differ.
+9. Whatever bytes I load, I get a refusal or a site that keeps all of these rules, and never a crash, unless a true save needs more memory than there is.
+10. Saving changes nothing.
 
 ## Other rules
 - Marking a retired story, or retiring it again, succeeds and has no effect, since it may have been retired while a page was open.
@@ -25,3 +22,11 @@
 - One unknown story makes a whole page fail. If the reader is unknown too, the failure names the reader.
 - A cutoff never moves back. Marking through an older story only clears the unread marks up to that story.
 - Readers can't be removed, so a number never passes to someone else. Marking everything as read frees a departed reader's table.
+- A set only leaves a narrow table for a wide one of the same capacity if a narrow one can't reach all its stories and its cutoff.
+- A cutoff is kept when all its stories are retired, in a save too, and still takes room.
+- A free table isn't split or joined for a set of another size, until the narrow slab is full. Then one can be halved.
+- A save holds the numbers of readers and stories, the retired stories, and each reader's cutoff and exceptions, apart from those on retired stories. Its bytes depend on nothing else, and saving can't be refused.
+- In a save, a reader who has never marked anything takes at most a byte, and a story that's neither retired nor marked takes none.
+- A loaded set is in its handle if it fits, or else in a table of the least capacity that holds it, narrow if a new table would be. No free table is left over.
+- Bytes load only if saving could have written them. Others are refused as not a save, as an unknown version or as damaged, in time and memory that are in proportion to their size.
+- Saving and loading take time about in proportion to the readers, stories and marks, however many stories are retired.
