@@ -140,6 +140,16 @@ pub fn Catalog.retire(edit self, story: u32) {
   for edit count in @before_block[block + 1..] { count += 1 }
 }
 
+// Lists the retired stories from the oldest, whatever order they were retired in.
+pub fn Catalog.retired_by_number(self) -> List<u32> {
+  var stories = List<u32>()
+  for done in 0..@newest {
+    if @is_retired(done + 1) { stories.push(done + 1) }
+  }
+
+  stories
+}
+
 // Whether a story has been published, even if it has been retired since.
 pub inline fn Catalog.has(self, story: u32) -> Bool { 1 <= story <= @newest }
 

@@ -9,6 +9,8 @@ part rules
 import ./catalog { Catalog }
 import ./directory { Directory }
 import ./front_page { FrontPage }
+import ./saves/fields { Entry }
+import ./saves/format
 import ./sets/handle { Handle }
 import ./sets/marks { Marks }
 import ./sets/narrow { extent_of }
@@ -427,6 +429,25 @@ pub fn ReadMarks.slab_bytes(self) -> Size {
   claim never panics
 
   @pool.slab_bytes()
+}
+
+// Returns the site as bytes, which depend only on its readers, stories and marks. This only looks,
+// so the retired stories that it leaves out stay in their sets.
+pub fn ReadMarks.save(self) -> List<u8> {
+  var out = format.begin(@catalog.newest, @catalog.retired_by_number(), @readers.size)
+  for at in 0..@readers.size { fields.put_entry(edit out, @entry_at(at)) }
+  format.finish(edit out)
+  out
+}
+
+inline fn ReadMarks.entry_at(self, at: Size) -> Entry {
+  proved require at < @readers.size
+
+  set = @readers[at]
+  var exceptions = @pool.members(set)
+  exceptions.retain(story => not @catalog.is_retired(story))
+  exceptions.sort_by_int(story => Int(story))
+  Entry { cutoff: @pool.cutoff(set), exceptions }
 }
 
 inline fn ReadMarks.is_unread_given(self, story: u32, cutoff: u32, is_exception: Bool) -> Bool {

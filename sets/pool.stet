@@ -193,7 +193,7 @@ pub inline fn Pool.mask_from(self, set: Handle, start: u32) -> u64 {
   mask
 }
 
-fn Pool.members(self, set: Handle) -> List<u32> {
+pub fn Pool.members(self, set: Handle) -> List<u32> {
   proved require @holds(set)
   claim never panics
   claim result == @marks(set).stories

@@ -1,0 +1,24 @@
+// Sites that the tests of saving and loading share.
+
+import ../tinysets { ReadMarks, Reader, Story }
+
+pub const ann = Reader(1)
+pub const bo = Reader(2)
+
+pub fn site(readers: Size, stories: Size) -> ReadMarks {
+  var marks = ReadMarks.new()
+  for _ in 0..readers { _ = marks.add_reader() }
+  for _ in 0..stories { _ = marks.publish() }
+  marks
+}
+
+// The example in FORMAT.md.
+pub fn example_site() -> ReadMarks {
+  var marks = site(readers: 3, stories: 6)
+  for number in [2, 5] { marks.mark_read(ann, Story(number)) }
+  marks.mark_read_through(bo, Story(4))
+  marks.mark_unread(bo, Story(3))
+  marks.mark_read(bo, Story(6))
+  marks.retire(Story(1))
+  marks
+}
