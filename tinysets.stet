@@ -36,6 +36,19 @@ Problem is Shown {
   }
 }
 
+// Why some bytes couldn't be loaded.
+pub type LoadProblem = not_a_save | unknown_version(Int) | damaged
+
+LoadProblem is Shown {
+  fn text(self) -> Text {
+    match self {
+      :not_a_save => "this isn't a save of read marks"
+      :unknown_version(version) => "the save has format version {version}, which isn't known"
+      :damaged => "the save is damaged"
+    }
+  }
+}
+
 // How a reader's set is stored. Its size counts any retired stories that are still in it. Its
 // table's capacity is 0 while it's inside its handle.
 pub data SetUsage { size: Size, table_capacity: Size }

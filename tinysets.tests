@@ -297,3 +297,9 @@ test "a problem names what was wrong" {
   expect "{Problem.unknown_story(Story(9))}" == "story 9 hasn't been published"
   expect "{Problem.out_of_story_numbers}" == "all 4,294,967,295 story numbers have been used"
 }
+
+test "a refusal to load says why" {
+  expect "{LoadProblem.not_a_save}" == "this isn't a save of read marks"
+  expect "{LoadProblem.unknown_version(2)}" == "the save has format version 2, which isn't known"
+  expect "{LoadProblem.damaged}" == "the save is damaged"
+}
