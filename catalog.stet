@@ -87,6 +87,23 @@ pub fn Catalog.new() -> Catalog {
   }
 }
 
+// Makes a catalog of this many stories. Each is retired while it's still the newest, when there are
+// no later counts to update.
+pub fn Catalog.of(newest: u32, retired: [u32]) -> Catalog {
+  var catalog = Catalog.new()
+  for story in retired {
+    catalog.publish_through(story)
+    catalog.retire(story)
+  }
+
+  catalog.publish_through(newest)
+  catalog
+}
+
+fn Catalog.publish_through(edit self, story: u32) {
+  while @newest < story { _ = @publish() }
+}
+
 // Returns the new story's number, or none if every number has been used.
 pub fn Catalog.publish(edit self) -> u32? {
   claim (result is none) == (old @newest == u32.max_value())

@@ -10,7 +10,7 @@ import ./catalog { Catalog }
 import ./directory { Directory }
 import ./front_page { FrontPage }
 import ./saves/fields { Entry }
-import ./saves/format
+import ./saves/format { Bookmark }
 import ./sets/handle { Handle }
 import ./sets/marks { Marks }
 import ./sets/narrow { extent_of }
@@ -463,6 +463,39 @@ inline fn ReadMarks.entry_at(self, at: Size) -> Entry {
   Entry { cutoff: @pool.cutoff(set), exceptions }
 }
 
+// Makes a new site from the bytes that `save` returned. Each set takes the least room that it can.
+pub fn ReadMarks.load(bytes: [u8]) -> ReadMarks fails LoadProblem {
+  // Nothing is built until all of the save has been checked, so that a refusal is cheap.
+  save = format.read(bytes)
+  var site = ReadMarks { ..ReadMarks.new(), catalog: Catalog.of(save.newest, save.retired) }
+  for _ in 0..save.reader_count { _ = site.add_reader() }
+
+  var waiting = List<(Size, Bookmark)>(), bookmark = Bookmark {}
+  for at in 0..save.reader_count {
+    (entry, next) = save.entry_at(bookmark)
+    if pool.pack(entry.cutoff, entry.exceptions) is none {
+      waiting.push((entry.exceptions.size, bookmark))
+    } else {
+      site.restore(at, entry)
+    }
+
+    bookmark = next
+  }
+
+  // The largest tables are made first. A narrow one starts at a multiple of its length, so in any
+  // other order there would be free ones in the gaps.
+  waiting.sort_by_int(((size, _)) => -size)
+  for (_, place) in waiting { site.restore(place.reader, save.entry_at(place).0) }
+  site
+}
+
+// Gives their saved marks to a reader who has none.
+fn ReadMarks.restore(edit self, at: Size, entry: Entry) {
+  set = @pool.store(entry.cutoff, entry.exceptions)
+  if set != Handle.empty() { @directory.note_mark(at) }
+  @readers[at] = set
+}
+
 inline fn ReadMarks.is_unread_given(self, story: u32, cutoff: u32, is_exception: Bool) -> Bool {
   ((story <= cutoff) == is_exception) & (not @catalog.is_retired(story))
 }
@@ -531,7 +564,7 @@ fn ReadMarks.switch_to(edit self, at: Size) {
   claim never panics
   claim @current == at, @has_only_cleared(old self, at)
 
-  // Until a story is retired there's nothing to clear, as while a site loads its saved marks.
+  // Until a story is retired there's nothing to clear.
   if @catalog.retired.is_empty() {
     (@current, @newest_mark) = (at, @catalog.newest)
   } else {

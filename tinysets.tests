@@ -303,3 +303,10 @@ test "a refusal to load says why" {
   expect "{LoadProblem.unknown_version(2)}" == "the save has format version 2, which isn't known"
   expect "{LoadProblem.damaged}" == "the save is damaged"
 }
+
+test "a loaded reader is blank in the directory if they have no marks" {
+  var saved = site(3)
+  saved.mark_all_read(bo)
+  marks = ReadMarks.load(saved.save())
+  expect marks.directory.is_blank(0) and not marks.directory.is_blank(1)
+}

@@ -1,6 +1,7 @@
 // Times two years of a busy news page, with 30 million visits. The answers go to standard
 // output, so that two builds can be compared, and the time and memory to standard error.
 
+import io
 import random
 import tinysets { ReadMarks, Reader, Story }
 
@@ -82,7 +83,7 @@ fn Site.visit(edit self) {
   }
 }
 
-fn run(readers: Size, earlier_stories: Size) {
+fn run(readers: Size, earlier_stories: Size) -> ReadMarks {
   start = Clock.monotonic()
   var site = Site.new(readers, earlier_stories)
   visits = readers * visits_per_reader
@@ -96,15 +97,33 @@ fn run(readers: Size, earlier_stories: Size) {
   Console.print("{visits} visits counted {site.counted} unread stories, and showed {site.shown}")
   Log.line("{elapsed.ms()} ms, {elapsed.micros() * 1000 / visits} ns a visit")
   Log.line("slabs: {site.marks.slab_bytes() / 1000} kB")
+  site.marks
+}
+
+fn save(marks: ReadMarks, file: Path) {
+  start = Clock.monotonic()
+  bytes = marks.save()
+  Log.line("saved {bytes.size / 1000} kB in {(Clock.monotonic() - start).ms()} ms")
+  io.save(file, bytes)
+}
+
+fn load(file: Path) {
+  bytes = io.read(file)
+  start = Clock.monotonic()
+  marks = ReadMarks.load(bytes)
+  Log.line("loaded {bytes.size / 1000} kB in {(Clock.monotonic() - start).ms()} ms")
+  Log.line("slabs: {marks.slab_bytes() / 1000} kB")
 }
 
 fn main() -> u8 {
   match Env.args() {
-    [] => run(5_000_000, earlier_stories: 0)
-    ["small"] => run(50_000, earlier_stories: 0)
-    ["old-site"] => run(5_000_000, earlier_stories: 500_000)
+    [] => _ = run(5_000_000, earlier_stories: 0)
+    ["small"] => _ = run(50_000, earlier_stories: 0)
+    ["old-site"] => _ = run(5_000_000, earlier_stories: 500_000)
+    ["save", file] => save(run(5_000_000, earlier_stories: 0), "{file}")
+    ["load", file] => load("{file}")
     else => {
-      Log.line("usage: news [small | old-site]")
+      Log.line("usage: news [small | old-site | save FILE | load FILE]")
       return 2
     }
   }

@@ -552,7 +552,8 @@ fn Pool.rebuild(edit self, edit set: Handle, cutoff: u32, members: [u32]) {
   proof lists.counts_of_same(members, @marks(set).stories, cutoff)
 }
 
-inline fn Pool.store(edit self, cutoff: u32, members: [u32]) -> Handle {
+// Makes a new set, in the smallest form that it fits.
+pub inline fn Pool.store(edit self, cutoff: u32, members: [u32]) -> Handle {
   proved require is_set(members)
   claim never panics
   claim @holds(result), @keeps_others(old self, Handle.empty(), result)
@@ -594,7 +595,7 @@ inline fn Pool.release(edit self, set: Handle) {
 }
 
 // Packs members that are in any order, or returns none if no order fits.
-fn pack(cutoff: u32, members: [u32]) -> Handle? {
+pub fn pack(cutoff: u32, members: [u32]) -> Handle? {
   proved require is_set(members)
   claim never panics
   claim (result is not none) == fits_handle(cutoff, members)

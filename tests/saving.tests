@@ -1,6 +1,6 @@
 import codec
-import ../tinysets { ReadMarks, Reader, SetUsage, Story }
-import ./sites { ann, bo, example_site, site }
+import ../tinysets { ReadMarks, Story }
+import ./sites { ann, bo, counts, example_site, site }
 
 test "the example in FORMAT.md is saved as it says" {
   expect codec.hex(example_site().save())
@@ -19,6 +19,9 @@ test "two ways to the same marks give the same bytes" {
   other.mark_unread(bo, Story(5))
 
   expect one.save() == other.save()
+
+  var loaded = ReadMarks.load(one.save())
+  expect loaded.save() == other.save() and counts(edit loaded, readers: 2) == [20, 38]
 }
 
 test "a reader with no marks takes a byte, and a story takes none" {

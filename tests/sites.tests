@@ -22,3 +22,7 @@ pub fn example_site() -> ReadMarks {
   marks.retire(Story(1))
   marks
 }
+
+pub fn counts(edit marks: ReadMarks, readers: Size) -> List<Int> {
+  List.filled_by(readers, at => Int(marks.unread_count(Reader(at + 1))))
+}
