@@ -7,7 +7,7 @@ pub fn sealed(body: [u8]) -> List<u8> {
   bytes
 }
 
-fn sealed_numbers(numbers: [Int]) -> List<u8> {
+pub fn sealed_numbers(numbers: [Int]) -> List<u8> {
   var body = List<u8>()
   for number in numbers { leb128.put(edit body, u64(number)) }
   sealed(body)

@@ -1,5 +1,6 @@
 // Fills the narrow slab to its real limit of 512 MB and goes on, so that the highest positions that
-// a handle can hold are used, and later readers get wide tables. Then it checks every reader.
+// a handle can hold are used, and later readers get wide tables. Then it checks every reader,
+// before and after a restart.
 
 import tinysets { ReadMarks, Reader, Story }
 
@@ -11,6 +12,20 @@ const story_count = 1000
 
 // Neighbors open different stories, so that one who was given another's table would be noticed.
 fn first_opened(reader: Reader) -> Int { 2 + Int(reader) % 797 }
+
+fn has_right_answers(edit marks: ReadMarks) -> Bool {
+  for number in 1..=reader_count {
+    reader = Reader(number)
+    page = [-1, 0, opened - 1, opened].map(at => Story(first_opened(reader) + at))
+    if marks.unread_count(reader) != story_count - opened
+        or marks.filter_unread(reader, page) != [page[0], page[3]] {
+      Log.line("reader {number} has the wrong unread stories")
+      return false
+    }
+  }
+
+  true
+}
 
 fn main() -> u8 {
   var marks = ReadMarks.new()
@@ -25,16 +40,17 @@ fn main() -> u8 {
     return 1
   }
 
-  for number in 1..=reader_count {
-    reader = Reader(number)
-    page = [-1, 0, opened - 1, opened].map(at => Story(first_opened(reader) + at))
-    if marks.unread_count(reader) != story_count - opened
-        or marks.filter_unread(reader, page) != [page[0], page[3]] {
-      Log.line("reader {number} has the wrong unread stories")
-      return 1
-    }
+  if not has_right_answers(edit marks) { return 1 }
+
+  // A narrow table is only added while there's room for two.
+  narrow_tables = (1 << 20) - 1
+  marks = ReadMarks.load(marks.save())
+  if marks.slab_bytes() != narrow_tables * 512 + (reader_count - narrow_tables) * 1056 {
+    Log.line("each loaded reader should have one table, but the slabs take {marks.slab_bytes()}")
+    return 1
   }
 
+  if not has_right_answers(edit marks) { return 1 }
   Console.print("{reader_count} readers agree, in {marks.slab_bytes() >> 20} MB of tables")
   0
 }

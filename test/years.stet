@@ -1,6 +1,6 @@
 // Runs five years of a news page, and checks every answer against a plain version that has a flag
 // for each reader and story. On the way, story numbers outgrow 16 bits, and some sets outgrow
-// narrow tables.
+// narrow tables. It does that twice, the second time with a restart every 100 days.
 
 import random
 import tinysets { ReadMarks, Reader, Story }
@@ -8,6 +8,7 @@ import tinysets { ReadMarks, Reader, Story }
 const reader_count = 600
 const first_stories = 20_000
 const later_stories = 5 * 365 * 40
+const stories_per_restart = 100 * 40
 const page_size = 30
 
 // Readers are numbered from 0 here. The first few are keen, and the first of those never mark
@@ -79,11 +80,15 @@ fn Site.visit(edit self, who: Size) {
   }
 }
 
-fn main() {
+fn run(has_restarts: Bool) {
   var site = Site {}
   for _ in 0..reader_count { _ = site.marks.add_reader() }
   for _ in 0..first_stories { site.publish() }
-  for _ in 0..later_stories {
+  for done in 0..later_stories {
+    if has_restarts and done % stories_per_restart == 0 {
+      site.marks = ReadMarks.load(site.marks.save())
+    }
+
     site.publish()
     site.retire_one()
     for _ in 0..site.rng.below(3) {
@@ -92,4 +97,9 @@ fn main() {
   }
 
   Console.print("every answer agrees, and the first reader has {site.marks.set_usage(Reader(1))}")
+}
+
+fn main() {
+  run(has_restarts: false)
+  run(has_restarts: true)
 }

@@ -1,6 +1,7 @@
 // Compares the package, through its public calls, with a plain version that's written from SPEC.md.
 
 import random
+import ../saves/format { sealed_numbers }
 import ../sets/handle { narrow_positions }
 import ../sets/pool { fits_in_handle }
 import ../tinysets { ReadMarks, Reader, Story, has_wide_table, with_narrow_limit }
@@ -197,9 +198,7 @@ fn Trial.run_long(edit self, edit rng: random.Rng) {
   @expect_agreement()
 }
 
-test "long runs give the plain version's answers" (seed: u64) {
-  set_time_limit(120s)
-  var rng = random.new(seed)
+fn Trial.for_long_run(edit rng: random.Rng) -> Trial {
   var trial =
     Trial.new(narrow_limit: if rng.chance(0.3) { rng.below(40) } else { narrow_positions })
 
@@ -210,6 +209,13 @@ test "long runs give the plain version's answers" (seed: u64) {
     for _ in 0..1 + rng.below(60) { trial.publish() }
   }
 
+  trial
+}
+
+test "long runs give the plain version's answers" (seed: u64) {
+  set_time_limit(120s)
+  var rng = random.new(seed)
+  var trial = Trial.for_long_run(edit rng)
   trial.run_long(edit rng)
 }
 
@@ -222,5 +228,76 @@ test "long runs give the plain version's answers as story numbers pass 2^20" {
     var trial = copy start
     for _ in 0..stories { trial.publish() }
     trial.run_long(edit rng)
+    trial.restart()
+    trial.expect_agreement()
   }
+}
+
+// The save that FORMAT.md describes, worked out from the plain version.
+fn Trial.expected_save(self) -> List<u8> {
+  live = Set.of(@stories).difference(@retired)
+  retired = List.filled_by(@newest, at => at + 1).filter(story => not live.has(story))
+  var numbers: List<Int> = [@newest, retired.size] + passed_over(retired) + [last_reader]
+  for reader in 1..=last_reader {
+    if readers.find(reader) is some(who) {
+      cutoff = [@cutoffs[who]].filter(story => story != 0)
+      exceptions = @exceptions_needed(who)
+      numbers.push(2 * exceptions.size + cutoff.size)
+      numbers += passed_over(cutoff) + passed_over(exceptions)
+    } else {
+      numbers.push(0)
+    }
+  }
+
+  sealed_numbers(numbers)
+}
+
+fn passed_over(stories: [Int]) -> List<Int> {
+  List.filled_by(stories.size, at => stories[at] - (stories.get(at - 1) else 0) - 1)
+}
+
+// Goes on with a loaded site. The plain version isn't told.
+fn Trial.restart(edit self) {
+  bytes = @marks.save()
+  expect bytes == @expected_save()
+  @marks = ReadMarks.load(bytes)
+  expect @marks.save() == bytes
+
+  for who in 0..reader_count {
+    (now, needed) = (@storage(who), @exceptions_needed(who))
+    least = [0, 7, 14, 28, 56, 112, 224, 384].first_where(capacity => {
+      Storage { size: 0, capacity, is_wide: true }.has_room_for(@cutoffs[who], needed)
+    })
+
+    expect now.size == needed.size and least == now.capacity
+    if Storage { ..now, is_wide: false }.has_room_for(@cutoffs[who], needed) {
+      expect not now.is_wide
+    }
+  }
+}
+
+test "restarts between any few steps change no answer" (steps: List<(Action, Who, u8, Bool)>) {
+  var trial = Trial.new()
+  for _ in 0..4 { trial.publish() }
+  for (action, who, pick, should_restart) in steps {
+    trial.step(action, who, 1 + Int(pick) % trial.newest)
+    if should_restart { trial.restart() }
+  }
+
+  trial.expect_agreement()
+}
+
+test "a restart between long runs changes no answer" (seed: u64) {
+  set_time_limit(120s)
+  var rng = random.new(seed)
+  var trial = Trial.for_long_run(edit rng)
+  trial.run_long(edit rng)
+
+  // These are still in their sets when the site is saved.
+  for _ in 0..rng.below(40) {
+    trial.step(:retire, 0, trial.stories[rng.below(trial.stories.size)])
+  }
+
+  trial.restart()
+  trial.run_long(edit rng)
 }
