@@ -3,6 +3,8 @@
 
 part proofs/catalog
 
+import ./proofs/lists { in_order, is_rising }
+
 const word_bits = 64
 const block_words = 64
 
@@ -90,8 +92,14 @@ pub fn Catalog.new() -> Catalog {
 // Makes a catalog of this many stories. Each is retired while it's still the newest, when there are
 // no later counts to update.
 pub fn Catalog.of(newest: u32, retired: [u32]) -> Catalog {
+  proved require is_rising(retired), every story in retired { story <= newest }
+  claim never panics
+  claim result.newest == newest, result.retired == retired
+
   var catalog = Catalog.new()
-  for story in retired {
+  for at, story in retired {
+    invariant catalog.retired == retired[..at] and catalog.newest <= newest
+
     catalog.publish_through(story)
     catalog.retire(story)
   }
@@ -101,6 +109,9 @@ pub fn Catalog.of(newest: u32, retired: [u32]) -> Catalog {
 }
 
 fn Catalog.publish_through(edit self, story: u32) {
+  claim never panics
+  claim @newest == max(old @newest, story), @retired == old @retired
+
   while @newest < story { _ = @publish() }
 }
 
@@ -159,8 +170,13 @@ pub fn Catalog.retire(edit self, story: u32) {
 
 // Lists the retired stories from the oldest, whatever order they were retired in.
 pub fn Catalog.retired_by_number(self) -> List<u32> {
+  claim never panics
+  claim result == in_order(@retired, @newest)
+
   var stories = List<u32>()
   for done in 0..@newest {
+    invariant stories == in_order(@retired, done)
+
     if @is_retired(done + 1) { stories.push(done + 1) }
   }
 

@@ -41,6 +41,15 @@ spec fn ReadMarks.has_same_answers(self, before: ReadMarks) -> Bool {
   }
 }
 
+// Whether two sites have the same readers, stories, cutoffs and answers.
+spec fn ReadMarks.is_like(self, other: ReadMarks) -> Bool {
+  @readers.size == other.readers.size
+    and @catalog.newest == other.catalog.newest
+    and @has_same_answers(other)
+    and every story: Int { @catalog.is_live(story) == other.catalog.is_live(story) }
+    and every at in 0..@readers.size { @marks_at(at).cutoff == other.marks_at(at).cutoff }
+}
+
 // What's true after any call that touches one reader's set. It has no retired story, and no other
 // reader's set has changed or moved.
 spec fn ReadMarks.has_touched(self, before: ReadMarks, at: Int) -> Bool {
@@ -66,4 +75,28 @@ spec fn ReadMarks.has_outgrown(self, before: ReadMarks, at: Int) -> Bool {
   marks = @marks_at(at)
   @catalog.are_live(marks.stories)
     and not storage_of(before.set_at(at)).has_room_for(marks.cutoff, marks.stories)
+}
+
+// What a site's save says.
+spec fn ReadMarks.contents(self) -> Contents {
+  Contents {
+    newest: @catalog.newest,
+    retired: in_order(@catalog.retired, @catalog.newest),
+    entries: range_list(0, @readers.size).map(at => saved_entry(@marks_at(at), @catalog)),
+  }
+}
+
+spec fn saved_entry(marks: Marks, catalog: Catalog) -> Entry {
+  live = marks.stories.filter(story => catalog.is_live(story))
+  Entry { cutoff: marks.cutoff, exceptions: in_order(live, catalog.newest) }
+}
+
+// Whether a reader has just the cutoff and the exceptions of an entry.
+spec fn ReadMarks.has_entry(self, at: Int, entry: Entry) -> Bool {
+  @marks_at(at).cutoff == entry.cutoff and same_stories(@marks_at(at).stories, entry.exceptions)
+}
+
+// Whether a site has these stories and this many readers, and no call has been made for one yet.
+spec fn ReadMarks.is_loading(self, catalog: Catalog, reader_count: Int) -> Bool {
+  identical(@catalog, catalog) and @readers.size == reader_count and @current == nobody
 }

@@ -4,13 +4,15 @@ pub module
 
 must terminate
 
-part rules
+part rules, proofs/restarts
 
+import crc
 import ./catalog { Catalog }
 import ./directory { Directory }
 import ./front_page { FrontPage }
+import ./proofs/lists { in_order, is_rising, same_stories }
 import ./saves/fields { Entry }
-import ./saves/format { Bookmark }
+import ./saves/format { Bookmark, Contents, Save }
 import ./sets/handle { Handle }
 import ./sets/marks { Marks }
 import ./sets/narrow { extent_of }
@@ -447,31 +449,71 @@ pub fn ReadMarks.slab_bytes(self) -> Size {
 // Returns the site as bytes, which depend only on its readers, stories and marks. This only looks,
 // so the retired stories that it leaves out stay in their sets.
 pub fn ReadMarks.save(self) -> List<u8> {
+  claim never panics
+  claim result == @contents().bytes()
+
   var out = format.begin(@catalog.newest, @catalog.retired_by_number(), @readers.size)
-  for at in 0..@readers.size { fields.put_entry(edit out, @entry_at(at)) }
+  spec start = out
+  for at in 0..@readers.size {
+    invariant out == start + @contents().entries[..at].flat_map(fields.entry_bytes)
+
+    fields.put_entry(edit out, @entry_at(at))
+  }
+
   format.finish(edit out)
   out
 }
 
 inline fn ReadMarks.entry_at(self, at: Size) -> Entry {
   proved require at < @readers.size
+  claim never panics
+  claim result == saved_entry(@marks_at(at), @catalog)
 
   set = @readers[at]
   var exceptions = @pool.members(set)
   exceptions.retain(story => not @catalog.is_retired(story))
   exceptions.sort_by_int(story => Int(story))
+  proof lists.only_one_order(exceptions, saved_entry(@marks_at(at), @catalog).exceptions)
   Entry { cutoff: @pool.cutoff(set), exceptions }
 }
 
 // Makes a new site from the bytes that `save` returned. Each set takes the least room that it can.
 pub fn ReadMarks.load(bytes: [u8]) -> ReadMarks fails LoadProblem {
+  claim never panics
+  claim if succeeds { bytes == result.contents().bytes() }
+  claim every saved: Contents {
+    if saved.is_possible() and bytes.starts_with(saved.bytes()) {
+      if succeeds { result.contents() == saved } else { bytes != saved.bytes() }
+    }
+  }
+
+  claim if fails problem { problem == format.refusal_of(bytes) }
+
   // Nothing is built until all of the save has been checked, so that a refusal is cheap.
-  save = format.read(bytes)
+  ReadMarks.of(format.read(bytes))
+}
+
+fn ReadMarks.of(save: Save) -> ReadMarks {
+  claim never panics
+  claim result.contents() == save.contents()
+
   var site = ReadMarks { ..ReadMarks.new(), catalog: Catalog.of(save.newest, save.retired) }
-  for _ in 0..save.reader_count { _ = site.add_reader() }
+  spec catalog = site.catalog
+  for _added in 0..save.reader_count {
+    invariant site.is_loading(catalog, _added)
+
+    _ = site.add_reader()
+  }
 
   var waiting = List<(Size, Bookmark)>(), bookmark = Bookmark {}
   for at in 0..save.reader_count {
+    invariant site.is_loading(catalog, save.reader_count)
+    invariant save.has(bookmark) and bookmark.reader == at
+    invariant every item in waiting { save.has(item.1) and item.1.reader < at }
+    invariant every done in 0..at {
+      site.has_entry(done, save.entries[done]) or any item in waiting { item.1.reader == done }
+    }
+
     (entry, next) = save.entry_at(bookmark)
     if pool.pack(entry.cutoff, entry.exceptions) is none {
       waiting.push((entry.exceptions.size, bookmark))
@@ -485,15 +527,32 @@ pub fn ReadMarks.load(bytes: [u8]) -> ReadMarks fails LoadProblem {
   // The largest tables are made first. A narrow one starts at a multiple of its length, so in any
   // other order there would be free ones in the gaps.
   waiting.sort_by_int(((size, _)) => -size)
-  for (_, place) in waiting { site.restore(place.reader, save.entry_at(place).0) }
+  for _done, (_, place) in waiting {
+    invariant site.is_loading(catalog, save.reader_count)
+    invariant every at in 0..save.reader_count {
+      site.has_entry(at, save.entries[at])
+        or any later in _done..waiting.size { waiting[later].1.reader == at }
+    }
+
+    site.restore(place.reader, save.entry_at(place).0)
+  }
+
+  proof entries_settle_contents(site, save.contents())
   site
 }
 
 // Gives their saved marks to a reader who has none.
 fn ReadMarks.restore(edit self, at: Size, entry: Entry) {
+  proved require at < @readers.size, @current == nobody
+  proved require format.is_possible_entry(entry, @catalog.newest, @catalog.retired)
+  claim never panics
+  claim @has_entry(at, entry), @has_touched(old self, at), @current == nobody
+
   set = @pool.store(entry.cutoff, entry.exceptions)
   if set != Handle.empty() { @directory.note_mark(at) }
   @readers[at] = set
+  proof pool.apart_both_ways(set)
+  proof storage.part_fits(entry.exceptions, @pool.marks(set).stories, entry.cutoff)
 }
 
 inline fn ReadMarks.is_unread_given(self, story: u32, cutoff: u32, is_exception: Bool) -> Bool {

@@ -6,6 +6,15 @@ pub spec fn is_set(stories: [u32]) -> Bool {
   stories.all_distinct(story => story) and not stories.has(0)
 }
 
+// The same, and they start with the oldest.
+pub spec fn is_rising(stories: [u32]) -> Bool {
+  claim if result { is_set(stories) }
+
+  every b in 0..stories.size {
+    stories[b] != 0 and every a in 0..b { stories[a] < stories[b] }
+  }
+}
+
 pub spec fn same_stories(a: [u32], b: [u32]) -> Bool {
   every story: u32 { a.has(story) == b.has(story) }
 }
@@ -26,6 +35,27 @@ pub spec fn count_through(stories: [u32], last: Int) -> Int {
 
 // Each of the numbers, with the base added.
 pub spec fn shifted(numbers: [u32], base: u32) -> [u32] { numbers.map(number => base +% number) }
+
+// The stories up to `last`, once each, from the oldest.
+pub spec fn in_order(stories: [u32], last: u32) -> List<u32> {
+  opaque
+
+  claim is_rising(result), result.size <= last
+  claim every story: u32 {
+    result.has(story) == (stories.has(story) and 1 <= story <= last)
+  }
+
+  if last == 0 { return [] }
+  in_order(stories, last - 1) + if stories.has(last) { [last] } else { [] }
+}
+
+pub proof fn only_one_order(a: [u32], b: [u32]) {
+  require is_rising(a), is_rising(b), same_stories(a, b)
+
+  claim a == b
+
+  same_members_sorted(a, b, (older, newer) => older < newer)
+}
 
 pub proof fn subset_is_no_larger(part: [u32], whole: [u32]) {
   require is_set(part), every story in part { whole.has(story) }
