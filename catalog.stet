@@ -175,8 +175,6 @@ pub fn Catalog.retired_by_number(self) -> List<u32> {
 
   var stories = List<u32>()
   for done in 0..@newest {
-    invariant stories == in_order(@retired, done)
-
     if @is_retired(done + 1) { stories.push(done + 1) }
   }
 

@@ -95,8 +95,3 @@ spec fn saved_entry(marks: Marks, catalog: Catalog) -> Entry {
 spec fn ReadMarks.has_entry(self, at: Int, entry: Entry) -> Bool {
   @marks_at(at).cutoff == entry.cutoff and same_stories(@marks_at(at).stories, entry.exceptions)
 }
-
-// Whether a site has these stories and this many readers, and no call has been made for one yet.
-spec fn ReadMarks.is_loading(self, catalog: Catalog, reader_count: Int) -> Bool {
-  identical(@catalog, catalog) and @readers.size == reader_count and @current == nobody
-}

@@ -500,14 +500,15 @@ fn ReadMarks.of(save: Save) -> ReadMarks {
   var site = ReadMarks { ..ReadMarks.new(), catalog: Catalog.of(save.newest, save.retired) }
   spec catalog = site.catalog
   for _added in 0..save.reader_count {
-    invariant site.is_loading(catalog, _added)
+    invariant identical(site.catalog, catalog)
+      and site.readers.size == _added
+      and site.current == nobody
 
     _ = site.add_reader()
   }
 
   var waiting = List<(Size, Bookmark)>(), bookmark = Bookmark {}
   for at in 0..save.reader_count {
-    invariant site.is_loading(catalog, save.reader_count)
     invariant save.has(bookmark) and bookmark.reader == at
     invariant every item in waiting { save.has(item.1) and item.1.reader < at }
     invariant every done in 0..at {
@@ -528,7 +529,6 @@ fn ReadMarks.of(save: Save) -> ReadMarks {
   // other order there would be free ones in the gaps.
   waiting.sort_by_int(((size, _)) => -size)
   for _done, (_, place) in waiting {
-    invariant site.is_loading(catalog, save.reader_count)
     invariant every at in 0..save.reader_count {
       site.has_entry(at, save.entries[at])
         or any later in _done..waiting.size { waiting[later].1.reader == at }

@@ -53,8 +53,6 @@ pub proof fn only_one_order(a: [u32], b: [u32]) {
   require is_rising(a), is_rising(b), same_stories(a, b)
 
   claim a == b
-
-  same_members_sorted(a, b, (older, newer) => older < newer)
 }
 
 pub proof fn subset_is_no_larger(part: [u32], whole: [u32]) {

@@ -27,8 +27,6 @@ pub proof fn same_marks_give_same_bytes(a: ReadMarks, b: ReadMarks) {
 
     lists.only_one_order(a.contents().entries[at].exceptions, b.contents().entries[at].exceptions)
   }
-
-  prove a.contents() == b.contents()
 }
 
 pub proof fn only_saves_load(bytes: [u8]) {
@@ -39,8 +37,6 @@ pub proof fn cut_or_extended_save_is_refused(shorter: [u8], longer: [u8]) {
   require longer.starts_with(shorter), longer != shorter
 
   claim not (ReadMarks.load(shorter) succeeds and ReadMarks.load(longer) succeeds)
-
-  if ReadMarks.load(shorter) returns site { contents_are_possible(site) }
 }
 
 pub proof fn changed_byte_is_refused(bytes: [u8], changed: [u8], at: Size, byte: u8) {

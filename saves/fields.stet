@@ -1,6 +1,6 @@
 // The parts that a save is made of: numbers, lists of stories and readers' entries. FORMAT.md
-// describes them. Each `read_` function returns none unless its `put_` one could have
-// written what comes next.
+// describes them. Each `read_` function returns none unless its `put_` one could have written what
+// comes next.
 
 part proofs/fields
 
@@ -67,7 +67,6 @@ pub fn put_stories(edit out: List<u8>, stories: [u32]) {
 
   var previous: u32 = 0
   for at, story in stories {
-    invariant out == old out + stories_bytes(stories[..at])
     invariant previous == (stories[..at].last() else 0)
 
     put_number(edit out, story - previous - 1)

@@ -167,19 +167,9 @@ fn read_body(body: [u8]) -> Save? {
   }
 
   retired = try read_stories(edit input, retired_count)
-  prove every written: Contents {
-    if written.starts(body) { written.retired == retired }
-  }
-
   if retired.any(story => story > newest) { return none }
 
   reader_count = try read_number(edit input)
-  prove every written: Contents {
-    if written.starts(body) {
-      starts_with_entries(input.rest, written.entries, reader_count, newest, retired)
-    }
-  }
-
   index = StoryIndex.new(retired, flag_count: min(Int(newest) + 1, flags_per_byte * body.size))
   entries = try check_entries(input.rest, reader_count, newest, index)
   Save { newest, retired, reader_count, encoded_entries: input.rest, entries }
@@ -221,8 +211,6 @@ fn check_entries(
       if starts_with_entries(bytes, written, count, newest, retired.stories) {
         input.rest.starts_with(entry_bytes(written[done]))
       }
-    } by {
-      entries_around(written, done)
     }
 
     entry = try read_entry(edit input)

@@ -92,7 +92,6 @@ proof fn encodings_are_unpadded(bytes: [u8], number: Size) {
 
   claim is_unpadded(bytes), leb128.first(bytes) == number
 
-  leb128.reads_back(bytes, u64(number))
   last_byte_is_needed(number)
 }
 
