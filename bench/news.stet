@@ -83,7 +83,7 @@ fn Site.visit(edit self) {
   }
 }
 
-fn run(readers: Size, earlier_stories: Size) -> ReadMarks {
+pub fn run(readers: Size, earlier_stories: Size) -> ReadMarks {
   start = Clock.monotonic()
   var site = Site.new(readers, earlier_stories)
   visits = readers * visits_per_reader

@@ -148,3 +148,11 @@ test "bytes that pass the check load only if saving could have written them" {
     expect marks.save() == sealed(body)
   }
 }
+
+// This would run out of steps if each retirement had to update the counts of the later stories.
+test "a site whose stories are all retired takes no more than a few steps for each" {
+  var saved = site(readers: 1, stories: 0)
+  for _ in 0..16_000_000 { saved.retire(saved.publish()) }
+  var marks = ReadMarks.load(saved.save())
+  expect marks.unread_count(ann) == 0 and marks.publish() == Story(16_000_001)
+}
