@@ -1,7 +1,7 @@
 # Notes
 
 ## Open questions
-There are none.
+- **Which sets should be narrow after a load, if there's no room for all?** Narrow tables can take 512 MB. The largest sets get them, since making those first leaves no free table. A site that's past that limit with tens of millions of small sets could then take more memory after a restart than before. Favoring the small ones would take another pass over the save.
 
 ## Rules that must always hold
 1. Nothing that another reader does changes my marks.

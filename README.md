@@ -1,5 +1,5 @@
 # tinysets
-Records which stories each reader has opened, for a news page with millions of readers who mostly open only a few. It gives exact unread counts, and filters a page of stories down to the unread ones. Everything is kept in memory.
+Records which stories each reader has opened, for a news page with millions of readers who mostly open only a few. It gives exact unread counts, and filters a page of stories down to the unread ones. Everything is kept in memory, and can be saved as bytes to outlast a restart.
 
 Add it to your project with `stet add PATH/TO/tinysets acme/tinysets`, and then:
 
@@ -36,8 +36,54 @@ That prints `2 unread: [3, 2]`. demo/main.stet is a longer example, which `stet 
 | `unread_count(reader)` | Counts the reader's unread stories. |
 | `filter_unread(reader, page)` | Returns the page's unread stories, in its order. |
 | `set_usage(reader)`, `slab_bytes()` | Says how one set is stored, and how much memory all the tables take. |
+| `save()` | Returns the whole site as bytes. It only looks, and can't fail. |
+| `ReadMarks.load(bytes)` | Makes a new site from a save. |
 
 Readers and stories are numbered from 1. Store one as `Int(story)`, and bring it back as `Story(n)`. A call fails with a `Problem` if it's given a number that hasn't been issued. There can be 4,294,967,295 stories, counting retired ones.
+
+Readers are trusted not to attack the site, so the tables' hash is fixed. One who opens just the 125,000 of 500,000 stories that collide makes their own marks take 4 µs each, in a load too, and the call that clears them out take 6 s. With 20,000 stories that call takes 10 ms.
+
+## Across a restart
+You choose where a save is kept, and how often to make one. Whatever was done since the last is lost in a crash, so the reader and story numbers that were issued since will be issued again. This is demo/restart.stet:
+
+```stet
+import io
+import acme/tinysets { ReadMarks }
+
+fn open_site(file: Path) -> ReadMarks {
+  bytes = io.read(file) catch e {
+    // Beginning afresh for any other reason would soon overwrite everyone's marks.
+    if e.reason is :missing { return ReadMarks.new() }
+    fail e
+  }
+
+  ReadMarks.load(bytes)
+}
+
+fn main() {
+  var marks = open_site("marks.save")
+  reader = marks.add_reader()
+  marks.mark_read(reader, marks.publish())
+
+  // This writes and syncs another file, and then renames it, so a crash leaves one whole save.
+  io.save("marks.save", marks.save())
+  Console.print("reader {Int(reader)} has {marks.unread_count(reader)} unread")
+}
+```
+
+Readers and stories keep their numbers, and new ones go on from the last. `load` fails with a `LoadProblem`, which stops that program before it can overwrite the file:
+
+| Refusal | When |
+|-|-|
+| `:not_a_save` | The bytes don't start with a save's nine-byte signature, as when there are none. |
+| `:unknown_version(n)` | The save has a format that this version of the package doesn't know. |
+| `:damaged` | It's anything else that `save` couldn't have written. |
+
+A save has the numbers of readers and stories, the retired stories, and each reader's cutoff and exceptions, apart from those on retired stories. Its bytes depend on nothing else, so two saves can be compared. FORMAT.md describes them. Their check is a CRC, which catches accidents but not forgery.
+
+Loading puts each set in its handle, or else in the smallest table that holds it, and leaves no free table, so it gives back wasted memory. If narrow tables would take over 512 MB, the largest sets get them and the rest are wide, which can take more memory than before.
+
+Saving and loading take time about in proportion to the readers, stories and marks. A refusal takes time and memory in proportion to the bytes. But a true save of 21 bytes can have four billion stories, which take 5 GB and 6 s to load.
 
 ## How it works
 - **A reader takes eight bytes and two bits.** The bytes are a handle for their cutoff and their set. Stories up to the cutoff are read, and later ones are unread. The set has the exceptions.
@@ -59,6 +105,13 @@ bench/news.stet runs two years of a busy news page, with 5 million readers and 3
 | The same, with story numbers from 500,000 | 230 ns | 82 MB |
 | 50,000 readers, whose marks stay in the cache | 90 ns | 2 MB |
 
+After the first row's two years, the handles take 40 MB and the slabs 22 MB, and **the save takes 26 MB.** The loaded site's slabs take 13 MB.
+
+| | Time | Peak memory, with the site and the save |
+|-|-:|-:|
+| Saving | 0.4 s | 95 MB |
+| Loading, in a new process | 0.6 s | 98 MB |
+
 bench/main.stet times each call by itself, after 5 million readers have opened 25 million stories, out of 20,000, in a random order.
 
 | | tinysets | A `Set` for each reader |
@@ -72,7 +125,7 @@ bench/main.stet times each call by itself, after 5 million readers have opened 2
 
 A count reads the whole of a narrow table, which takes about 70 ns for the largest.
 
-To repeat these, run `stet build bench/news.stet -o tmp/news`, and then `tmp/news`, `tmp/news old-site` and `tmp/news small`. For the second table, build bench/main.stet, and run it with `package` and with `plain`.
+To repeat these, run `stet build bench/news.stet -o tmp/news`, and then `tmp/news`, `tmp/news old-site` and `tmp/news small`. For the second table, run `tmp/news save tmp/news.save` and `tmp/news load tmp/news.save`. For the third, build bench/main.stet, and run it with `package` and with `plain`.
 
 ## What's proved and what's tested
 Proved of the public calls, in any order and for any readers and stories:
@@ -81,17 +134,23 @@ Proved of the public calls, in any order and for any readers and stories:
 - **Counts and pages are exact.** A count is the number of stories for which `is_unread` is true, including those marked unread after a cutoff. A filtered page has just those stories, in its order.
 - **A set moves to a larger table only if it still doesn't fit once retired stories are removed.** A table is larger if it takes more bytes or has room for more stories. A set also doesn't fit a narrow table if its stories and cutoff are too far apart or too high for one.
 - A set that fits in its handle has no table, and one that has just been touched has no retired story. `set_usage` gives a set's true size and capacity.
-- A call is refused exactly when its reader or a story is unknown, or for `publish`, when the numbers have run out. Its `Problem` names the unknown reader, or else an unknown story that it was given. A refused call changes nothing.
-- Every call comes to an end, and none panics, unless memory runs out.
+- A call on a site is refused exactly when its reader or a story is unknown, or for `publish`, when the numbers have run out. Its `Problem` names the unknown reader, or else an unknown story that it was given. A refused call changes nothing.
+- **A restart changes no answer.** Every site's save loads, as a site with the same readers, stories, retirements, cutoffs and unread marks. All of the above holds of any site that's loaded. Saving can't change a site, since it's only given it to read.
+- Two sites that are the same in those ways have the same save.
+- **Bytes load only if they're the loaded site's own save.** A save that's cut short, has bytes added at its end or has one byte changed is refused. Each refusal is the one that the table of them gives.
+- Every call comes to an end, and none panics, unless memory runs out. That includes loading any bytes at all.
 
-Those claims are in tinysets.stet. Their words are defined in rules.stet, sets/marks.stet and sets/storage.stet, and most lemmas are in proofs/ and sets/proofs/. `stet doc FILE --code` prints a file without its proofs. A program that imports the package proves some of this again, which takes about half a minute the first time.
+Those claims are in tinysets.stet and proofs/restarts.stet. Their words are defined in rules.stet, sets/marks.stet, sets/storage.stet and saves/, and most lemmas are in the three proofs/ folders. `stet doc FILE --code` prints a file without its proofs. A program that imports the package proves some of this again, which takes about half a minute the first time.
 
 The proofs assume Stet's standard library. The claims about where a set is stored read its handle with the code's own functions, which are proved to give back what was put in.
 
 Only tested:
-- The words of a `Problem`'s message.
-- How much memory is used, beyond the rules above: that a table that's given up is used again, that a shrinking set moves to a smaller table, and what `slab_bytes` says.
+- The words of a `Problem`'s or a `LoadProblem`'s message.
+- That the format in the claims is the one in FORMAT.md, and so how large a save is. tests/version_1.save is kept so that later versions go on loading it.
+- How much memory is used, beyond the rules above: that a table that's given up is used again, that a shrinking set moves to a smaller table, that a load makes the smallest tables and no free one, and what `slab_bytes` says.
 - That calls don't take time for the whole of a large set, beyond what's said above (tests/large_sets.tests).
+- That a refusal doesn't go by the counts that a save claims, and that a load doesn't take time for the later stories at each retired one. The other costs of saving and loading are only measured.
+- That demo/restart.stet leaves a whole save after a power cut.
 - That the masks, the front page and the directory's hints each recognize the cases that they're for. The answers are proved either way, and only the benchmarks would show that a call had stopped using one.
 
-The tests also check the proved rules on running code. tests/model.tests compares random steps with a plain version, test/years.stet checks every answer in five years of a news page, test/millions.stet checks two million readers, and test/full_slab.stet fills all 512 MB of narrow tables and goes on.
+The tests also check the proved rules on running code. tests/model.tests compares random steps and restarts with a plain version, test/years.stet checks every answer in five years of a news page, test/millions.stet checks two million readers, test/two_years.stet restarts the benchmark's site, and test/full_slab.stet fills all 512 MB of narrow tables and goes on.
