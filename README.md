@@ -140,7 +140,7 @@ Proved of the public calls, in any order and for any readers and stories:
 - **Bytes load only if they're the loaded site's own save.** A save that's cut short, has bytes added at its end or has one byte changed is refused. Each refusal is the one that the table of them gives.
 - Every call comes to an end, and none panics, unless memory runs out. That includes loading any bytes at all.
 
-Those claims are in tinysets.stet and proofs/restarts.stet. Their words are defined in rules.stet, sets/marks.stet, sets/storage.stet and saves/, and most lemmas are in the three proofs/ folders. `stet doc FILE --code` prints a file without its proofs. A program that imports the package proves some of this again, which takes about half a minute the first time.
+Those claims are in tinysets.stet and proofs/restarts.stet. Their words are defined in rules.stet, sets/marks.stet, sets/storage.stet and saves/, and most lemmas are in the three proofs/ folders. `stet doc FILE --code` prints a file without its proofs. A program that imports the package can prove all of this again with `stet prove deps`, which takes over a minute.
 
 The proofs assume Stet's standard library. The claims about where a set is stored read its handle with the code's own functions, which are proved to give back what was put in.
 
