@@ -79,6 +79,15 @@ pub spec fn Pool.keeps_others(self, before: Pool, was: Handle, set: Handle) -> B
   }
 }
 
+// Whether just one set's members have changed, and it's stored as it was.
+spec fn Pool.has_edited(self, before: Pool, was: Handle, set: Handle) -> Bool {
+  @holds(set)
+    and @keeps_others(before, was, set)
+    and @marks(set).cutoff == before.marks(was).cutoff
+    and @marks(set).retirements_seen == before.marks(was).retirements_seen
+    and storage_of(set) == storage_of(was)
+}
+
 // Whether a set is inside its handle, if it fits there.
 pub spec fn Pool.is_compact(self, set: Handle) -> Bool {
   set.is_inline() or not fits_handle(@marks(set).cutoff, @marks(set).stories)
@@ -288,14 +297,14 @@ fn Pool.remove_retired(edit self, edit set: Handle, catalog: Catalog) -> Summary
   claim @marks(set).agrees_with(catalog), result.describes(@marks(set), catalog)
   claim @is_within(set, storage_of(old set)), @is_compact(set)
 
-  if @remove_in_place(edit set, catalog) { @shrink(edit set) }
+  if @clear_in_place(edit set, catalog) { @shrink(edit set) }
   if set.is_wide() { @note_clear(set, catalog) }
   prove catalog.are_live(@marks(set).stories)
   @summary_if_clear(set, catalog) else panic("the retired stories have just been removed")
 }
 
 // Returns whether the set has a table that may now be too large.
-inline fn Pool.remove_in_place(edit self, edit set: Handle, catalog: Catalog) -> Bool {
+inline fn Pool.clear_in_place(edit self, edit set: Handle, catalog: Catalog) -> Bool {
   spec before = (old self).marks(old set)
 
   proved require @holds(set), before.agrees_with(catalog), @is_compact(set)
@@ -430,28 +439,37 @@ inline fn Pool.add(edit self, edit set: Handle, member: u32) {
   claim @is_sparing(old self, old set, set)
   claim if (old self).is_compact(old set) { @is_compact(set) }
 
-  if set.is_narrow() {
-    if @narrow.add(set.narrow(), member) is some(added) {
-      set = set.resized_by(added)
-      proof part_fits(before.stories, @marks(set).stories, before.cutoff)
-      return
-    }
-  } else if set.is_inline() {
-    marks = set.unpack()
-    if is_among(marks.members, member) { return }
+  if not @add_in_place(edit set, member) { return @grow(edit set, member) }
+  proof part_fits(before.stories, @marks(set).stories, before.cutoff)
+}
 
-    [a, b, c, last] = marks.members
-    longer = Inline { ..marks, members: [member, a, b, c] }
-    if last == vacant and Handle.pack(longer) is some(packed) {
-      set = packed
-      return
-    }
-  } else if @wide.add(set.place(), member) {
-    proof part_fits(before.stories, @marks(set).stories, before.cutoff)
-    return
+// Returns false if the set would have to move to take the member.
+inline fn Pool.add_in_place(edit self, edit set: Handle, member: u32) -> Bool {
+  spec before = (old self).marks(old set)
+
+  proved require @holds(set), member != vacant
+  claim never panics
+  claim if result {
+    @has_edited(old self, old set, set) and is_with(@marks(set).stories, before.stories, member)
+  } else {
+    identical(self, old self) and set == old set and not before.stories.has(member)
   }
 
-  @grow(edit set, member)
+  if set.is_narrow() {
+    added = @narrow.add(set.narrow(), member) else return false
+    set = set.resized_by(added)
+    true
+  } else if set.is_inline() {
+    marks = set.unpack()
+    if is_among(marks.members, member) { return true }
+
+    [a, b, c, last] = marks.members
+    if last != vacant { return false }
+    set = Handle.pack(Inline { ..marks, members: [member, a, b, c] }) else return false
+    true
+  } else {
+    @wide.add(set.place(), member)
+  }
 }
 
 fn Pool.remove(edit self, edit set: Handle, member: u32) {
@@ -466,19 +484,30 @@ fn Pool.remove(edit self, edit set: Handle, member: u32) {
   claim not storage_of(set).is_larger_than(storage_of(old set))
   claim if (old self).is_compact(old set) { @is_compact(set) }
 
-  if set.is_inline() {
-    set = packed_without(set.unpack(), other => other == member)
-  } else if set.is_narrow() {
-    if @narrow.remove(set.narrow(), member) {
-      set = set.resized_by(-1)
-      @shrink(edit set)
-    }
-  } else if @wide.remove(set.place(), member) {
-    @shrink(edit set)
-  }
-
+  if @remove_in_place(edit set, member) { @shrink(edit set) }
   proof if not before.stories.has(member) {
     part_fits(before.stories, @marks(set).stories, before.cutoff)
+  }
+}
+
+// Returns whether the set has a table that may now be too large.
+inline fn Pool.remove_in_place(edit self, edit set: Handle, member: u32) -> Bool {
+  spec before = (old self).marks(old set)
+
+  proved require @holds(set), member != vacant
+  claim never panics
+  claim @has_edited(old self, old set, set), is_without(@marks(set).stories, before.stories, member)
+  claim result == (before.stories.has(member) and not set.is_inline())
+
+  if set.is_inline() {
+    set = packed_without(set.unpack(), other => other == member)
+    false
+  } else if set.is_narrow() {
+    was_there = @narrow.remove(set.narrow(), member)
+    if was_there { set = set.resized_by(-1) }
+    was_there
+  } else {
+    @wide.remove(set.place(), member)
   }
 }
 
