@@ -240,6 +240,18 @@ pub fn ReadMarks.mark_unread(edit self, reader: Reader, story: Story) fails Prob
   @mark(reader, story, is_read: false)
 }
 
+// Marks every story on a page as read, and leaves the others and the cutoff as they are. The
+// reader's set moves at most once, straight to the smallest table that holds the result.
+pub fn ReadMarks.mark_page_read(edit self, reader: Reader, page: [Story]) fails Problem {
+  at = @position_of(reader)
+  numbers = page.map(story => @number_of(story))
+
+  // There's no `touch` first, since that could move the set out of a table that the page needs.
+  summary = @pool.mark_page(edit @readers[at], numbers, @catalog)
+  if @readers[at] != Handle.empty() { @directory.note_mark(at) }
+  (@current, @newest_mark) = (at, summary.newest_mark)
+}
+
 // Marks every story that has been published so far as read, and empties the reader's set.
 pub fn ReadMarks.mark_all_read(edit self, reader: Reader) fails Problem {
   claim never panics

@@ -46,9 +46,10 @@ test "a story is read only for the reader who opened it" {
 
 test "a reader's first mark is counted, whatever kind it is" {
   var marks = site(3)
-  match each(0..3) {
+  match each(0..4) {
     0 => for number in 1..=3 { marks.mark_read(ann, Story(number)) }
     1 => marks.mark_read_through(ann, Story(3))
+    2 => marks.mark_page_read(ann, [Story(1), Story(2), Story(3)])
     else => marks.mark_all_read(ann)
   }
 
@@ -119,11 +120,12 @@ test "retired stories stay in a set until it's touched" {
   expect marks.set_usage(ann).size == opened
 
   // None of these adds a story or takes one out by itself.
-  match each(0..5) {
+  match each(0..6) {
     0 => marks.mark_read(ann, Story(11))
     1 => marks.mark_unread(ann, Story(1))
     2 => marks.mark_read_through(ann, Story(1))
     3 => _ = marks.filter_unread(ann, [])
+    4 => marks.mark_page_read(ann, [])
     else => _ = marks.unread_count(ann)
   }
 
@@ -209,10 +211,11 @@ test "a page that has been filtered before is filtered afresh after a change" {
   expect marks.filter_unread(ann, page) == page and marks.filter_unread(ann, page) == page
 
   changed = Story(each(71, 100))
-  match each(0..4) {
+  match each(0..5) {
     0 => marks.mark_read(ann, changed)
     1 => marks.mark_read_through(ann, changed)
     2 => marks.mark_all_read(ann)
+    3 => marks.mark_page_read(ann, [changed])
     else => marks.retire(changed)
   }
 
@@ -227,6 +230,7 @@ test "an unknown story is refused wherever it is on a long page" {
   unknown = Story(each(Int.min_value(), 0, 101, (1 << 32) + 90, Int.max_value()))
   page[each(0, 7, 8, 23, 29)] = unknown
   expect marks.filter_unread(ann, page) fails :unknown_story(_)
+  expect marks.mark_page_read(ann, page) fails :unknown_story(_)
   expect marks == site(100)
 }
 
@@ -236,6 +240,7 @@ test "a refused call doesn't even clear out retired stories" {
   marks.retire(Story(1))
   before = marks
   expect marks.filter_unread(ann, [Story(2), Story(4)]) fails :unknown_story(_)
+  expect marks.mark_page_read(ann, [Story(2), Story(4)]) fails :unknown_story(_)
   expect marks.mark_read(ann, Story(4)) fails :unknown_story(_)
   expect marks.mark_read_through(ann, Story(4)) fails :unknown_story(_)
   expect marks == before
@@ -264,6 +269,7 @@ test "an unknown reader is refused" {
   expect marks.is_unread(stranger, Story(1)) fails :unknown_reader(_)
   expect marks.filter_unread(stranger, []) fails :unknown_reader(_)
   expect marks.filter_unread(stranger, [Story(4)]) fails :unknown_reader(_)
+  expect marks.mark_page_read(stranger, [Story(4)]) fails :unknown_reader(_)
   expect marks.set_usage(stranger) fails :unknown_reader(_)
   expect marks.unread_count(stranger) fails :unknown_reader(_)
   expect marks == site(3)

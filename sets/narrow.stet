@@ -286,7 +286,7 @@ pub inline fn NarrowSlab.release(edit self, set: Narrow) {
 }
 
 // Returns the slot's value for a story, or none if the story is out of the table's reach.
-inline fn slot_for(set: Narrow, story: u32) -> u16? {
+pub inline fn slot_for(set: Narrow, story: u32) -> u16? {
   if set.base < story { u16.of(story - set.base) } else { none }
 }
 

@@ -385,6 +385,48 @@ pub fn Pool.mark(edit self, edit set: Handle, story: u32, is_read: Bool) {
   if is_read == (story <= @cutoff(set)) { @remove(edit set, story) } else { @add(edit set, story) }
 }
 
+// Marks a page's stories as read, and takes the retired stories out of the set. It moves at most
+// once, when it's known what it will hold.
+pub fn Pool.mark_page(edit self, edit set: Handle, page: [u32], catalog: Catalog) -> Summary {
+  cutoff = @cutoff(set)
+  _ = @clear_in_place(edit set, catalog)
+  @remove_all_in_place(edit set, page.filter(story => story <= cutoff))
+  @add_all(edit set, page.filter(story => story > cutoff and not catalog.is_retired(story)))
+  if set.is_wide() { @note_clear(set, catalog) }
+  @summary_if_clear(set, catalog) else panic("the retired stories have just been removed")
+}
+
+// Leaves the set where it is, even if that's now too large.
+fn Pool.remove_all_in_place(edit self, edit set: Handle, stories: [u32]) {
+  for story in stories { _ = @remove_in_place(edit set, story) }
+}
+
+// Adds stories to a set, and moves it if that leaves it too little room or far too much.
+fn Pool.add_all(edit self, edit set: Handle, stories: [u32]) {
+  added = @missing_from(set, stories)
+  if not @has_table_for(set, added) {
+    return @rebuild(edit set, @cutoff(set), @members(set) + added)
+  }
+
+  for story in added { _ = @add_in_place(edit set, story) }
+  @shrink(edit set)
+}
+
+// Returns the stories that a set doesn't have, once each, since no others need room.
+fn Pool.missing_from(self, set: Handle, stories: [u32]) -> List<u32> {
+  var missing = stories.filter(story => not @has(set, story))
+  missing.sort_by_int(story => Int(story))
+  missing.dedup()
+  missing
+}
+
+// Whether a set has a table that can take these new members too.
+fn Pool.has_table_for(self, set: Handle, added: [u32]) -> Bool {
+  not set.is_inline()
+    and @size(set) + added.size <= table_capacity(set)
+    and (set.is_wide() or added.all(story => narrow.slot_for(set.narrow(), story) is not none))
+}
+
 // Marks a story and all the older ones as read.
 pub fn Pool.mark_through(edit self, edit set: Handle, story: u32) {
   spec before = (old self).marks(old set)

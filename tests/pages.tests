@@ -1,0 +1,90 @@
+// Marks whole pages as read.
+
+import ../tinysets { ReadMarks, SetUsage, Story }
+import ./sites { ann, bo, counts, site }
+
+fn page_of(numbers: [Int]) -> List<Story> { numbers.map(number => Story(number)) }
+
+fn stories(first: Int, last: Int) -> List<Story> {
+  List.filled_by(last - first + 1, at => Story(first + at))
+}
+
+fn open_each(edit marks: ReadMarks, page: [Story]) {
+  for story in page { marks.mark_read(ann, story) }
+}
+
+test "a page takes a new reader's set to its table in one move" {
+  var marks = site(readers: 2, stories: 40), in_turn = site(readers: 2, stories: 40)
+  page = stories(11, 40).reversed()
+  marks.mark_page_read(ann, page)
+  open_each(edit in_turn, page)
+  expect marks.set_usage(ann) == SetUsage { size: 30, table_capacity: 56 }
+  expect marks.slab_bytes() == 128 and in_turn.slab_bytes() == 256
+  expect counts(edit marks, 2) == [10, 40]
+  expect marks.filter_unread(ann, page_of([12, 11, 10, 9])) == page_of([10, 9])
+}
+
+test "a set stays in a table that has just room for a page, and leaves one that hasn't" {
+  var marks = site(readers: 1, stories: 100)
+  open_each(edit marks, stories(1, 10))
+  marks.mark_page_read(ann, page_of([20, 12, 17, 15]))
+  expect marks.set_usage(ann) == SetUsage { size: 14, table_capacity: 14 }
+  expect marks.unread_count(ann) == 86
+
+  marks.mark_page_read(ann, stories(21, 70))
+  expect marks.set_usage(ann) == SetUsage { size: 64, table_capacity: 112 }
+  expect marks.unread_count(ann) == 36
+}
+
+test "a short page fits in the handle, and an empty one changes nothing" {
+  var marks = site(readers: 1, stories: 10)
+  marks.mark_read(ann, Story(2))
+  for page in [page_of([9, 4, 7]), page_of([])] {
+    marks.mark_page_read(ann, page)
+    expect marks.set_usage(ann) == SetUsage { size: 4, table_capacity: 0 }
+    expect marks.slab_bytes() == 0 and marks.unread_count(ann) == 6
+  }
+}
+
+test "a page can have stories on both sides of a cutoff, repeats and retired stories" {
+  var marks = site(readers: 1, stories: 60)
+  marks.retire(Story(50))
+  marks.mark_read_through(ann, Story(20))
+  for story in stories(5, 6) { marks.mark_unread(ann, story) }
+  open_each(edit marks, stories(31, 44))
+  expect marks.set_usage(ann) == SetUsage { size: 16, table_capacity: 28 }
+  expect marks.unread_count(ann) == 27
+
+  marks.mark_page_read(ann, page_of([5, 10, 25, 25, 31, 50]))
+  expect marks.set_usage(ann) == SetUsage { size: 16, table_capacity: 28 }
+  expect marks.unread_count(ann) == 25
+  expect marks.filter_unread(ann, page_of([50, 26, 25, 21, 10, 6, 5])) == page_of([26, 21, 6])
+}
+
+test "a page that's refused marks none of its stories" {
+  var marks = site(readers: 1, stories: 10)
+  before = marks.save()
+  page = page_of([3, 11, 4])
+  expect marks.mark_page_read(ann, page) fails :unknown_story(Story(11))
+  expect marks.mark_page_read(bo, page) fails :unknown_reader(bo)
+  expect marks.mark_page_read(bo, []) fails :unknown_reader(bo)
+  expect marks.unread_count(ann) == 10 and marks.save() == before
+}
+
+test "marking and filtering both name a page's first unknown story" {
+  var marks = site(readers: 1, stories: 10)
+  page = page_of([3, 12, 0, 13, 11])
+  expect marks.mark_page_read(ann, page) fails :unknown_story(Story(12))
+  expect marks.filter_unread(ann, page) fails :unknown_story(Story(12))
+}
+
+test "a long page takes just one wide table" {
+  var marks = site(readers: 1, stories: 1_000_000)
+  var in_turn = copy marks
+  page = List.filled_by(1000, at => Story((at + 1) * 1000))
+  marks.mark_page_read(ann, page)
+  open_each(edit in_turn, page)
+  expect marks.set_usage(ann) == SetUsage { size: 1000, table_capacity: 1536 }
+  expect marks.slab_bytes() == 8224 and marks.unread_count(ann) == 999_000
+  expect marks.save() == in_turn.save()
+}
