@@ -10,7 +10,7 @@ const story_count = 2 * set_size
 const page_size = 8
 const ann = Reader(1)
 
-type Call = mark_read | mark_unread | read_through | retire | count | filter
+type Call = mark_read | mark_unread | read_through | retire | count | filter | mark_page
 
 // Ann has marked every other story: as unread up to her cutoff, and as read after it.
 fn site_with_large_set(cutoff: Int) -> ReadMarks {
@@ -32,9 +32,12 @@ fn make(edit marks: ReadMarks, call: Call, number: Int) {
     :read_through => marks.mark_read_through(ann, Story(number))
     :retire => marks.retire(Story(number))
     :count => _ = marks.unread_count(ann)
-    :filter => _ = marks.filter_unread(ann, List.filled_by(page_size, at => Story(number + at)))
+    :filter => _ = marks.filter_unread(ann, page_from(number))
+    :mark_page => marks.mark_page_read(ann, page_from(number))
   }
 }
+
+fn page_from(number: Int) -> List<Story> { List.filled_by(page_size, at => Story(number + at)) }
 
 test "a reader with a large set can mark through it a story at a time" {
   var marks = site_with_large_set(cutoff: 0)

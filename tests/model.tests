@@ -36,6 +36,12 @@ fn Storage.has_room_for(self, cutoff: Int, stories: [Int]) -> Bool {
   stories.size <= @capacity and (@is_wide or spread < 49_152)
 }
 
+fn least_capacity(cutoff: Int, stories: [Int]) -> Int? {
+  [0, 7, 14, 28, 56, 112, 224, 384].first_where(capacity => {
+    Storage { size: 0, capacity, is_wide: true }.has_room_for(cutoff, stories)
+  })
+}
+
 type Action =
   | publish
   | retire
@@ -46,6 +52,7 @@ type Action =
   | count
   | filter
   | visit
+  | read_page
 
 // The package and the plain version side by side. Steps are only taken on `stories`. The rest were
 // retired as soon as they were published.
@@ -111,6 +118,11 @@ fn Trial.act(edit self, action: Action, who: Size, story: Int) {
       @plain.unread[who].retain(other => other > story)
       @cutoffs[who] = max(@cutoffs[who], story)
     }
+    :read_page => {
+      page = @page_with(story)
+      @marks.mark_page_read(reader, page.map(number => Story(number)))
+      for number in page { _ = @plain.unread[who].swap_remove(number) }
+    }
     :count => expect @marks.unread_count(reader) == @plain.unread[who].size
     :filter => @expect_page(who, List.filled_by(min(story, 1 + story % 70), back => story - back))
     :visit => {
@@ -118,6 +130,12 @@ fn Trial.act(edit self, action: Action, who: Size, story: Int) {
       @expect_page(who, @stories.filter(it => not @retired.has(it)).last_items(8).reversed())
     }
   }
+}
+
+// A page in no order, which may have repeats and retired stories. Most are short.
+fn Trial.page_with(self, story: Int) -> List<Int> {
+  var rng = random.new(u64(story * @newest))
+  List.filled_by(rng.below(1 << rng.below(8)), _ => @stories[rng.below(@stories.size)]) + [story]
 }
 
 fn Trial.expect_page(edit self, who: Size, numbers: [Int]) {
@@ -145,6 +163,10 @@ fn Trial.step(edit self, action: Action, who: Size, story: Int) {
     if now.capacity > before[who].capacity { expect now.size > before[who].capacity }
     if now.bytes() > before[who].bytes() {
       expect not before[who].has_room_for(@cutoffs[who], needed)
+    }
+
+    if action == :read_page and now.capacity != before[who].capacity {
+      expect least_capacity(@cutoffs[who], needed) == now.capacity
     }
   }
 }
@@ -189,7 +211,7 @@ test "any few steps give the plain version's answers" (steps: List<(Action, Who,
 
 // Short runs never fill a table. This is long, and has its own mix of actions.
 fn Trial.run_long(edit self, edit rng: random.Rng) {
-  weights = [3.0, 4.0, 30.0, 20.0, 0.3, 0.5, 2.0, 2.0, 9.0].map(most => most * rng.float())
+  weights = [3.0, 4.0, 30.0, 20.0, 0.3, 0.5, 2.0, 2.0, 9.0, 3.0].map(most => most * rng.float())
   for _ in 0..200 * reader_count {
     action = Action.all[rng.weighted(weights) else panic("the weights aren't all zero")]
     @step(action, rng.below(reader_count), @stories[rng.below(@stories.size)])
@@ -265,11 +287,7 @@ fn Trial.restart(edit self) {
 
   for who in 0..reader_count {
     (now, needed) = (@storage(who), @exceptions_needed(who))
-    least = [0, 7, 14, 28, 56, 112, 224, 384].first_where(capacity => {
-      Storage { size: 0, capacity, is_wide: true }.has_room_for(@cutoffs[who], needed)
-    })
-
-    expect now.size == needed.size and least == now.capacity
+    expect now.size == needed.size and least_capacity(@cutoffs[who], needed) == now.capacity
     if Storage { ..now, is_wide: false }.has_room_for(@cutoffs[who], needed) {
       expect not now.is_wide
     }

@@ -88,3 +88,61 @@ test "a long page takes just one wide table" {
   expect marks.slab_bytes() == 8224 and marks.unread_count(ann) == 999_000
   expect marks.save() == in_turn.save()
 }
+
+test "a page needs no room for repeats, or for stories that are read or retired" {
+  var marks = site(readers: 1, stories: 500)
+  full = each(4, 7, 14, 224, 384)
+  open_each(edit marks, stories(2, full))
+  marks.retire(Story(500))
+  (table_capacity, bytes) = (marks.set_usage(ann).table_capacity, marks.slab_bytes())
+
+  marks.mark_page_read(ann, page_of([1, 500, 1]) + stories(1, full))
+  expect marks.set_usage(ann) == SetUsage { size: full, table_capacity }
+  expect marks.slab_bytes() == bytes
+}
+
+test "a full set stays where it is if it loses as many stories as a page adds" {
+  var marks = site(readers: 1, stories: 1000)
+  full = each(7, 56, 224, 384)
+  marks.mark_read_through(ann, Story(500))
+  for story in stories(1, full) { marks.mark_unread(ann, story) }
+
+  // This leaves no free table, so a move to a smaller one would show in the slabs.
+  marks = ReadMarks.load(marks.save())
+  bytes = marks.slab_bytes()
+
+  lost = stories(1, each(1, full - 5, full))
+  var page = stories(501, 500 + lost.size)
+  if each(false, true) {
+    page += lost
+  } else {
+    for story in lost { marks.retire(story) }
+  }
+
+  marks.mark_page_read(ann, page)
+  expect marks.set_usage(ann) == SetUsage { size: full, table_capacity: full }
+  expect marks.slab_bytes() == bytes
+}
+
+test "a page that clears unread marks takes a set down in one move" {
+  var marks = site(readers: 1, stories: 1000)
+  marks.mark_all_read(ann)
+  for story in stories(1, 1000) { marks.mark_unread(ann, story) }
+  marks = ReadMarks.load(marks.save())
+  bytes = marks.slab_bytes()
+
+  (size, table_capacity, table_bytes) = each((0, 0, 0), (2, 0, 0), (3, 7, 16), (30, 56, 128))
+  marks.mark_page_read(ann, stories(1, 1000 - size))
+  expect marks.set_usage(ann) == SetUsage { size, table_capacity }
+  expect marks.slab_bytes() == bytes + table_bytes and marks.unread_count(ann) == size
+}
+
+test "a page that a narrow table can't reach makes a set wide only if it has to be" {
+  var marks = site(readers: 1, stories: 200_000)
+  marks.mark_page_read(ann, stories(100_001, 100_005))
+  (far, bytes) = each((90_000, 16), (1, 16 + 64), (200_000, 16 + 64))
+  page = page_of([100_006, far])
+  marks.mark_page_read(ann, page)
+  expect marks.set_usage(ann) == SetUsage { size: 7, table_capacity: 7 }
+  expect marks.slab_bytes() == bytes and marks.filter_unread(ann, page).is_empty()
+}
