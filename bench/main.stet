@@ -119,6 +119,28 @@ fn time_one_reader() {
   })
 }
 
+// New readers mark a page, first in one call and then a story at a time.
+fn time_pages(page: [Int]) {
+  readers = 1_000_000
+  var marks = ReadMarks.new()
+  for _ in 0..story_count { _ = marks.publish() }
+  stories = page.map(number => Story(number))
+
+  time("mark a page", readers, () => {
+    for _ in 0..readers { marks.mark_page_read(marks.add_reader(), stories) }
+    marks.unread_count(Reader(readers))
+  })
+
+  time("mark its stories in turn", readers, () => {
+    for _ in 0..readers {
+      reader = marks.add_reader()
+      for story in stories { marks.mark_read(reader, story) }
+    }
+
+    marks.unread_count(Reader(2 * readers))
+  })
+}
+
 fn main() -> u8 {
   var rng = random.new(1)
   page = List.filled_by(page_size, back => story_count - back)
@@ -129,8 +151,9 @@ fn main() -> u8 {
     ["package"] => time_package(draw_openings(edit rng), visitors, page)
     ["plain"] => time_plain(draw_openings(edit rng), visitors, page)
     ["one-reader"] => time_one_reader()
+    ["pages"] => time_pages(page)
     else => {
-      Log.line("usage: bench package | plain | one-reader")
+      Log.line("usage: bench package | plain | one-reader | pages")
       return 2
     }
   }
