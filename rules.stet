@@ -5,7 +5,11 @@ part of tinysets
 spec fn ReadMarks.has_reader(self, reader: Reader) -> Bool { 1 <= Int(reader) <= @readers.size }
 spec fn ReadMarks.has_story(self, story: Story) -> Bool { 1 <= Int(story) <= @catalog.newest }
 
-// Whether a problem names the call's reader, who is unknown, or else an unknown story that it gave.
+spec fn is_on(page: [Story], number: Int) -> Bool {
+  any story in page { Int(story) == number }
+}
+
+// Whether a problem names the call's reader, who is unknown, or else its first unknown story.
 spec fn ReadMarks.is_true_problem(
   self,
   problem: Problem,
@@ -14,7 +18,9 @@ spec fn ReadMarks.is_true_problem(
 ) -> Bool {
   match problem {
     :unknown_reader(who) => who == reader and not @has_reader(reader)
-    :unknown_story(story) => @has_reader(reader) and stories.has(story) and not @has_story(story)
+    :unknown_story(story) => {
+      @has_reader(reader) and stories.first_where(it => not @has_story(it)) == story
+    }
     :out_of_story_numbers => false
   }
 }
@@ -41,13 +47,17 @@ spec fn ReadMarks.has_same_answers(self, before: ReadMarks) -> Bool {
   }
 }
 
+spec fn ReadMarks.has_same_cutoffs(self, other: ReadMarks) -> Bool {
+  every at in 0..@readers.size { @marks_at(at).cutoff == other.marks_at(at).cutoff }
+}
+
 // Whether two sites have the same readers, stories, cutoffs and answers.
 spec fn ReadMarks.is_like(self, other: ReadMarks) -> Bool {
   @readers.size == other.readers.size
     and @catalog.newest == other.catalog.newest
     and @has_same_answers(other)
     and every story: Int { @catalog.is_live(story) == other.catalog.is_live(story) }
-    and every at in 0..@readers.size { @marks_at(at).cutoff == other.marks_at(at).cutoff }
+    and @has_same_cutoffs(other)
 }
 
 // What's true after any call that touches one reader's set. It has no retired story, and no other
@@ -75,6 +85,12 @@ spec fn ReadMarks.has_outgrown(self, before: ReadMarks, at: Int) -> Bool {
   marks = @marks_at(at)
   @catalog.are_live(marks.stories)
     and not storage_of(before.set_at(at)).has_room_for(marks.cutoff, marks.stories)
+}
+
+// Whether a set is stored as it was, or else has the least capacity that holds it.
+spec fn ReadMarks.has_stayed_or_taken_least(self, before: ReadMarks, at: Int) -> Bool {
+  (room, marks) = (storage_of(@set_at(at)), @marks_at(at))
+  room == storage_of(before.set_at(at)) or room.is_least_for(marks.cutoff, marks.stories)
 }
 
 // What a site's save says.

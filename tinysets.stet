@@ -208,7 +208,10 @@ pub fn ReadMarks.mark_read(edit self, reader: Reader, story: Story) fails Proble
   claim fails == not ((old self).has_reader(reader) and (old self).has_story(story))
   claim if fails problem { @is_true_problem(problem, reader, [story]) }
   claim if fails { identical(self, old self) }
-  claim if succeeds { @has_touched(old self, reader.position()) }
+  claim if succeeds {
+    @has_touched(old self, reader.position()) and @has_same_cutoffs(old self)
+  }
+
   claim if succeeds {
     every who: Reader {
       every it: Int {
@@ -243,6 +246,26 @@ pub fn ReadMarks.mark_unread(edit self, reader: Reader, story: Story) fails Prob
 // Marks every story on a page as read, and leaves the others and the cutoff as they are. The
 // reader's set moves at most once, straight to the smallest table that holds the result.
 pub fn ReadMarks.mark_page_read(edit self, reader: Reader, page: [Story]) fails Problem {
+  claim never panics
+  claim fails == not ((old self).has_reader(reader) and page.all(it => (old self).has_story(it)))
+  claim if fails problem { @is_true_problem(problem, reader, page) }
+  claim if fails { identical(self, old self) }
+  claim if succeeds {
+    @has_touched(old self, reader.position()) and @has_same_cutoffs(old self)
+  }
+
+  claim if succeeds {
+    every who: Reader {
+      every it: Int {
+        @has_unread(who, it)
+          == ((old self).has_unread(who, it) and not (who == reader and is_on(page, it)))
+      }
+    }
+  }
+
+  claim if succeeds { @has_stayed_or_taken_least(old self, reader.position()) }
+  claim Pool.store.calls.size <= 1
+
   at = @position_of(reader)
   numbers = page.map(story => @number_of(story))
 
@@ -250,6 +273,7 @@ pub fn ReadMarks.mark_page_read(edit self, reader: Reader, page: [Story]) fails 
   summary = @pool.mark_page(edit @readers[at], numbers, @catalog)
   if @readers[at] != Handle.empty() { @directory.note_mark(at) }
   (@current, @newest_mark) = (at, summary.newest_mark)
+  proof pool.apart_both_ways(@readers[at])
 }
 
 // Marks every story that has been published so far as read, and empties the reader's set.
@@ -576,7 +600,10 @@ inline fn ReadMarks.mark(edit self, reader: Reader, story: Story, is_read: Bool)
   claim fails == not ((old self).has_reader(reader) and (old self).has_story(story))
   claim if fails problem { @is_true_problem(problem, reader, [story]) }
   claim if fails { identical(self, old self) }
-  claim if succeeds { @has_touched(old self, reader.position()) }
+  claim if succeeds {
+    @has_touched(old self, reader.position()) and @has_same_cutoffs(old self)
+  }
+
   claim if succeeds {
     every it: Int {
       @has_unread(reader, it)
@@ -599,7 +626,7 @@ inline fn ReadMarks.mark(edit self, reader: Reader, story: Story, is_read: Bool)
 inline fn ReadMarks.mark_current(edit self, at: Size, number: u32, is_read: Bool) {
   proved require at == @current, @catalog.is_live(number)
   claim never panics
-  claim @has_touched(old self, at)
+  claim @has_touched(old self, at), @has_same_cutoffs(old self)
   claim @pool.is_sparing(old @pool, (old self).set_at(at), @set_at(at))
   claim every it: Int {
     @has_unread_at(at, it)

@@ -24,6 +24,10 @@ pub spec fn is_with(after: [u32], before: [u32], added: u32) -> Bool {
   every story: u32 { after.has(story) == (before.has(story) or story == added) }
 }
 
+pub spec fn is_union(both: [u32], a: [u32], b: [u32]) -> Bool {
+  every story: u32 { both.has(story) == (a.has(story) or b.has(story)) }
+}
+
 // `after` has the stories of `before`, apart from `removed`.
 pub spec fn is_without(after: [u32], before: [u32], removed: u32) -> Bool {
   every story: u32 { after.has(story) == (before.has(story) and story != removed) }

@@ -8,7 +8,7 @@
 part proofs/pool
 
 import ../catalog { Catalog }
-import ../proofs/lists { count_through, is_set, is_with, is_without, same_stories }
+import ../proofs/lists { count_through, is_set, is_union, is_with, is_without, same_stories }
 import ../window { window_size }
 import ./bucket { vacant }
 import ./handle { Handle, Inline, Members, max_inline, narrow_positions }
@@ -118,6 +118,16 @@ pub spec fn Pool.is_sparing(self, before: Pool, was: Handle, set: Handle) -> Boo
       not room.has_room_for(@marks(set).cutoff, @marks(set).stories)
     }
   }
+}
+
+// A set is stored as it was, or else has the least capacity that it can, and has only taken more
+// room if it no longer fits where it was.
+pub spec fn Pool.has_moved_sparingly(self, was: Handle, set: Handle) -> Bool {
+  (room, marks) = (storage_of(set), @marks(set))
+  room == storage_of(was)
+    or (room.is_least_for(marks.cutoff, marks.stories)
+      and not (room.is_larger_than(storage_of(was))
+        and storage_of(was).has_room_for(marks.cutoff, marks.stories)))
 }
 
 // Tests lower the limit, to fill the narrow slab with less than 512 MB.
@@ -388,6 +398,22 @@ pub fn Pool.mark(edit self, edit set: Handle, story: u32, is_read: Bool) {
 // Marks a page's stories as read, and takes the retired stories out of the set. It moves at most
 // once, when it's known what it will hold.
 pub fn Pool.mark_page(edit self, edit set: Handle, page: [u32], catalog: Catalog) -> Summary {
+  spec before = (old self).marks(old set)
+
+  proved require @holds(set), before.agrees_with(catalog), @is_compact(set), catalog.has_all(page)
+  claim never panics
+  claim @holds(set), @keeps_others(old self, old set, set)
+  claim @marks(set).cutoff == before.cutoff
+  claim every story: u32 {
+    @marks(set).stories.has(story)
+      == (catalog.is_live(story)
+        and if page.has(story) { story > before.cutoff } else { before.stories.has(story) })
+  }
+
+  claim @marks(set).agrees_with(catalog), result.describes(@marks(set), catalog)
+  claim @has_moved_sparingly(old set, set), @is_compact(set)
+  claim Pool.store.calls.size <= 1
+
   cutoff = @cutoff(set)
   _ = @clear_in_place(edit set, catalog)
   @remove_all_in_place(edit set, page.filter(story => story <= cutoff))
@@ -398,30 +424,87 @@ pub fn Pool.mark_page(edit self, edit set: Handle, page: [u32], catalog: Catalog
 
 // Leaves the set where it is, even if that's now too large.
 fn Pool.remove_all_in_place(edit self, edit set: Handle, stories: [u32]) {
-  for story in stories { _ = @remove_in_place(edit set, story) }
+  spec before = (old self).marks(old set)
+
+  proved require @holds(set), not stories.has(vacant)
+  claim never panics
+  claim @has_edited(old self, old set, set)
+  claim every other: u32 {
+    @marks(set).stories.has(other) == (before.stories.has(other) and not stories.has(other))
+  }
+
+  for _done, story in stories {
+    invariant @has_edited(old self, old set, set)
+    invariant every other: u32 {
+      @marks(set).stories.has(other)
+        == (before.stories.has(other) and not stories[.._done].has(other))
+    }
+
+    _ = @remove_in_place(edit set, story)
+  }
 }
 
 // Adds stories to a set, and moves it if that leaves it too little room or far too much.
 fn Pool.add_all(edit self, edit set: Handle, stories: [u32]) {
+  spec before = (old self).marks(old set)
+
+  proved require @holds(set), not stories.has(vacant)
+  claim never panics
+  claim @holds(set), @keeps_others(old self, old set, set)
+  claim @marks(set).cutoff == before.cutoff
+  claim @marks(set).retirements_seen <= before.retirements_seen
+  claim is_union(@marks(set).stories, before.stories, stories)
+  claim @has_moved_sparingly(old set, set), @is_compact(set)
+  claim Pool.store.calls.size <= 1
+
   added = @missing_from(set, stories)
   if not @has_table_for(set, added) {
     return @rebuild(edit set, @cutoff(set), @members(set) + added)
   }
 
-  for story in added { _ = @add_in_place(edit set, story) }
+  for _done, story in added {
+    invariant @has_edited(old self, old set, set) and @has_table_for(set, added[_done..])
+    invariant is_union(@marks(set).stories, before.stories, added[.._done])
+
+    _ = @add_in_place(edit set, story)
+  }
+
   @shrink(edit set)
 }
 
 // Returns the stories that a set doesn't have, once each, since no others need room.
 fn Pool.missing_from(self, set: Handle, stories: [u32]) -> List<u32> {
-  var missing = stories.filter(story => not @has(set, story))
-  missing.sort_by_int(story => Int(story))
-  missing.dedup()
-  missing
+  proved require @holds(set), not stories.has(vacant)
+  claim never panics
+  claim is_set(result)
+  claim every story: u32 {
+    result.has(story) == (stories.has(story) and not @marks(set).stories.has(story))
+  }
+
+  var missing = List<u32>()
+  for _done, story in stories {
+    invariant every other: u32 {
+      missing.has(other) == (stories[.._done].has(other) and not @marks(set).stories.has(other))
+    }
+
+    if not @has(set, story) { missing.push(story) }
+  }
+
+  without_repeats(missing)
+}
+
+fn without_repeats(take stories: List<u32>) -> List<u32> {
+  claim result.all_distinct(story => story), same_stories(result, old stories)
+
+  stories.sort_by_int(story => Int(story))
+  stories.dedup()
+  stories
 }
 
 // Whether a set has a table that can take these new members too.
 fn Pool.has_table_for(self, set: Handle, added: [u32]) -> Bool {
+  proved require @holds(set)
+
   not set.is_inline()
     and @size(set) + added.size <= table_capacity(set)
     and (set.is_wide() or added.all(story => narrow.slot_for(set.narrow(), story) is not none))
@@ -589,6 +672,7 @@ fn Pool.shrink(edit self, edit set: Handle) {
   claim @marks(set).retirements_seen <= before.retirements_seen
   claim same_stories(@marks(set).stories, before.stories)
   claim @is_within(set, storage_of(old set)), @is_compact(set)
+  claim @has_moved_sparingly(old set, set)
 
   if @size(set) <= max(max_inline, 2 << class_of(set)) {
     @rebuild(edit set, @cutoff(set), @members(set))
@@ -598,13 +682,16 @@ fn Pool.shrink(edit self, edit set: Handle) {
 
 // Replaces a reader's marks, and stores them in the smallest form that they fit.
 fn Pool.rebuild(edit self, edit set: Handle, cutoff: u32, members: [u32]) {
-  proved require @holds(set), is_set(members), members.size <= @marks(set).stories.size + 1
+  spec adds_at_most_one = members.size <= (old self).marks(old set).stories.size + 1
+
+  proved require @holds(set), is_set(members)
   claim never panics
   claim @holds(set), @keeps_others(old self, old set, set)
   claim @marks(set).cutoff == cutoff, @marks(set).retirements_seen == 0
   claim same_stories(@marks(set).stories, members)
   claim @is_compact(set), @marks(set).stories.size == members.size
-  claim @is_sparing(old self, old set, set)
+  claim @has_moved_sparingly(old set, set)
+  claim if adds_at_most_one { @is_sparing(old self, old set, set) }
 
   // A narrow table that it gave up is still free, unless it took all or half of one like it.
   claim if storage_of(old set) is :narrow(class) {
@@ -615,7 +702,7 @@ fn Pool.rebuild(edit self, edit set: Handle, cutoff: u32, members: [u32]) {
 
   // Releasing first leaves a table that's large enough, even if the narrow slab is full.
   prove every room: Storage {
-    if (old self).is_within(set, room) { @can_spare(room, members.size) }
+    if adds_at_most_one and (old self).is_within(set, room) { @can_spare(room, members.size) }
   }
 
   set = @store(cutoff, members)
@@ -631,6 +718,7 @@ pub inline fn Pool.store(edit self, cutoff: u32, members: [u32]) -> Handle {
   claim @marks(result).cutoff == cutoff, @marks(result).retirements_seen == 0
   claim same_stories(@marks(result).stories, members)
   claim result.is_inline() == fits_handle(cutoff, members)
+  claim storage_of(result).is_least_for(cutoff, members)
   claim every room: Storage {
     if room.has_room_for(cutoff, members) and (old self).can_spare(room, members.size) {
       not storage_of(result).is_larger_than(room)

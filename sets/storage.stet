@@ -42,6 +42,13 @@ pub spec fn Storage.has_room_for(self, cutoff: u32, stories: [u32]) -> Bool {
   }
 }
 
+// Whether no storage of less capacity has room for the set.
+pub spec fn Storage.is_least_for(self, cutoff: u32, stories: [u32]) -> Bool {
+  every other: Storage {
+    if other.has_room_for(cutoff, stories) { @capacity() <= other.capacity() }
+  }
+}
+
 // The rule that README.md gives for what fits in a handle.
 pub spec fn fits_handle(cutoff: u32, stories: [u32]) -> Bool {
   opaque
