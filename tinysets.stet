@@ -4,7 +4,7 @@ pub module
 
 must terminate
 
-part rules, proofs/restarts
+part rules, proofs/pages, proofs/restarts
 
 import crc
 import ./catalog { Catalog }
