@@ -11,8 +11,6 @@ fn page_is_like_each_in_turn(site: ReadMarks, reader: Reader, page: [Story]) -> 
   var at_once = copy site, in_turn = copy site
   at_once.mark_page_read(reader, page)
   for _done, story in page {
-    invariant identical(in_turn.catalog, site.catalog) and in_turn.readers.size == site.readers.size
-    invariant in_turn.has_same_cutoffs(site)
     invariant every who: Reader {
       every it: Int {
         in_turn.has_unread(who, it)

@@ -433,15 +433,7 @@ fn Pool.remove_all_in_place(edit self, edit set: Handle, stories: [u32]) {
     @marks(set).stories.has(other) == (before.stories.has(other) and not stories.has(other))
   }
 
-  for _done, story in stories {
-    invariant @has_edited(old self, old set, set)
-    invariant every other: u32 {
-      @marks(set).stories.has(other)
-        == (before.stories.has(other) and not stories[.._done].has(other))
-    }
-
-    _ = @remove_in_place(edit set, story)
-  }
+  for story in stories { _ = @remove_in_place(edit set, story) }
 }
 
 // Adds stories to a set, and moves it if that leaves it too little room or far too much.
