@@ -30,6 +30,7 @@ That prints `2 unread: [3, 2]`. demo/main.stet is a longer example, which `stet 
 | `publish()` | Returns a new `Story`, which is unread for everyone. |
 | `retire(story)` | Takes a story off the site for good. It's no longer unread for anyone. |
 | `mark_read(reader, story)`, `mark_unread(reader, story)` | Marks one story. |
+| `mark_page_read(reader, page)` | Marks just the page's stories as read, and doesn't move the cutoff. The page can be empty, in any order or have repeats. If it has an unknown story, none is marked. |
 | `mark_all_read(reader)` | Marks everything that has been published so far. |
 | `mark_read_through(reader, story)` | Marks a story and all the older ones. Give it the newest that the reader was shown, so that one published since stays unread. |
 | `is_unread(reader, story)` | Asks about one story. |
@@ -90,11 +91,12 @@ Saving and loading take time about in proportion to the readers, stories and mar
 - **A small set lives in its handle.** That has room for four stories numbered below 2^16 (if the oldest is below 45,056), three below 2^20, two of which the older is below 2^28, or any one. A cutoff takes the place of one story, and leaves room for at most two.
 - **A larger set is a hash table** for 7, 14, 28, … stories, in a shared slab. It's searched eight slots at a time. A set moves back down once its table is about a third full. The table that it leaves goes to the next set that needs one of that size and width. The slabs themselves never shrink.
 - **A new table is narrow if it can be,** with two bytes a slot. It can then have up to 224 stories, which have to be numbered below about 2^26, and within about 50,000 of each other and of the cutoff. Any other is wide, with four bytes a slot and a 32-byte header. So is a new one once the narrow tables take 512 MB, unless one of its size or the next is free. A wide table stays wide until its set next moves.
-- **Retiring a story visits no reader.** Marking, counting and filtering first clear the retired stories out of that reader's set, which is why they all edit the `ReadMarks`. Only the first of a run of calls for one reader has to look, apart from a count.
+- **Retiring a story visits no reader.** Marking, counting and filtering first clear the retired stories out of that reader's set, which is why they all edit the `ReadMarks`. Only the first of a run of calls for one reader has to look, apart from counting and marking a page.
+- **Marking a page moves a set at most once,** straight to its handle or the smallest table that holds the result. Repeats, and stories that are read or retired, need no room. The retired stories and unread marks that the call clears out leave room for others.
 - **A reader's two bits are in a directory** that's small enough to stay in the processor's cache. It says who has never marked anything, and which table to fetch along with a handle.
 - **A page is filtered with bit masks** if it's sorted and has eight or more stories, all within 64 numbers. The page whose oldest story is newest is remembered, so after a count, filtering it is usually a comparison and a copy.
 
-The stories take a little over a byte each, four more once they're retired, and 64 kB to begin with. Apart from clearing out retired stories, a count takes constant time on average, and so does marking or asking about one story. `mark_read_through` takes time for the stories from the set's oldest up to the one that it's given, or for the whole set if that's less. Retiring a story updates a counter for every 4,096 newer ones.
+The stories take a little over a byte each, four more once they're retired, and 64 kB to begin with. Apart from clearing out retired stories, a count takes constant time on average, and so does marking or asking about one story. `mark_page_read` takes time about in proportion to the page, and for the whole set only if it moves. `mark_read_through` takes time for the stories from the set's oldest up to the one that it's given, or for the whole set if that's less. Retiring a story updates a counter for every 4,096 newer ones.
 
 ## Speed
 bench/news.stet runs two years of a busy news page, with 5 million readers and 30 million visits. Each visit counts, filters a page of 30 and opens up to three stories. These times are from a virtual machine on which a cache miss takes about 160 ns. Most of a visit goes on waiting for one, and the times vary by a fifth with the machine's load.
@@ -125,7 +127,9 @@ bench/main.stet times each call by itself, after 5 million readers have opened 2
 
 A count reads the whole of a narrow table, which takes about 70 ns for the largest.
 
-To repeat these, run `stet build bench/news.stet -o tmp/news`, and then `tmp/news`, `tmp/news old-site` and `tmp/news small`. For the second table, run `tmp/news save tmp/news.save` and `tmp/news load tmp/news.save`. For the third, build bench/main.stet, and run it with `package` and with `plain`.
+A new reader marks a page of 30 in 500 ns, or its stories one at a time in 900 ns.
+
+To repeat these, run `stet build bench/news.stet -o tmp/news`, and then `tmp/news`, `tmp/news old-site` and `tmp/news small`. For the second table, run `tmp/news save tmp/news.save` and `tmp/news load tmp/news.save`. For the third, build bench/main.stet, and run it with `package` and with `plain`. Run that with `pages` to time marking a page.
 
 ## What's proved and what's tested
 Proved of the public calls, in any order and for any readers and stories:
@@ -133,14 +137,16 @@ Proved of the public calls, in any order and for any readers and stories:
 - **Each call changes just the answers that the table above says.** A new story is unread for everyone, a new reader has read nothing, and a retired story is never unread again.
 - **Counts and pages are exact.** A count is the number of stories for which `is_unread` is true, including those marked unread after a cutoff. A filtered page has just those stories, in its order.
 - **A set moves to a larger table only if it still doesn't fit once retired stories are removed.** A table is larger if it takes more bytes or has room for more stories. A set also doesn't fit a narrow table if its stories and cutoff are too far apart or too high for one.
+- **Marking a page is like marking each of its stories as read in turn.** It leaves the same unread stories, and so the same counts and filtered pages, and the same cutoffs and save. It's refused just when filtering that page would be, with the same `Problem`.
+- Marking a page stores a set anew at most once. The set ends with the capacity and width that it had, or else with the least capacity that holds it.
 - A set that fits in its handle has no table, and one that has just been touched has no retired story. `set_usage` gives a set's true size and capacity.
-- A call on a site is refused exactly when its reader or a story is unknown, or for `publish`, when the numbers have run out. Its `Problem` names the unknown reader, or else an unknown story that it was given. A refused call changes nothing.
+- A call on a site is refused exactly when its reader or a story is unknown, or for `publish`, when the numbers have run out. Its `Problem` names the unknown reader, or else the first unknown story that it was given. A refused call changes nothing.
 - **A restart changes no answer.** Every site's save loads, as a site with the same readers, stories, retirements, cutoffs and unread marks. All of the above holds of any site that's loaded. Saving can't change a site, since it's only given it to read.
 - Two sites that are the same in those ways have the same save.
 - **Bytes load only if they're the loaded site's own save.** A save that's cut short, has bytes added at its end or has one byte changed is refused. Each refusal is the one that the table of them gives.
 - Every call comes to an end, and none panics, unless memory runs out. That includes loading any bytes at all.
 
-Those claims are in tinysets.stet and proofs/restarts.stet. Their words are defined in rules.stet, sets/marks.stet, sets/storage.stet and saves/, and most lemmas are in the three proofs/ folders. `stet doc FILE --code` prints a file without its proofs. A program that imports the package can prove all of this again with `stet prove deps`, which takes over a minute.
+Those claims are in tinysets.stet, proofs/pages.stet and proofs/restarts.stet. Their words are defined in rules.stet, sets/marks.stet, sets/storage.stet and saves/, and most lemmas are in the three proofs/ folders. `stet doc FILE --code` prints a file without its proofs. A program that imports the package can prove all of this again with `stet prove deps`, which takes over a minute.
 
 The proofs assume Stet's standard library. The claims about where a set is stored read its handle with the code's own functions, which are proved to give back what was put in.
 
@@ -148,9 +154,9 @@ Only tested:
 - The words of a `Problem`'s or a `LoadProblem`'s message.
 - That the format in the claims is the one in FORMAT.md, and so how large a save is. tests/version_1.save is kept so that later versions go on loading it.
 - How much memory is used, beyond the rules above: that a table that's given up is used again, that a shrinking set moves to a smaller table, that a load makes the smallest tables and no free one, and what `slab_bytes` says.
-- That calls don't take time for the whole of a large set, beyond what's said above (tests/large_sets.tests).
+- That calls don't take time for the whole of a large set, beyond what's said above (tests/large_sets.tests). That includes marking a page, whose time for a long page is only measured.
 - That a refusal doesn't go by the counts that a save claims, and that a load doesn't take time for the later stories at each retired one. The other costs of saving and loading are only measured.
 - That demo/restart.stet leaves a whole save after a power cut.
 - That the masks, the front page and the directory's hints each recognize the cases that they're for. The answers are proved either way, and only the benchmarks would show that a call had stopped using one.
 
-The tests also check the proved rules on running code. tests/model.tests compares random steps and restarts with a plain version, test/years.stet checks every answer in five years of a news page, test/millions.stet checks two million readers, test/two_years.stet restarts the benchmark's site, and test/full_slab.stet fills all 512 MB of narrow tables and goes on.
+The tests also check the proved rules on running code. tests/model.tests compares random steps and restarts with a plain version, test/years.stet checks every answer in five years of a news page, test/millions.stet checks two million readers, test/long_page.stet marks a page of twelve million stories, test/two_years.stet restarts the benchmark's site, and test/full_slab.stet fills all 512 MB of narrow tables and goes on.
