@@ -134,16 +134,16 @@ To repeat these, run `stet build bench/news.stet -o tmp/news`, and then `tmp/new
 ## What's proved and what's tested
 Proved of the public calls, in any order and for any readers and stories:
 - **Readers don't affect each other.** A call for one reader changes no other reader's answers, and doesn't change or move their set. No two sets share a table, and a free table isn't in use.
-- **Each call changes just the answers that the table above says.** A new story is unread for everyone, a new reader has read nothing, and a retired story is never unread again.
+- **Each call changes just the answers that the table of calls says.** A new story is unread for everyone, a new reader has read nothing, and a retired story is never unread again.
 - **Counts and pages are exact.** A count is the number of stories for which `is_unread` is true, including those marked unread after a cutoff. A filtered page has just those stories, in its order.
 - **A set moves to a larger table only if it still doesn't fit once retired stories are removed.** A table is larger if it takes more bytes or has room for more stories. A set also doesn't fit a narrow table if its stories and cutoff are too far apart or too high for one.
 - **Marking a page is like marking each of its stories as read in turn.** It leaves the same unread stories, and so the same counts and filtered pages, and the same cutoffs and save. It's refused just when filtering that page would be, with the same `Problem`.
-- Marking a page stores a set anew at most once. The set ends with the capacity and width that it had, or else with the least capacity that holds it.
-- A set that fits in its handle has no table, and one that has just been touched has no retired story. `set_usage` gives a set's true size and capacity.
+- Marking a page moves a set at most once. The set ends with the capacity and width that it had, or else with the least capacity that holds it.
+- A set that fits in its handle has no table. Marking, counting or filtering for a reader leaves no retired story in their set. `set_usage` gives a set's true size and capacity.
 - A call on a site is refused exactly when its reader or a story is unknown, or for `publish`, when the numbers have run out. Its `Problem` names the unknown reader, or else the first unknown story that it was given. A refused call changes nothing.
-- **A restart changes no answer.** Every site's save loads, as a site with the same readers, stories, retirements, cutoffs and unread marks. All of the above holds of any site that's loaded. Saving can't change a site, since it's only given it to read.
+- **A restart changes no answer,** apart from those of `set_usage` and `slab_bytes`. Every site's save loads, as a site with the same readers, stories, retirements and cutoffs, and the same stories unread for each reader. All of the above holds of any site that's loaded. Saving changes nothing.
 - Two sites that are the same in those ways have the same save.
-- **Bytes load only if they're the loaded site's own save.** A save that's cut short, has bytes added at its end or has one byte changed is refused. Each refusal is the one that the table of them gives.
+- **Bytes load only if `save` could have written them.** Saving the loaded site gives the same bytes back. A save that's cut short, has bytes added at its end or has one byte changed is refused, with the `LoadProblem` that's listed under "Across a restart".
 - Every call comes to an end, and none panics, unless memory runs out. That includes loading any bytes at all.
 
 Those claims are in tinysets.stet, proofs/pages.stet and proofs/restarts.stet. Their words are defined in rules.stet, sets/marks.stet, sets/storage.stet and saves/, and most lemmas are in the three proofs/ folders. `stet doc FILE --code` prints a file without its proofs. A program that imports the package can prove all of this again with `stet prove deps`, which takes over a minute.
@@ -153,7 +153,7 @@ The proofs assume Stet's standard library. The claims about where a set is store
 Only tested:
 - The words of a `Problem`'s or a `LoadProblem`'s message.
 - That the format in the claims is the one in FORMAT.md, and so how large a save is. tests/version_1.save is kept so that later versions go on loading it.
-- How much memory is used, beyond the rules above: that a table that's given up is used again, that a shrinking set moves to a smaller table, that a load makes the smallest tables and no free one, and what `slab_bytes` says.
+- How much memory is used, beyond the rules above: that a new table is narrow if it can be (a wide one of the same capacity takes over twice the bytes), that a table that's given up is used again, that a shrinking set moves to a smaller table, that a load makes the smallest tables and no free one, and what `slab_bytes` says.
 - That calls don't take time for the whole of a large set, beyond what's said above (tests/large_sets.tests). That includes marking a page, whose time for a long page is only measured.
 - That a refusal doesn't go by the counts that a save claims, and that a load doesn't take time for the later stories at each retired one. The other costs of saving and loading are only measured.
 - That demo/restart.stet leaves a whole save after a power cut.
