@@ -1,8 +1,5 @@
 # Notes
 
-## Open questions
-- **Does "room for it and the page" mean room for the set that the page leaves?** It's taken to. Room for the set's size plus the page's length would break rule 6 whenever a page's repeats, or its read or retired stories, made a set grow that still fits.
-
 ## Rules that must always hold
 1. Nothing that another reader does changes my marks.
 2. A story is read or unread as I last marked it, whether alone, on a page or by marking everything. One that I never marked, such as one published after my cutoff, is unread.
@@ -22,7 +19,7 @@
 - `is_unread` and `set_usage` only look. They don't count as touching a set.
 - A story that's on a page twice is in the filtered page twice.
 - One unknown story makes a whole page fail, whether it's filtered or marked, and the failure names the first. If the reader is unknown too, it names the reader.
-- Marking a page moves a set at most once, even if it also clears out retired stories or unread marks. A set that moves goes to the smallest table that holds what the page leaves, or to its handle. One that has the room already doesn't grow.
+- Marking a page moves a set at most once, even if it also clears out retired stories or unread marks. A set that moves goes to the smallest table that holds what the page leaves, or to its handle. One that already has room for what the page leaves doesn't grow.
 - Marking an empty page touches the set, as filtering one does.
 - Apart from moving the set and clearing out retired stories, marking a page takes time about in proportion to the page.
 - A cutoff never moves back. Marking through an older story only clears the unread marks up to that story.
