@@ -61,3 +61,19 @@ test "a run that's killed between loading and saving doesn't keep the next out" 
     expect run_command("") == CommandResult { stdout: "reader 2 has 1 unread\n" }
   })
 }
+
+test "a run that starts at any point of another gives what running them in turn does"
+    with scenarios {
+  has_save = each(false, true)
+  scenarios.run(main, autostart: false, () => {
+    if has_save { expect run_command("").exit_code == 0 }
+    scenarios.check_concurrent("", "")
+  })
+}
+
+test "a run that's stopped at any point leaves a save that the next goes on from" with scenarios {
+  scenarios.run(main, autostart: false, () => {
+    expect run_command("").exit_code == 0
+    scenarios.check_all_or_nothing("")
+  })
+}
