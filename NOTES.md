@@ -1,5 +1,8 @@
 # Notes
 
+## Open questions
+There are none.
+
 ## Rules that must always hold
 1. Nothing that another reader does changes my marks.
 2. A story is read or unread as I last marked it, whether alone, on a page or by marking everything. One that I never marked, such as one published after my cutoff, is unread.
@@ -13,6 +16,7 @@
 10. Saving changes nothing.
 11. Marking a page gives the same read marks, counts, filtered pages and save as marking each of its stories as read in turn.
 12. A page that's refused changes nothing.
+13. A run of the restart example never loses what another has saved.
 
 ## Other rules
 - Marking a retired story, or retiring it again, succeeds and has no effect, since it may have been retired while a page was open.

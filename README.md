@@ -48,8 +48,13 @@ Readers are trusted not to attack the site, so the tables' hash is fixed. One wh
 You choose where a save is kept, and how often to make one. Whatever was done since the last is lost in a crash, so the reader and story numbers that were issued since will be issued again. This is demo/restart.stet:
 
 ```stet
+import file_details
 import io
 import acme/tinysets { ReadMarks }
+
+// Waits until no other run has the save. The lock is on a file of its own, since saving replaces
+// the save's. That's beside the save itself, so that a run which comes by a link waits too.
+fn lock_save(file: Path) -> io.Lock { io.lock("{file_details.resolve_link(file)}.lock") }
 
 fn open_site(file: Path) -> ReadMarks {
   bytes = io.read(file) catch e {
@@ -62,6 +67,8 @@ fn open_site(file: Path) -> ReadMarks {
 }
 
 fn main() {
+  // This is held from before loading until the run ends, even if that's by being killed.
+  _lock = lock_save("marks.save")
   var marks = open_site("marks.save")
   reader = marks.add_reader()
   marks.mark_read(reader, marks.publish())
@@ -71,6 +78,8 @@ fn main() {
   Console.print("reader {Int(reader)} has {marks.unread_count(reader)} unread")
 }
 ```
+
+A run waits until any other that uses the same save has ended, and goes on from what that one saved. marks.save.lock stays behind, and keeps nobody out. Don't remove it while a run is going. The lock is your program's, so the package needs no grant or trust. If your package.stet has limits, write `may edit marks.save, marks.save.lock`, and if the save is a link, list the folder that it leads to as well.
 
 Readers and stories keep their numbers, and new ones go on from the last. `load` fails with a `LoadProblem`, which stops that program before it can overwrite the file:
 
@@ -156,7 +165,7 @@ Only tested:
 - How much memory is used, beyond the rules above: that a new table is narrow if it can be (a wide one of the same capacity takes over twice the bytes), that a table that's given up is used again, that a shrinking set moves to a smaller table, that a load makes the smallest tables and no free one, and what `slab_bytes` says.
 - That calls don't take time for the whole of a large set, beyond what's said above (tests/large_sets.tests). That includes marking a page, whose time for a long page is only measured.
 - That a refusal doesn't go by the counts that a save claims, and that a load doesn't take time for the later stories at each retired one. The other costs of saving and loading are only measured.
-- That demo/restart.stet leaves a whole save after a power cut.
+- That demo/restart.stet leaves a whole save after a power cut, that its runs take turns, and that a killed one lets the next in.
 - That the masks, the front page and the directory's hints each recognize the cases that they're for. The answers are proved either way, and only the benchmarks would show that a call had stopped using one.
 
-The tests also check the proved rules on running code. tests/model.tests compares random steps and restarts with a plain version, test/years.stet checks every answer in five years of a news page, test/millions.stet checks two million readers, test/long_page.stet marks a page of twelve million stories, test/two_years.stet restarts the benchmark's site, and test/full_slab.stet fills all 512 MB of narrow tables and goes on.
+The tests also check the proved rules on running code. tests/model.tests compares random steps and restarts with a plain version, test/years.stet checks every answer in five years of a news page, test/millions.stet checks two million readers, test/long_page.stet marks a page of twelve million stories, test/two_years.stet restarts the benchmark's site, test/copied_example.sh runs the restart example twenty times at once, and test/full_slab.stet fills all 512 MB of narrow tables and goes on.

@@ -1,7 +1,12 @@
 // Keeps the marks in a file. Each run goes on from the last, with one more reader and story.
 
+import file_details
 import io
 import tinysets { ReadMarks }
+
+// Waits until no other run has the save. The lock is on a file of its own, since saving replaces
+// the save's. That's beside the save itself, so that a run which comes by a link waits too.
+fn lock_save(file: Path) -> io.Lock { io.lock("{file_details.resolve_link(file)}.lock") }
 
 fn open_site(file: Path) -> ReadMarks {
   bytes = io.read(file) catch e {
@@ -14,6 +19,8 @@ fn open_site(file: Path) -> ReadMarks {
 }
 
 fn main() {
+  // This is held from before loading until the run ends, even if that's by being killed.
+  _lock = lock_save("marks.save")
   var marks = open_site("marks.save")
   reader = marks.add_reader()
   marks.mark_read(reader, marks.publish())
