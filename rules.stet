@@ -60,6 +60,25 @@ spec fn ReadMarks.is_like(self, other: ReadMarks) -> Bool {
     and @has_same_cutoffs(other)
 }
 
+// Whether the only change is new readers, who have read nothing, and new stories, which are unread.
+spec fn ReadMarks.has_only_gained(self, before: ReadMarks) -> Bool {
+  @has_same_cutoffs(before)
+    and every story: Int {
+      @catalog.is_live(story)
+        == (before.catalog.is_live(story) or before.catalog.newest < story <= @catalog.newest)
+    }
+    and every reader: Reader {
+      every story: Int {
+        @has_unread(reader, story)
+          == if before.has_reader(reader) and story <= before.catalog.newest {
+            before.has_unread(reader, story)
+          } else {
+            @has_reader(reader) and @catalog.is_live(story)
+          }
+      }
+    }
+}
+
 // What's true after any call that touches one reader's set. It has no retired story, and no other
 // reader's set has changed or moved.
 spec fn ReadMarks.has_touched(self, before: ReadMarks, at: Int) -> Bool {

@@ -112,6 +112,10 @@ pub type ReadMarks {
   claim every pub method {
     every gone in old @catalog.retired { not @catalog.is_live(gone) }
   }
+  // A new number goes on from the highest, which no call lowers.
+  claim every pub method {
+    @readers.size >= old @readers.size and @catalog.newest >= old @catalog.newest
+  }
 
 const nobody = -1
 
@@ -173,6 +177,20 @@ pub fn ReadMarks.publish(edit self) -> Story fails Problem {
 
   number = @catalog.publish() else fail :out_of_story_numbers
   Story(Int(number))
+}
+
+// Adds whichever readers and stories the site lacks, up to these two. After a load, give it the
+// highest numbers that you've handed out, so that those from after the save aren't issued again.
+pub fn ReadMarks.catch_up(edit self, reader: Reader, story: Story) fails Problem {
+  claim never panics
+  claim fails == (Int(story) > 4_294_967_295)
+  claim if fails { fails :out_of_story_numbers }
+  claim if fails { identical(self, old self) }
+  claim if succeeds {
+    @readers.size == max(old @readers.size, Int(reader))
+      and @catalog.newest == max(old @catalog.newest, Int(story))
+      and @has_only_gained(old self)
+  }
 }
 
 // Takes a story off the site for good. It's no longer unread for anyone, and marking or retiring it

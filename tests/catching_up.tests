@@ -7,5 +7,6 @@ test "a number that was issued after the last save isn't issued again" {
   (reader, story) = (crashed.add_reader(), crashed.publish())
 
   var marks = ReadMarks.load(bytes)
+  marks.catch_up(reader, story)
   expect marks.add_reader() != reader and marks.publish() != story
 }
