@@ -17,10 +17,11 @@ There are none.
 11. Marking a page gives the same read marks, counts, filtered pages and save as marking each of its stories as read in turn.
 12. A page that's refused changes nothing.
 13. A run of the restart example never loses what another has saved.
+14. Once a site has been given my highest numbers, it never issues them or lower ones, and no reader's marks on its earlier stories have changed.
 
 ## Other rules
 - Marking a retired story, or retiring it again, succeeds and has no effect, since it may have been retired while a page was open.
-- `is_unread` and `set_usage` only look. They don't count as touching a set.
+- `is_unread` and `set_usage` only look. They don't count as touching a set, and nor does `catch_up`.
 - A story that's on a page twice is in the filtered page twice.
 - One unknown story makes a whole page fail, whether it's filtered or marked, and the failure names the first. If the reader is unknown too, it names the reader.
 - Marking a page moves a set at most once, even if it also clears out retired stories or unread marks. A set that moves goes to the smallest table that holds what the page leaves, or to its handle. One that already has room for what the page leaves doesn't grow.

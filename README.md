@@ -39,13 +39,14 @@ That prints `2 unread: [3, 2]`. demo/main.stet is a longer example, which `stet 
 | `set_usage(reader)`, `slab_bytes()` | Says how one set is stored, and how much memory all the tables take. |
 | `save()` | Returns the whole site as bytes. It only looks, and can't fail. |
 | `ReadMarks.load(bytes)` | Makes a new site from a save. |
+| `catch_up(reader, story)` | Adds whichever readers and stories the site lacks, up to those two, as if they'd been added and published in turn. |
 
-Readers and stories are numbered from 1. Store one as `Int(story)`, and bring it back as `Story(n)`. A call fails with a `Problem` if it's given a number that hasn't been issued. There can be 4,294,967,295 stories, counting retired ones.
+Readers and stories are numbered from 1. Store one as `Int(story)`, and bring it back as `Story(n)`. Apart from `catch_up`, a call fails with a `Problem` if it's given a number that hasn't been issued. There can be 4,294,967,295 stories, counting retired ones.
 
 Readers are trusted not to attack the site, so the tables' hash is fixed. One who opens just the 125,000 of 500,000 stories that collide makes their own marks take 4 µs each, in a load too, and the call that clears them out take 6 s. With 20,000 stories that call takes 10 ms.
 
 ## Across a restart
-You choose where a save is kept, and how often to make one. Whatever was done since the last is lost in a crash, so the reader and story numbers that were issued since will be issued again. This is demo/restart.stet:
+You choose where a save is kept, and how often to make one. This is demo/restart.stet:
 
 ```stet
 import file_details
@@ -88,6 +89,15 @@ Readers and stories keep their numbers, and new ones go on from the last. `load`
 | `:not_a_save` | The bytes don't start with a save's nine-byte signature, as when there are none. |
 | `:unknown_version(n)` | The save has a format that this version of the package doesn't know. |
 | `:damaged` | It's anything else that `save` couldn't have written. |
+
+A save can't know which numbers were issued after it, so after a crash two people could get the same one. If you keep numbers anywhere else, give the loaded site the highest that you've handed out, before you add or publish anything:
+
+```stet
+var marks = open_site("marks.save")
+marks.catch_up(Reader(highest_reader), Story(highest_story))  // These are from your own records.
+```
+
+New numbers go on from there. **Marks and retirements made since the save are still lost,** so the readers that it adds have read nothing, and the stories that it adds are unread for everyone. A number that's no higher than the site's own, even zero or less, adds none of that kind. A story number above 4,294,967,295 is refused with `:out_of_story_numbers`, and nothing changes. The call takes time and memory for each reader and story that it adds, and only memory limits the readers.
 
 A save has the numbers of readers and stories, the retired stories, and each reader's cutoff and exceptions, apart from those on retired stories. Its bytes depend on nothing else, so two saves can be compared. FORMAT.md describes them. Their check is a CRC, which catches accidents but not forgery.
 
@@ -148,14 +158,15 @@ Proved of the public calls, in any order and for any readers and stories:
 - **A set moves to a larger table only if it still doesn't fit once retired stories are removed.** A table is larger if it takes more bytes or has room for more stories. A set also doesn't fit a narrow table if its stories and cutoff are too far apart or too high for one.
 - **Marking a page is like marking each of its stories as read in turn.** It leaves the same unread stories, and so the same counts and filtered pages, and the same cutoffs and save. It's refused just when filtering that page would be, with the same `Problem`.
 - Marking a page moves a set at most once. The set ends with the capacity and width that it had, or else with the least capacity that holds it.
+- **After `catch_up`, a site never issues those numbers or lower ones.** It gains just the readers and stories that it lacked, and no reader's answers on the earlier stories change. It has the same unread stories, cutoffs and save as if they'd been added and published in turn.
 - A set that fits in its handle has no table. Marking, counting or filtering for a reader leaves no retired story in their set. `set_usage` gives a set's true size and capacity.
-- A call on a site is refused exactly when its reader or a story is unknown, or for `publish`, when the numbers have run out. Its `Problem` names the unknown reader, or else the first unknown story that it was given. A refused call changes nothing.
+- A call on a site is refused exactly when its reader or a story is unknown, and its `Problem` names the unknown reader, or else the first unknown story that it was given. But `publish` and `catch_up` are refused exactly when they'd need a story number above 4,294,967,295. A refused call changes nothing.
 - **A restart changes no answer,** apart from those of `set_usage` and `slab_bytes`. Every site's save loads, as a site with the same readers, stories, retirements and cutoffs, and the same stories unread for each reader. All of the above holds of any site that's loaded. Saving changes nothing.
 - Two sites that are the same in those ways have the same save.
 - **Bytes load only if `save` could have written them.** Saving the loaded site gives the same bytes back. A save that's cut short, has bytes added at its end or has one byte changed is refused, with the `LoadProblem` that's listed under "Across a restart".
 - Every call comes to an end, and none panics, unless memory runs out. That includes loading any bytes at all.
 
-Those claims are in tinysets.stet, proofs/pages.stet and proofs/restarts.stet. Their words are defined in rules.stet, sets/marks.stet, sets/storage.stet and saves/, and most lemmas are in the three proofs/ folders. `stet doc FILE --code` prints a file without its proofs. A program that imports the package can prove all of this again with `stet prove deps`, which takes over a minute.
+Those claims are in tinysets.stet, proofs/catching_up.stet, proofs/pages.stet and proofs/restarts.stet. Their words are defined in rules.stet, sets/marks.stet, sets/storage.stet and saves/, and most lemmas are in the three proofs/ folders. `stet doc FILE --code` prints a file without its proofs. A program that imports the package can prove all of this again with `stet prove deps`, which takes over a minute.
 
 The proofs assume Stet's standard library. The claims about where a set is stored read its handle with the code's own functions, which are proved to give back what was put in.
 

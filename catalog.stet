@@ -108,9 +108,13 @@ pub fn Catalog.of(newest: u32, retired: [u32]) -> Catalog {
   catalog
 }
 
-fn Catalog.publish_through(edit self, story: u32) {
+// Does nothing if the story is published already.
+pub fn Catalog.publish_through(edit self, story: u32) {
   claim never panics
   claim @newest == max(old @newest, story), @retired == old @retired
+  claim every other: Int {
+    @is_live(other) == ((old self).is_live(other) or old @newest < other <= story)
+  }
 
   while @newest < story { _ = @publish() }
 }

@@ -4,7 +4,7 @@ pub module
 
 must terminate
 
-part rules, proofs/pages, proofs/restarts
+part rules, proofs/catching_up, proofs/pages, proofs/restarts
 
 import crc
 import ./catalog { Catalog }
@@ -191,6 +191,13 @@ pub fn ReadMarks.catch_up(edit self, reader: Reader, story: Story) fails Problem
       and @catalog.newest == max(old @catalog.newest, Int(story))
       and @has_only_gained(old self)
   }
+
+  // The stories come first, so that a refusal adds no reader.
+  if Int(story) > @catalog.newest {
+    @catalog.publish_through(u32.of(Int(story)) else fail :out_of_story_numbers)
+  }
+
+  while @readers.size < Int(reader) { _ = @add_reader() }
 }
 
 // Takes a story off the site for good. It's no longer unread for anyone, and marking or retiring it

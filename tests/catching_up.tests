@@ -1,5 +1,5 @@
-import ../tinysets { ReadMarks }
-import ./sites { site }
+import ../tinysets { ReadMarks, Reader, Story }
+import ./sites { counts, example_site, site }
 
 test "a number that was issued after the last save isn't issued again" {
   var crashed = site(readers: 1, stories: 3)
@@ -9,4 +9,53 @@ test "a number that was issued after the last save isn't issued again" {
   var marks = ReadMarks.load(bytes)
   marks.catch_up(reader, story)
   expect marks.add_reader() != reader and marks.publish() != story
+}
+
+test "after a crash, a new reader's marks aren't an earlier one's" {
+  var crashed = site(readers: 1, stories: 3)
+  crashed.mark_read_through(Reader(1), Story(2))
+  bytes = crashed.save()
+  ann = crashed.add_reader()
+  expect ann == Reader(2) and crashed.publish() == Story(4) and crashed.publish() == Story(5)
+
+  var marks = ReadMarks.load(bytes)
+  marks.catch_up(Reader(2), Story(5))
+  expect counts(edit marks, readers: 2) == [3, 5]
+
+  bo = marks.add_reader()
+  expect bo == Reader(3) and marks.publish() == Story(6)
+  marks.mark_read(bo, Story(4))
+  expect counts(edit marks, readers: 3) == [4, 6, 5] and marks.is_unread(ann, Story(4))
+}
+
+test "numbers that are no higher than the site's own add nothing" {
+  var marks = site(readers: 2, stories: 5)
+  before = marks.save()
+  (reader, story) = each((2, 5), (1, 3), (0, 0), (-1, -1), (Int.min_value(), Int.min_value()))
+  marks.catch_up(Reader(reader), Story(story))
+  expect marks.save() == before
+}
+
+test "a story number that's too high is refused, and adds no reader" {
+  var marks = site(readers: 2, stories: 5)
+  before = marks.save()
+  too_high = Story(each(4_294_967_296, (1 << 32) + 6, Int.max_value()))
+  expect marks.catch_up(Reader(9), too_high) fails :out_of_story_numbers
+  expect marks.save() == before
+}
+
+test "a site can lack readers and no stories" {
+  var marks = site(readers: 2, stories: 5)
+  marks.catch_up(Reader(4), Story(3))
+  expect marks.save() == site(readers: 4, stories: 5).save()
+  expect marks.add_reader() == Reader(5) and marks.publish() == Story(6)
+}
+
+test "catching up makes the same site as adding and publishing in turn" {
+  (readers, stories) = (each(0, 1, 300), each(0, 1, 70_000))
+  var at_once = example_site(), in_turn = example_site()
+  at_once.catch_up(Reader(3 + readers), Story(6 + stories))
+  for _ in 0..readers { _ = in_turn.add_reader() }
+  for _ in 0..stories { _ = in_turn.publish() }
+  expect at_once == in_turn
 }

@@ -53,6 +53,7 @@ type Action =
   | filter
   | visit
   | read_page
+  | catch_up
 
 // The package and the plain version side by side. Steps are only taken on `stories`. The rest were
 // retired as soon as they were published.
@@ -61,6 +62,7 @@ type Trial {
   plain: PlainMarks,
   stories: List<Int> = [],
   newest: Int = 0,
+  last_reader: Int = starting_readers,
   retired: Set<Int> = Set(),
 
   // These only say how large each set should be. No answer is worked out from them.
@@ -71,11 +73,11 @@ type Trial {
 // same place in different words or groups. The others never do anything.
 const reader_count = 5
 const readers: [Int; reader_count] = [1, 2, 65, 129, 256]
-const last_reader = 257
+const starting_readers = 257
 
 fn Trial.new(narrow_limit: Size = narrow_positions) -> Trial {
   var marks = with_narrow_limit(narrow_limit)
-  for _ in 1..=last_reader { _ = marks.add_reader() }
+  for _ in 1..=starting_readers { _ = marks.add_reader() }
   Trial { marks, plain: PlainMarks { unread: List.filled(reader_count, Set<Int>()) } }
 }
 
@@ -85,8 +87,12 @@ fn Trial.skip(edit self, stories: Size) {
 }
 
 fn Trial.publish(edit self) {
-  @newest += 1
+  @note_new_story()
   expect @marks.publish() == Story(@newest)
+}
+
+fn Trial.note_new_story(edit self) {
+  @newest += 1
   @plain.publish(@newest)
   @stories.push(@newest)
 }
@@ -95,6 +101,13 @@ fn Trial.act(edit self, action: Action, who: Size, story: Int) {
   reader = Reader(readers[who])
   match action {
     :publish => @publish()
+    :catch_up => {
+      // Each number is up to two below the site's own, or up to two above.
+      (highest_reader, highest_story) = (@last_reader + who - 2, @newest + story % 5 - 2)
+      @marks.catch_up(Reader(highest_reader), Story(highest_story))
+      while @last_reader < highest_reader { @last_reader += 1 }
+      while @newest < highest_story { @note_new_story() }
+    }
     :retire => {
       @marks.retire(Story(story))
       @plain.retire(story)
@@ -150,7 +163,7 @@ fn Trial.step(edit self, action: Action, who: Size, story: Int) {
   before = List.filled_by(reader_count, at => @storage(at))
   @act(action, who, story)
 
-  is_touched = action is not :publish | :retire
+  is_touched = action is not :publish | :retire | :catch_up
   for at in 0..reader_count {
     expect @marks.is_unread(Reader(readers[at]), Story(story)) == @plain.unread[at].has(story)
     if at != who or not is_touched { expect @storage(at) == before[at] }
@@ -193,7 +206,7 @@ fn Trial.expect_agreement(edit self) {
     @expect_page(who, @stories)
   }
 
-  for idle in 1..=last_reader {
+  for idle in 1..=@last_reader {
     if not readers.has(idle) {
       expect @marks.unread_count(Reader(idle)) == @stories.size - @retired.size
     }
@@ -211,7 +224,8 @@ test "any few steps give the plain version's answers" (steps: List<(Action, Who,
 
 // Short runs never fill a table. This is long, and has its own mix of actions.
 fn Trial.run_long(edit self, edit rng: random.Rng) {
-  weights = [3.0, 4.0, 30.0, 20.0, 0.3, 0.5, 2.0, 2.0, 9.0, 3.0].map(most => most * rng.float())
+  weights =
+    [3.0, 4.0, 30.0, 20.0, 0.3, 0.5, 2.0, 2.0, 9.0, 3.0, 1.0].map(most => most * rng.float())
   for _ in 0..200 * reader_count {
     action = Action.all[rng.weighted(weights) else panic("the weights aren't all zero")]
     @step(action, rng.below(reader_count), @stories[rng.below(@stories.size)])
@@ -259,8 +273,8 @@ test "long runs give the plain version's answers as story numbers pass 2^20" {
 fn Trial.expected_save(self) -> List<u8> {
   live = Set.of(@stories).difference(@retired)
   retired = List.filled_by(@newest, at => at + 1).filter(story => not live.has(story))
-  var numbers: List<Int> = [@newest, retired.size] + passed_over(retired) + [last_reader]
-  for reader in 1..=last_reader {
+  var numbers: List<Int> = [@newest, retired.size] + passed_over(retired) + [@last_reader]
+  for reader in 1..=@last_reader {
     if readers.find(reader) is some(who) {
       cutoff = [@cutoffs[who]].filter(story => story != 0)
       exceptions = @exceptions_needed(who)
