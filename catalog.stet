@@ -3,6 +3,7 @@
 
 part proofs/catalog
 
+import cost
 import ./proofs/lists { in_order, is_rising }
 
 const word_bits = 64
@@ -151,6 +152,7 @@ pub fn Catalog.retire(edit self, story: u32) {
   require @has(story)
 
   claim never panics
+  claim cost.steps() <= 400
   claim @newest == old @newest
   claim @retired == if (old self).is_live(story) { old @retired + [story] } else { old @retired }
   claim every other: Int {
@@ -220,6 +222,7 @@ pub inline fn Catalog.live_after(self, cutoff: u32) -> Size {
   require cutoff <= @newest
 
   claim never panics
+  claim cost.steps() <= 10
   claim result == @live_between(cutoff, @newest)
 
   proof live_is_unflagged(self, cutoff, @newest)
