@@ -115,7 +115,7 @@ Saving and loading take time about in proportion to the readers, stories and mar
 - **A reader's two bits are in a directory** that's small enough to stay in the processor's cache. It says who has never marked anything, and which table to fetch along with a handle.
 - **A page is filtered with bit masks** if it's sorted and has eight or more stories, all within 64 numbers. The page whose oldest story is newest is remembered, so after a count, filtering it is usually a comparison and a copy.
 
-The stories take a little over a byte each, four more once they're retired, and 64 kB to begin with. Apart from clearing out retired stories, a count takes constant time on average, and so does marking or asking about one story. Apart from that and moving the set, `mark_page_read` takes time about in proportion to the page. `mark_read_through` takes time for the stories from the set's oldest up to the one that it's given, or for the whole set if that's less. Retiring a story updates a counter for every 4,096 newer ones.
+The stories take a little over a byte each, four more once they're retired, and 64 kB to begin with. Apart from clearing out retired stories, a count takes constant time on average, and so does marking or asking about one story. Apart from that and moving the set, `mark_page_read` takes time about in proportion to the page. `mark_read_through` takes time for the stories from the set's oldest up to the one that it's given, or for the whole set if that's less. Retiring a story updates fewer than 400 counters, however many stories there are, so retiring an archive takes time about in proportion to the number retired, in any order.
 
 ## Speed
 bench/news.stet runs two years of a busy news page, with 5 million readers and 30 million visits. Each visit counts, filters a page of 30 and opens up to three stories. These times are from a virtual machine on which a cache miss takes about 160 ns. Most of a visit goes on waiting for one, and the times vary by a fifth with the machine's load.
@@ -146,9 +146,11 @@ bench/main.stet times each call by itself, after 5 million readers have opened 2
 
 A count reads the whole of a narrow table, which takes about 70 ns for the largest.
 
+Retiring every story takes 0.05 s for a million, 0.6 s for 10 million and 2.6 s for 40 million.
+
 A new reader marks a page of 30 in 500 ns, or its stories one at a time in 900 ns.
 
-To repeat these, run `stet build bench/news.stet -o tmp/news`, and then `tmp/news`, `tmp/news old-site` and `tmp/news small`. For the second table, run `tmp/news save tmp/news.save` and `tmp/news load tmp/news.save`. For the third, build bench/main.stet, and run it with `package` and with `plain`. Run that with `pages` to time marking a page.
+To repeat these, run `stet build bench/news.stet -o tmp/news`, and then `tmp/news`, `tmp/news old-site` and `tmp/news small`. For the second table, run `tmp/news save tmp/news.save` and `tmp/news load tmp/news.save`. For the third, build bench/main.stet, and run it with `package` and with `plain`. Run that with `pages` to time marking a page, and build test/archive.stet to time retiring.
 
 ## What's proved and what's tested
 Proved of the public calls, in any order and for any readers and stories:
@@ -164,11 +166,12 @@ Proved of the public calls, in any order and for any readers and stories:
 - **A restart changes no answer,** apart from those of `set_usage` and `slab_bytes`. Every site's save loads, as a site with the same readers, stories, retirements and cutoffs, and the same stories unread for each reader. All of the above holds of any site that's loaded. Saving changes nothing.
 - Two sites that are the same in those ways have the same save.
 - **Bytes load only if `save` could have written them.** Saving the loaded site gives the same bytes back. A save that's cut short, has bytes added at its end or has one byte changed is refused, with the `LoadProblem` that's listed under "Across a restart".
+- Retiring a story takes at most 400 steps of a loop, on a site of any size.
 - Every call comes to an end, and none panics, unless memory runs out. That includes loading any bytes at all.
 
 Those claims are in tinysets.stet, proofs/catching_up.stet, proofs/pages.stet and proofs/restarts.stet. Their words are defined in rules.stet, sets/marks.stet, sets/storage.stet and saves/, and most lemmas are in the three proofs/ folders. `stet doc FILE --code` prints a file without its proofs. A program that imports the package can prove all of this again with `stet prove deps`, which takes over a minute.
 
-The proofs assume Stet's standard library. The claims about where a set is stored read its handle with the code's own functions, which are proved to give back what was put in.
+The proofs assume Stet's standard library, and its way of counting steps. The claims about where a set is stored read its handle with the code's own functions, which are proved to give back what was put in.
 
 Only tested:
 - The words of a `Problem`'s or a `LoadProblem`'s message.
@@ -179,4 +182,4 @@ Only tested:
 - That demo/restart.stet leaves a whole save after a power cut, that its runs take turns, and that a killed one lets the next in.
 - That the masks, the front page and the directory's hints each recognize the cases that they're for. The answers are proved either way, and only the benchmarks would show that a call had stopped using one.
 
-The tests also check the proved rules on running code. tests/model.tests compares random steps and restarts with a plain version, test/years.stet checks every answer in five years of a news page, test/millions.stet checks two million readers, test/long_page.stet marks a page of twelve million stories, test/two_years.stet restarts the benchmark's site, test/copied_example.sh runs the restart example twenty times at once, and test/full_slab.stet fills all 512 MB of narrow tables and goes on.
+The tests also check the proved rules on running code. tests/model.tests compares random steps and restarts with a plain version, test/years.stet checks every answer in five years of a news page, test/millions.stet checks two million readers, test/long_page.stet marks a page of twelve million stories, test/two_years.stet restarts the benchmark's site, test/archive.stet times retiring 40 million stories, test/copied_example.sh runs the restart example twenty times at once, and test/full_slab.stet fills all 512 MB of narrow tables and goes on.

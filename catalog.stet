@@ -9,6 +9,12 @@ import ./proofs/lists { in_order, is_rising }
 const word_bits = 64
 const block_words = 64
 
+// A group has this many blocks, and a region has this many groups. So there are at most 64 regions.
+const row_size = 128
+const block_stories = block_words * word_bits
+const group_stories = row_size * block_stories
+const region_stories = row_size * group_stories
+
 // How many stories `retired_flags` gives at once: enough to read four from any u16.
 const span = (1 << 16) + 3
 
@@ -25,14 +31,19 @@ pub type Catalog {
   // The same as a byte each, which is quicker to look up. It goes on for a span after `newest`.
   pub readonly flags: List<u8>,
 
-  // Running counts of the bits: before each block of words, and before each word in its block.
-  // With two levels, a count takes three reads, and a retirement doesn't update every later word.
+  // Running counts of the bits: before each region, each group in its region, each block in its
+  // group and each word in its block. A count reads one from each level, and a retirement updates
+  // the rest of one short row in each.
+  before_region: List<u32>,
+  before_group: List<u32>,
   before_block: List<u32>,
   before_word: List<u16>,
 }
   claim @flags.size == @newest + span
   claim @words.size == @newest / word_bits + 1, @before_word.size == @words.size
-  claim @before_block.size == @newest / word_bits / block_words + 1
+  claim @before_block.size == @newest / block_stories + 1
+  claim @before_group.size == @newest / group_stories + 1
+  claim @before_region.size == @newest / region_stories + 1
   // The flags, the list, the bits and the running counts all agree.
   claim every story in 0..@flags.size {
     @flags[story] == 0
@@ -41,12 +52,11 @@ pub type Catalog {
   claim every story in @retired { 1 <= story <= @newest and @flags[story] == 1 }
   claim @retired.size == flagged_before(@flags, @newest + 1), @retired.size <= @newest
   claim bits_agree(@words, @flags)
-  claim every block in 0..@before_block.size {
-    @before_block[block] == flagged_before(@flags, block * block_words * word_bits)
-  }
-  claim every word in 0..@words.size {
-    @before_block[word / block_words] + @before_word[word]
-      == flagged_before(@flags, word * word_bits)
+  claim counts_agree(@before_region, region_stories, @flags)
+  claim counts_agree(@before_group, group_stories, @flags)
+  claim counts_agree(@before_block, block_stories, @flags)
+  claim every word, count in @before_word {
+    count == flagged_in_row(@flags, word, word_bits, block_words)
   }
 
 // Whether a story has been published and not retired.
@@ -85,6 +95,8 @@ pub fn Catalog.new() -> Catalog {
     retired: [],
     words: [0],
     flags: List.filled(span, u8(0)),
+    before_region: [0],
+    before_group: [0],
     before_block: [0],
     before_word: [0],
   }
@@ -110,7 +122,7 @@ pub fn Catalog.of(newest: u32, retired: [u32]) -> Catalog {
 }
 
 // Does nothing if the story is published already.
-pub fn Catalog.publish_through(edit self, story: u32) {
+pub inline fn Catalog.publish_through(edit self, story: u32) {
   claim never panics
   claim @newest == max(old @newest, story), @retired == old @retired
   claim every other: Int {
@@ -121,7 +133,7 @@ pub fn Catalog.publish_through(edit self, story: u32) {
 }
 
 // Returns the new story's number, or none if every number has been used.
-pub fn Catalog.publish(edit self) -> u32? {
+pub inline fn Catalog.publish(edit self) -> u32? {
   claim (result is none) == (old @newest == u32.max_value())
   claim if result is some(story) {
     story == @newest
@@ -138,17 +150,31 @@ pub fn Catalog.publish(edit self) -> u32? {
   proof flagged_after_push(@flags)
   @flags.push(0)
   if @newest % word_bits == 0 {
-    if @words.size % block_words == 0 { @before_block.push(u32(@retired.size)) }
-    proof flagged_within(@flags, @words.size / block_words * block_words * word_bits, @newest)
-    @before_word.push(u16(@retired.size - @before_block[@words.size / block_words]))
+    proof {
+      flagged_within(@flags, @newest / region_stories * region_stories, @newest)
+      flagged_within(@flags, @newest / group_stories * group_stories, @newest)
+      flagged_within(@flags, @newest / block_stories * block_stories, @newest)
+    }
+
+    in_region = extend_level(edit @before_region, @newest / region_stories, u32(@retired.size))
+    in_group = extend_level(edit @before_group, @newest / group_stories, in_region)
+    in_block = extend_level(edit @before_block, @newest / block_stories, in_group)
+    @before_word.push(u16(in_block))
     @words.push(0)
   }
 
   @newest
 }
 
+// Gives a level a count for its last part, if that's new. Takes the number of retired stories in
+// that part's row, and returns the number in the part itself.
+inline fn extend_level(edit counts: List<u32>, last: Size, in_row: u32) -> u32 {
+  if last == counts.size { counts.push(in_row) }
+  in_row - counts[last]
+}
+
 // Does nothing if the story is retired already.
-pub fn Catalog.retire(edit self, story: u32) {
+pub inline fn Catalog.retire(edit self, story: u32) {
   require @has(story)
 
   claim never panics
@@ -171,7 +197,23 @@ pub fn Catalog.retire(edit self, story: u32) {
 
   block_end = min((block + 1) * block_words, @words.size)
   for edit count in @before_word[word + 1..block_end] { count += 1 }
-  for edit count in @before_block[block + 1..] { count += 1 }
+  count_in_rest_of_row(edit @before_block, block)
+  count_in_rest_of_row(edit @before_group, story / group_stories)
+  count_in_rest_of_row(edit @before_region, story / region_stories)
+}
+
+inline fn count_in_rest_of_row(edit counts: [u32], at: Size) {
+  proved require at < counts.size, every count in counts { count < u32.max_value() }
+  claim never panics
+  claim cost.steps() < min(row_size, counts.size)
+  claim every other in 0..counts.size {
+    counts[other] == (old counts)[other] + Int(other > at and other / row_size == at / row_size)
+  }
+
+  // Most sites have just one group and one region, and this is quicker than an empty loop.
+  if at + 1 == counts.size { return }
+  row_end = min((at / row_size + 1) * row_size, counts.size)
+  for edit count in counts[at + 1..row_end] { count += 1 }
 }
 
 // Lists the retired stories from the oldest, whatever order they were retired in.
@@ -228,7 +270,9 @@ pub inline fn Catalog.live_after(self, cutoff: u32) -> Size {
   proof live_is_unflagged(self, cutoff, @newest)
   proof ones_are_flagged(@words, @flags, cutoff)
   word = Int(cutoff) / word_bits
-  retired_through = Int(@before_block[word / block_words])
+  retired_through = Int(@before_region[cutoff / region_stories])
+    + Int(@before_group[cutoff / group_stories])
+    + Int(@before_block[cutoff / block_stories])
     + Int(@before_word[word])
     + (@words[word] <<% (word_bits - 1 - cutoff % word_bits)).count_ones()
 

@@ -38,6 +38,37 @@ test "every cutoff's count is right, across words and blocks" {
   expect catalog.live_after(0) == live and not catalog.is_retired(0)
 }
 
+test "counts are right on both sides of a block's, a group's and a region's edge" {
+  set_time_limit(120s)
+  edges = [
+    block_stories,
+    group_stories,
+    group_stories + block_stories,
+    2 * group_stories,
+    region_stories,
+    region_stories + group_stories,
+  ]
+
+  // The stories just before an edge are retired before it's reached, and the others afterward.
+  var catalog = Catalog.new()
+  for edge in edges {
+    catalog.publish_through(u32(edge - 1))
+    catalog.retire(u32(edge - 2))
+  }
+
+  catalog.publish_through(region_stories + 2 * group_stories)
+  for edge in edges {
+    for story in edge - 1..=edge { catalog.retire(u32(story)) }
+  }
+
+  for edge in edges {
+    for cutoff in edge - 3..=edge + 1 {
+      retired = catalog.retired.count(story => story > cutoff)
+      expect catalog.live_after(u32(cutoff)) == catalog.newest - cutoff - retired
+    }
+  }
+}
+
 test "whole blocks can be retired" {
   var catalog = Catalog.new()
   for _ in 1..=9000 { _ = catalog.publish() }

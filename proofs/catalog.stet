@@ -16,6 +16,18 @@ spec fn flagged_before(flags: [u8], end: Int) -> Int {
   }
 }
 
+// Counts the flags in the parts of a row that come before one of them.
+spec fn flagged_in_row(flags: [u8], at: Int, part_stories: Int, row_parts: Int) -> Int {
+  require row_parts > 0
+
+  flagged_before(flags, at * part_stories)
+    - flagged_before(flags, at / row_parts * row_parts * part_stories)
+}
+
+spec fn counts_agree(counts: [u32], part_stories: Int, flags: [u8]) -> Bool {
+  every at, count in counts { count == flagged_in_row(flags, at, part_stories, row_size) }
+}
+
 spec fn bits_agree(words: [u64], flags: [u8]) -> Bool {
   every story in 0..words.size * word_bits {
     has_bit(words[story / word_bits], story % word_bits) == is_flagged(flags, story)
@@ -88,6 +100,8 @@ proof fn flagged_within(flags: [u8], start: Int, end: Int) {
 }
 
 proof fn counts_have_room(catalog: Catalog) {
+  claim every count in catalog.before_region { count < u32.max_value() }
+  claim every count in catalog.before_group { count < u32.max_value() }
   claim every count in catalog.before_block { count < u32.max_value() }
   claim every word in 0..catalog.before_word.size {
     catalog.before_word[word] < block_words * word_bits
