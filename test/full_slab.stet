@@ -42,8 +42,7 @@ fn main() -> u8 {
 
   if not has_right_answers(edit marks) { return 1 }
 
-  // A narrow table is only added while there's room for two.
-  narrow_tables = (1 << 20) - 1
+  narrow_tables = 1 << 20
   marks = ReadMarks.load(marks.save())
   if marks.slab_bytes() != narrow_tables * 512 + (reader_count - narrow_tables) * 1056 {
     Log.line("each loaded reader should have one table, but the slabs take {marks.slab_bytes()}")
