@@ -130,3 +130,19 @@ spec fn saved_entry(marks: Marks, catalog: Catalog) -> Entry {
 spec fn ReadMarks.has_entry(self, at: Int, entry: Entry) -> Bool {
   @marks_at(at).cutoff == entry.cutoff and same_stories(@marks_at(at).stories, entry.exceptions)
 }
+
+// Whether a reader's set is wide, though a narrow table could hold their entry.
+spec fn ReadMarks.was_denied_narrow(self, at: Int, entry: Entry) -> Bool {
+  @set_at(at).is_wide() and fits_narrow(entry.cutoff, entry.exceptions)
+}
+
+// A set is only denied a narrow table if all 512 MB have gone to sets that are at least as large.
+spec fn ReadMarks.gives_narrow_to_largest(self, entries: [Entry]) -> Bool {
+  every at, entry in entries {
+    if @was_denied_narrow(at, entry) {
+      @pool.is_narrow_full() and every other, granted in entries {
+        if @set_at(other).is_narrow() { granted.exceptions.size >= entry.exceptions.size }
+      }
+    }
+  }
+}

@@ -18,7 +18,7 @@ import ./sets/handle { Handle }
 import ./sets/marks { Marks }
 import ./sets/narrow { extent_of }
 import ./sets/pool { Pool, Summary, are_apart, short_summary, table_capacity }
-import ./sets/storage { storage_of }
+import ./sets/storage { fits_narrow, storage_of }
 import ./window
 
 // Readers and stories are numbers that can go in a link or a database, as `Int(story)`, and come
@@ -544,6 +544,7 @@ inline fn ReadMarks.entry_at(self, at: Size) -> Entry {
 pub fn ReadMarks.load(bytes: [u8]) -> ReadMarks fails LoadProblem {
   claim never panics
   claim if succeeds { bytes == result.contents().bytes() }
+  claim if succeeds { result.gives_narrow_to_largest(result.contents().entries) }
   claim every saved: Contents {
     if saved.is_possible() and bytes.starts_with(saved.bytes()) {
       if succeeds { result.contents() == saved } else { bytes != saved.bytes() }
@@ -558,7 +559,7 @@ pub fn ReadMarks.load(bytes: [u8]) -> ReadMarks fails LoadProblem {
 
 fn ReadMarks.of(save: Save) -> ReadMarks {
   claim never panics
-  claim result.contents() == save.contents()
+  claim result.contents() == save.contents(), result.gives_narrow_to_largest(save.entries)
 
   var site = ReadMarks { ..ReadMarks.new(), catalog: Catalog.of(save.newest, save.retired) }
   spec catalog = site.catalog

@@ -82,6 +82,22 @@ pub spec fn NarrowSlab.has_free(self, class: Int) -> Bool {
   0 <= class <= max_narrow_class and @free[class].size > 0
 }
 
+// Whether a table can start at a multiple of its length after all the others, and end by the limit.
+spec fn NarrowSlab.has_room_at_end(self, class: Int) -> Bool {
+  0 <= class <= max_narrow_class and any start in @buckets.size..@limit {
+    is_aligned(start, class) and start + (1 << class) <= @limit
+  }
+}
+
+spec fn NarrowSlab.has_no_free(self) -> Bool {
+  every class in 0..=max_narrow_class { not @has_free(class) }
+}
+
+// Whether all 512 MB are in use.
+pub spec fn NarrowSlab.is_full(self) -> Bool {
+  @buckets.size * bucket_bytes == 512 << 20 and @has_no_free()
+}
+
 pub spec fn NarrowSlab.keeps_free_above(self, before: NarrowSlab, class: Int) -> Bool {
   every larger in class + 1..=max_narrow_class { @has_free(larger) == before.has_free(larger) }
 }
@@ -233,6 +249,7 @@ inline fn NarrowSlab.allocate(edit self, class: NarrowClass) -> Size? {
 
   claim @keeps_free_above(old self, class + 1)
   claim if (old self).has_free(class) or (old self).has_free(class + 1) { result is not none }
+  claim if (old self).has_room_at_end(class) { result is not none }
 
   if @free[class].pop() is some(position) { return position }
   if @buckets.size + (2 << class) > @limit { return @split_larger(class) }

@@ -130,6 +130,8 @@ pub spec fn Pool.has_moved_sparingly(self, was: Handle, set: Handle) -> Bool {
         and storage_of(was).has_room_for(marks.cutoff, marks.stories)))
 }
 
+pub spec fn Pool.is_narrow_full(self) -> Bool { @narrow.is_full() }
+
 // Tests lower the limit, to fill the narrow slab with less than 512 MB.
 pub fn Pool.new(narrow_limit: Limit = narrow_positions) -> Pool {
   Pool { narrow: NarrowSlab.new(narrow_limit), wide: WideSlab.new() }

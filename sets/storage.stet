@@ -49,6 +49,11 @@ pub spec fn Storage.is_least_for(self, cutoff: u32, stories: [u32]) -> Bool {
   }
 }
 
+pub spec fn fits_narrow(cutoff: u32, stories: [u32]) -> Bool {
+  opaque
+  stories.size <= 224 and can_be_narrow(cutoff, stories)
+}
+
 // The rule that README.md gives for what fits in a handle.
 pub spec fn fits_handle(cutoff: u32, stories: [u32]) -> Bool {
   opaque
