@@ -165,6 +165,7 @@ Proved of the public calls, in any order and for any readers and stories:
 - A call on a site is refused exactly when its reader or a story is unknown, and its `Problem` names the unknown reader, or else the first unknown story that it was given. But `publish` and `catch_up` are refused exactly when they'd need a story number above 4,294,967,295. A refused call changes nothing.
 - **A restart changes no answer,** apart from those of `set_usage` and `slab_bytes`. Every site's save loads, as a site with the same readers, stories, retirements and cutoffs, and the same stories unread for each reader. All of the above holds of any site that's loaded. Saving changes nothing.
 - Two sites that are the same in those ways have the same save.
+- **In a load, the largest sets get the narrow tables.** A set that could be narrow is only made wide if all 512 MB of narrow tables are in use, and no set that has one is smaller.
 - **Bytes load only if `save` could have written them.** Saving the loaded site gives the same bytes back. A save that's cut short, has bytes added at its end or has one byte changed is refused, with the `LoadProblem` that's listed under "Across a restart".
 - Retiring a story takes at most 400 steps of a loop, on a site of any size.
 - Every call comes to an end, and none panics, unless memory runs out. That includes loading any bytes at all.
@@ -176,7 +177,7 @@ The proofs assume Stet's standard library, and its way of counting steps. The cl
 Only tested:
 - The words of a `Problem`'s or a `LoadProblem`'s message.
 - That the format in the claims is the one in FORMAT.md, and so how large a save is. tests/version_1.save is kept so that later versions go on loading it.
-- How much memory is used, beyond the rules above: that a new table is narrow if it can be (a wide one of the same capacity takes over twice the bytes), that a table that's given up is used again, that a shrinking set moves to a smaller table, that a load makes the smallest tables and no free one, and what `slab_bytes` says.
+- How much memory is used, beyond the rules above: that a new table is narrow if it can be, outside a load (a wide one of the same capacity takes over twice the bytes), that a table that's given up is used again, that a shrinking set moves to a smaller table, that a load makes the smallest tables and no free one, and what `slab_bytes` says.
 - That calls don't take time for the whole of a large set, beyond what's said above (tests/large_sets.tests). That includes marking a page, whose time for a long page is only measured.
 - That a refusal doesn't go by the counts that a save claims, and that a load doesn't take time for the later stories at each retired one. The other costs of saving and loading are only measured.
 - That demo/restart.stet leaves a whole save after a power cut, that its runs take turns, and that a killed one lets the next in.

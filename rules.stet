@@ -136,13 +136,22 @@ spec fn ReadMarks.was_denied_narrow(self, at: Int, entry: Entry) -> Bool {
   @set_at(at).is_wide() and fits_narrow(entry.cutoff, entry.exceptions)
 }
 
+spec fn ReadMarks.has_no_narrow_below(self, size: Int, entries: [Entry]) -> Bool {
+  every at, entry in entries {
+    if @set_at(at).is_narrow() { entry.exceptions.size >= size }
+  }
+}
+
+// Whether every set is in its handle, and the narrow slab is ready for the largest tables.
+spec fn ReadMarks.has_no_tables(self) -> Bool {
+  @pool.is_gapless_for(224) and every set in @readers { set.is_inline() }
+}
+
 // A set is only denied a narrow table if all 512 MB have gone to sets that are at least as large.
 spec fn ReadMarks.gives_narrow_to_largest(self, entries: [Entry]) -> Bool {
   every at, entry in entries {
     if @was_denied_narrow(at, entry) {
-      @pool.is_narrow_full() and every other, granted in entries {
-        if @set_at(other).is_narrow() { granted.exceptions.size >= entry.exceptions.size }
-      }
+      @pool.is_narrow_full() and @has_no_narrow_below(entry.exceptions.size, entries)
     }
   }
 }

@@ -122,7 +122,7 @@ const nobody = -1
 
 pub fn ReadMarks.new() -> ReadMarks {
   claim never panics
-  claim result.readers.size == 0, result.catalog.newest == 0
+  claim result.readers.size == 0, result.catalog.newest == 0, result.has_no_tables()
 
   ReadMarks {
     catalog: Catalog.new(),
@@ -140,6 +140,7 @@ pub fn ReadMarks.add_reader(edit self) -> Reader {
   claim never panics
   claim Int(result) == @readers.size, @readers.size == old @readers.size + 1
   claim identical(@catalog, old @catalog)
+  claim if (old self).has_no_tables() { @has_no_tables() }
   claim every who: Reader {
     every story: Int {
       @has_unread(who, story)
@@ -567,6 +568,7 @@ fn ReadMarks.of(save: Save) -> ReadMarks {
     invariant identical(site.catalog, catalog)
       and site.readers.size == _added
       and site.current == nobody
+    invariant site.has_no_tables()
 
     _ = site.add_reader()
   }
@@ -575,6 +577,8 @@ fn ReadMarks.of(save: Save) -> ReadMarks {
   for at in 0..save.reader_count {
     invariant save.has(bookmark) and bookmark.reader == at
     invariant every item in waiting { save.has(item.1) and item.1.reader < at }
+    invariant every item in waiting { item.0 == save.entries[item.1.reader].exceptions.size }
+    invariant site.has_no_tables()
     invariant every done in 0..at {
       site.has_entry(done, save.entries[done]) or any item in waiting { item.1.reader == done }
     }
@@ -589,13 +593,19 @@ fn ReadMarks.of(save: Save) -> ReadMarks {
     bookmark = next
   }
 
-  // The largest tables are made first. A narrow one starts at a multiple of its length, so in any
-  // other order there would be free ones in the gaps.
+  // The largest sets come first, so that they get the narrow tables. A narrow one starts at a
+  // multiple of its length, so in any other order there would also be free ones in the gaps.
   waiting.sort_by_int(((size, _)) => -size)
   for _done, (_, place) in waiting {
     invariant every at in 0..save.reader_count {
       site.has_entry(at, save.entries[at])
         or any later in _done..waiting.size { waiting[later].1.reader == at }
+    }
+
+    invariant site.gives_narrow_to_largest(save.entries)
+    invariant every later in _done..waiting.size {
+      site.pool.is_gapless_for(waiting[later].0)
+        and site.has_no_narrow_below(waiting[later].0, save.entries)
     }
 
     site.restore(place.reader, save.entry_at(place).0)
@@ -611,6 +621,7 @@ fn ReadMarks.restore(edit self, at: Size, entry: Entry) {
   proved require format.is_possible_entry(entry, @catalog.newest, @catalog.retired)
   claim never panics
   claim @has_entry(at, entry), @has_touched(old self, at), @current == nobody
+  claim @pool.has_stored_in_turn(old @pool, @set_at(at), entry.cutoff, entry.exceptions)
 
   set = @pool.store(entry.cutoff, entry.exceptions)
   if set != Handle.empty() { @directory.note_mark(at) }

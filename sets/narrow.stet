@@ -98,6 +98,14 @@ pub spec fn NarrowSlab.is_full(self) -> Bool {
   @buckets.size * bucket_bytes == 512 << 20 and @has_no_free()
 }
 
+// Whether no table is free, and the rest of the 512 MB divides exactly into tables for this many
+// members, or for any fewer.
+pub spec fn NarrowSlab.is_gapless_for(self, size: Int) -> Bool {
+  @limit == narrow_positions and @has_no_free() and every class in 1..=max_narrow_class {
+    if size > table.capacity(class - 1) { is_aligned(@buckets.size, class) }
+  }
+}
+
 pub spec fn NarrowSlab.keeps_free_above(self, before: NarrowSlab, class: Int) -> Bool {
   every larger in class + 1..=max_narrow_class { @has_free(larger) == before.has_free(larger) }
 }
@@ -178,6 +186,15 @@ pub fn NarrowSlab.store(edit self, cutoff: u32, members: [u32]) -> Narrow? {
     result is not none
   }
 
+  // Tables that come largest first leave no gap, so none is refused until the slab is full.
+  claim if (old self).is_gapless_for(members.size) {
+    @is_gapless_for(members.size)
+      and (result is not none)
+        == (needed <= max_narrow_class
+          and can_be_narrow(cutoff, members)
+          and not (old self).is_full())
+  }
+
   class = try NarrowClass.of(table.class_for(members.size))
   base = try base_for(cutoff, members)
   position = try @allocate(class)
@@ -250,9 +267,14 @@ inline fn NarrowSlab.allocate(edit self, class: NarrowClass) -> Size? {
   claim @keeps_free_above(old self, class + 1)
   claim if (old self).has_free(class) or (old self).has_free(class + 1) { result is not none }
   claim if (old self).has_room_at_end(class) { result is not none }
+  claim if (old self).has_no_free()
+      and is_aligned(old @buckets.size, class)
+      and result is not none {
+    @has_no_free() and @buckets.size == old @buckets.size + (1 << class)
+  }
 
   if @free[class].pop() is some(position) { return position }
-  if @buckets.size + (2 << class) > @limit { return @split_larger(class) }
+  if @buckets.size.round_up(1 << class) + (1 << class) > @limit { return @split_larger(class) }
 
   // The gap before it makes smaller tables.
   for smaller in 0..class {

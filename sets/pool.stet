@@ -14,7 +14,7 @@ import ./bucket { vacant }
 import ./handle { Handle, Inline, Members, max_inline, narrow_positions }
 import ./marks as model { Marks }
 import ./narrow { Extent, Limit, NarrowSlab }
-import ./storage { Storage, fits_handle, part_fits, storage_of }
+import ./storage { Storage, fits_handle, fits_narrow, part_fits, storage_of }
 import ./table
 import ./wide { Header, WideSlab }
 
@@ -130,7 +130,29 @@ pub spec fn Pool.has_moved_sparingly(self, was: Handle, set: Handle) -> Bool {
         and storage_of(was).has_room_for(marks.cutoff, marks.stories)))
 }
 
-pub spec fn Pool.is_narrow_full(self) -> Bool { @narrow.is_full() }
+pub spec fn Pool.is_narrow_full(self) -> Bool {
+  opaque
+  @narrow.is_full()
+}
+
+pub spec fn Pool.is_gapless_for(self, size: Int) -> Bool { @narrow.is_gapless_for(size) }
+
+// What's true of a new set, if no smaller one came before it. It's narrow if it can be and the
+// narrow slab wasn't full, and it leaves no gap there.
+pub spec fn Pool.has_stored_in_turn(
+  self,
+  before: Pool,
+  set: Handle,
+  cutoff: u32,
+  members: [u32],
+) -> Bool {
+  if not before.is_gapless_for(members.size) { return true }
+
+  @is_gapless_for(members.size)
+    and set.is_narrow()
+      == (not set.is_inline() and fits_narrow(cutoff, members) and not before.is_narrow_full())
+    and (set.is_narrow() or identical(@narrow, before.narrow))
+}
 
 // Tests lower the limit, to fill the narrow slab with less than 512 MB.
 pub fn Pool.new(narrow_limit: Limit = narrow_positions) -> Pool {
@@ -713,6 +735,7 @@ pub inline fn Pool.store(edit self, cutoff: u32, members: [u32]) -> Handle {
   claim same_stories(@marks(result).stories, members)
   claim result.is_inline() == fits_handle(cutoff, members)
   claim storage_of(result).is_least_for(cutoff, members)
+  claim @has_stored_in_turn(old self, result, cutoff, members)
   claim every room: Storage {
     if room.has_room_for(cutoff, members) and (old self).can_spare(room, members.size) {
       not storage_of(result).is_larger_than(room)

@@ -107,7 +107,7 @@ fn Pool.set_of(edit self, first: Int, last: Int) -> Handle {
 }
 
 test "once the narrow slab is full, sets take wide tables until a narrow one is free" {
-  var pool = Pool.new(narrow_limit: 4), sets = List<Handle>()
+  var pool = Pool.new(narrow_limit: 3), sets = List<Handle>()
   for at in 0..5 { sets.push(pool.set_of(at + 1, at + 7)) }
   expect sets.map(set => set.is_narrow()) == [true, true, true, false, false]
 
@@ -117,14 +117,14 @@ test "once the narrow slab is full, sets take wide tables until a narrow one is 
   sets.push(pool.set_of(6, 12))
   expect sets.map(set => set.is_narrow()) == [false, true, true, false, false, true]
 
-  expect pool.narrow.bytes() <= 4 * 16 and pool.is_shared_out_among(sets)
+  expect pool.narrow.bytes() == 3 * 16 and pool.is_shared_out_among(sets)
   for at, set in sets {
     expect pool.sorted_members(set) == List.filled_by(7, k => u32(at + 1 + k))
   }
 }
 
 test "a set that shrinks doesn't take a wide table because the narrow slab is full" {
-  var pool = Pool.new(narrow_limit: 5), sets = [pool.set_of(1, 14)].map(set => set)
+  var pool = Pool.new(narrow_limit: 4), sets = [pool.set_of(1, 14)].map(set => set)
   for _ in 0..3 { sets.push(pool.set_of(1, 5)) }
   expect sets.map(set => set.is_narrow()) == [true, true, true, false]
 
