@@ -115,7 +115,9 @@ Saving and loading take time about in proportion to the readers, stories and mar
 - **A reader's two bits are in a directory** that's small enough to stay in the processor's cache. It says who has never marked anything, and which table to fetch along with a handle.
 - **A page is filtered with bit masks** if it's sorted and has eight or more stories, all within 64 numbers. The page whose oldest story is newest is remembered, so after a count, filtering it is usually a comparison and a copy.
 
-The stories take a little over a byte each, four more once they're retired, and 64 kB to begin with. Apart from clearing out retired stories, a count takes constant time on average, and so does marking or asking about one story. Apart from that and moving the set, `mark_page_read` takes time about in proportion to the page. `mark_read_through` takes time for the stories from the set's oldest up to the one that it's given, or for the whole set if that's less. Retiring a story updates fewer than 400 counters, however many stories there are, so retiring an archive takes time about in proportion to the number retired, in any order.
+The stories take a little over a byte each, four more once they're retired, and 64 kB to begin with. Apart from clearing out retired stories, a count takes constant time on average, and so does marking or asking about one story. Apart from that and moving the set, `mark_page_read` takes time about in proportion to the page. Retiring a story updates fewer than 400 counters, however many stories there are, so retiring an archive takes time about in proportion to the number retired, in any order.
+
+**`mark_read_through` can take time for the whole set, even if it changes nothing.** Apart from clearing out retired stories and moving the set, it takes time for each story number from the oldest that the set has held since it last moved, up to the one that it's given, or for the whole set if that's less. That oldest story needn't be in the set any longer. So for a reader who has a cutoff of 1,000,000 and has opened the next 100,000 stories, marking through the cutoff takes 30 ns, but it takes 1.7 ms after an old story is marked unread and then read again. Later calls don't go over the same numbers again, until another old story is marked unread. A narrow table is always read whole.
 
 ## Speed
 bench/news.stet runs two years of a busy news page, with 5 million readers and 30 million visits. Each visit counts, filters a page of 30 and opens up to three stories. These times are from a virtual machine on which a cache miss takes about 160 ns. Most of a visit goes on waiting for one, and the times vary by a fifth with the machine's load.

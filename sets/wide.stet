@@ -21,7 +21,8 @@ pub data Header {
   // How many members are no newer than the cutoff.
   marked_unread: u32,
 
-  // Every member is newer than `floor`, and none is newer than `newest`.
+  // Every member is newer than `floor`, and none is newer than `newest`. Removing a member leaves
+  // both as they are, since finding the next would take the whole table.
   floor: u32,
   newest: u32,
 

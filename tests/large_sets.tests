@@ -47,6 +47,15 @@ test "a reader with a large set can mark through it a story at a time" {
   }
 }
 
+test "an old story that has left a large set slows just one call that marks through" {
+  var marks = site_with_large_set(cutoff: set_size)
+  make(edit marks, :read_through, set_size)
+  make(edit marks, :mark_unread, 1)
+  make(edit marks, each(Call.mark_read, :mark_page, :retire), 1)
+  for _ in 0..set_size { make(edit marks, :read_through, set_size) }
+  expect marks.unread_count(ann) == set_size / 2
+}
+
 test "no two calls, made over and over, each take time for the whole of a large set" {
   start = site_with_large_set(cutoff: each(0, set_size, story_count))
   expect start.set_usage(ann).table_capacity == set_size
