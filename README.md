@@ -103,7 +103,7 @@ A save has the numbers of readers and stories, the retired stories, and each rea
 
 Loading puts each set in its handle, or else in the smallest table that holds it, and leaves no free table, so it gives back wasted memory. If narrow tables would take over 512 MB, the largest sets get them and the rest are wide, which can take more memory than before.
 
-Saving and loading take time about in proportion to the readers, stories and marks. A refusal takes time and memory in proportion to the bytes. But a true save of 21 bytes can have four billion stories, which take 5 GB and 6 s to load.
+Saving and loading take time about in proportion to the readers, stories and marks. A refusal takes time and memory in proportion to the bytes. But a true save of 21 bytes can have four billion stories, which take 5 GB and 2 s to load.
 
 ## How it works
 - **A reader takes eight bytes and two bits.** The bytes are a handle for their cutoff and their set. Stories up to the cutoff are read, and later ones are unread. The set has the exceptions.

@@ -129,7 +129,18 @@ pub inline fn Catalog.publish_through(edit self, story: u32) {
     @is_live(other) == ((old self).is_live(other) or old @newest < other <= story)
   }
 
-  while @newest < story { _ = @publish() }
+  while @newest < story {
+    _ = @publish()
+
+    // The rest of a word's stories only need their flags.
+    rest = min(story - @newest, word_bits - 1 - @newest % word_bits)
+    if rest > 0 {
+      spec was = @flags
+      @flags.grow_by(rest, 0)
+      @newest += rest
+      proof flagged_after_growing(@flags, was)
+    }
+  }
 }
 
 // Returns the new story's number, or none if every number has been used.
@@ -195,6 +206,8 @@ pub inline fn Catalog.retire(edit self, story: u32) {
   @flags[story] = 1
   @words[word] |= u64(1) << (story % word_bits)
 
+  // The last word has no counts after it.
+  if word + 1 == @words.size { return }
   block_end = min((block + 1) * block_words, @words.size)
   for edit count in @before_word[word + 1..block_end] { count += 1 }
   count_in_rest_of_row(edit @before_block, block)

@@ -40,6 +40,12 @@ proof fn flagged_after_push(flags: [u8]) {
   }
 }
 
+proof fn flagged_after_growing(after: [u8], before: [u8]) {
+  require every story: Int { is_flagged(after, story) == is_flagged(before, story) }
+
+  claim every end in 0..after.size { flagged_before(after, end) == flagged_before(before, end) }
+}
+
 proof fn flagged_after_retiring(flags: [u8], story: Int) {
   require 0 <= story < flags.size, flags[story] == 0
 
