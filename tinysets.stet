@@ -602,6 +602,7 @@ fn ReadMarks.of(save: Save) -> ReadMarks {
         or any later in _done..waiting.size { waiting[later].1.reader == at }
     }
 
+    // A set is only denied once the narrow slab is full, and no later one is larger.
     invariant site.gives_narrow_to_largest(save.entries)
     invariant every later in _done..waiting.size {
       site.pool.is_gapless_for(waiting[later].0)
