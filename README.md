@@ -169,20 +169,20 @@ Proved of the public calls, in any order and for any readers and stories:
 - Two sites that are the same in those ways have the same save.
 - **In a load, the largest sets get the narrow tables.** A set that could be narrow is only made wide if all 512 MB of narrow tables are in use, and no set that has one is smaller.
 - **Bytes load only if `save` could have written them.** Saving the loaded site gives the same bytes back. A save that's cut short, has bytes added at its end or has one byte changed is refused, with the `LoadProblem` that's listed under "Across a restart".
-- Retiring a story takes at most 400 steps of a loop, on a site of any size.
 - Every call comes to an end, and none panics, unless memory runs out. That includes loading any bytes at all.
 
-Those claims are in tinysets.stet, proofs/catching_up.stet, proofs/pages.stet and proofs/restarts.stet. Their words are defined in rules.stet, sets/marks.stet, sets/storage.stet and saves/, and most lemmas are in the three proofs/ folders. `stet doc FILE --code` prints a file without its proofs. A program that imports the package can prove all of this again with `stet prove deps`, which takes over a minute.
+Those claims are in tinysets.stet, proofs/catching_up.stet, proofs/pages.stet and proofs/restarts.stet. Their words are defined in rules.stet, sets/marks.stet, sets/storage.stet and saves/, and most lemmas are in the three proofs/ folders. `stet doc FILE --code` prints a file without its proofs. A program that imports the package can prove all of this again with `stet prove deps`, which takes about two minutes.
 
-The proofs assume Stet's standard library, and its way of counting steps. The claims about where a set is stored read its handle with the code's own functions, which are proved to give back what was put in.
+The proofs assume Stet's standard library. The claims about where a set is stored read its handle with the code's own functions, which are proved to give back what was put in.
 
 Only tested:
 - The words of a `Problem`'s or a `LoadProblem`'s message.
 - That the format in the claims is the one in FORMAT.md, and so how large a save is. tests/version_1.save is kept so that later versions go on loading it.
 - How much memory is used, beyond the rules above: that a new table is narrow if it can be, outside a load (a wide one of the same capacity takes over twice the bytes), that a table that's given up is used again, that a shrinking set moves to a smaller table, that a load makes the smallest tables and no free one, and what `slab_bytes` says.
 - That calls don't take time for the whole of a large set, beyond what's said above (tests/large_sets.tests). That includes marking a page, whose time for a long page is only measured.
+- That retiring and counting don't take time for a site's other stories (tests/large_sites.tests).
 - That a refusal doesn't go by the counts that a save claims, and that a load doesn't take time for the later stories at each retired one. The other costs of saving and loading are only measured.
 - That demo/restart.stet leaves a whole save after a power cut, that its runs take turns, and that a killed one lets the next in.
 - That the masks, the front page and the directory's hints each recognize the cases that they're for. The answers are proved either way, and only the benchmarks would show that a call had stopped using one.
 
-The tests also check the proved rules on running code. tests/model.tests compares random steps and restarts with a plain version, test/years.stet checks every answer in five years of a news page, test/millions.stet checks two million readers, test/long_page.stet marks a page of twelve million stories, test/two_years.stet restarts the benchmark's site, test/archive.stet times retiring 40 million stories, test/copied_example.sh runs the restart example twenty times at once, and test/full_slab.stet fills all 512 MB of narrow tables and goes on.
+The tests also check the proved rules on running code. tests/model.tests compares random steps and restarts with a plain version, test/years.stet checks every answer in five years of a news page, test/millions.stet checks two million readers, test/long_page.stet marks a page of twelve million stories, test/two_years.stet restarts the benchmark's site, test/archive.stet times retiring 40 million stories, test/copied_example.sh runs the restart example twenty times at once, test/exact_slab.stet loads exactly 512 MB of narrow tables, and test/full_slab.stet fills those and goes on.

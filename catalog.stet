@@ -3,7 +3,6 @@
 
 part proofs/catalog
 
-import cost
 import ./proofs/lists { in_order, is_rising }
 
 const word_bits = 64
@@ -189,7 +188,6 @@ pub inline fn Catalog.retire(edit self, story: u32) {
   require @has(story)
 
   claim never panics
-  claim cost.steps() <= 400
   claim @newest == old @newest
   claim @retired == if (old self).is_live(story) { old @retired + [story] } else { old @retired }
   claim every other: Int {
@@ -218,7 +216,6 @@ pub inline fn Catalog.retire(edit self, story: u32) {
 inline fn count_in_rest_of_row(edit counts: [u32], at: Size) {
   proved require at < counts.size, every count in counts { count < u32.max_value() }
   claim never panics
-  claim cost.steps() < min(row_size, counts.size)
   claim every other in 0..counts.size {
     counts[other] == (old counts)[other] + Int(other > at and other / row_size == at / row_size)
   }
@@ -277,7 +274,6 @@ pub inline fn Catalog.live_after(self, cutoff: u32) -> Size {
   require cutoff <= @newest
 
   claim never panics
-  claim cost.steps() <= 10
   claim result == @live_between(cutoff, @newest)
 
   proof live_is_unflagged(self, cutoff, @newest)

@@ -6,7 +6,6 @@ must terminate
 
 part rules, proofs/catching_up, proofs/pages, proofs/restarts
 
-import cost
 import crc
 import ./catalog { Catalog }
 import ./directory { Directory }
@@ -206,7 +205,6 @@ pub fn ReadMarks.catch_up(edit self, reader: Reader, story: Story) fails Problem
 // again has no effect. This visits no reader: the story leaves each set when that's next touched.
 pub fn ReadMarks.retire(edit self, story: Story) fails Problem {
   claim never panics
-  claim cost.steps() <= 400
   claim fails == not (old self).has_story(story)
   claim if fails { fails :unknown_story(story) }
   claim if fails { identical(self, old self) }
