@@ -182,7 +182,7 @@ Only tested:
 - That calls don't take time for the whole of a large set, beyond what's said above (tests/large_sets.tests). That includes marking a page, whose time for a long page is only measured.
 - That retiring and counting don't take time for a site's other stories (tests/large_sites.tests).
 - That a refusal doesn't go by the counts that a save claims, and that a load doesn't take time for the later stories at each retired one. The other costs of saving and loading are only measured.
-- That demo/restart.stet leaves a whole save after a power cut, that its runs take turns, and that a killed one lets the next in.
+- That demo/restart.stet leaves a whole save after a power cut, that its runs take turns, and that a killed one lets the next in. slow/copied_example.sh, which is run by hand, checks that an importer needn't grant the package anything.
 - That the masks, the front page and the directory's hints each recognize the cases that they're for. The answers are proved either way, and only the benchmarks would show that a call had stopped using one.
 
-The tests also check the proved rules on running code. tests/model.tests compares random steps and restarts with a plain version, test/years.stet checks every answer in five years of a news page, test/millions.stet checks two million readers, test/long_page.stet marks a page of twelve million stories, test/two_years.stet restarts the benchmark's site, test/archive.stet times retiring 40 million stories, test/copied_example.sh runs the restart example twenty times at once, test/exact_slab.stet loads exactly 512 MB of narrow tables, and test/full_slab.stet fills those and goes on.
+The tests also check the proved rules on running code. tests/model.tests compares random steps and restarts with a plain version, test/years.stet checks every answer in five years of a news page, test/millions.stet checks two million readers, test/long_page.stet marks a page of twelve million stories, test/two_years.stet restarts the benchmark's site, test/archive.stet times retiring 40 million stories, test/overlapping_runs.sh runs the restart example twenty times at once, test/exact_slab.stet loads exactly 512 MB of narrow tables, and test/full_slab.stet fills those and goes on.

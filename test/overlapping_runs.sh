@@ -1,17 +1,13 @@
 #!/bin/sh
-# Copies the restart example into a program that grants the package nothing, and starts real
-# processes together. Some reach the save from another folder, through a link.
+# Starts real runs of the restart example together. Some reach the save from another folder, through
+# a link.
 set -eu
 
-package=$PWD
 work=$(mktemp -d)
 trap 'rm -rf "$work"' EXIT
+stet build demo/restart.stet --dev -o "$work/restart"
 cd "$work"
-mkdir -p app/src old new
-
-cp "$package/package.stet" app/
-sed 's|^import tinysets|import acme/tinysets|' "$package/demo/restart.stet" > app/src/main.stet
-(cd app && stet add "$package" acme/tinysets && stet build src/main.stet --dev -o "$work/restart")
+mkdir old new
 
 # Starts ten runs in each of two folders, and expects the readers from this one on.
 expect_twenty() {
