@@ -1,5 +1,12 @@
 import random
 
+// A catalog in which no story is retired.
+pub fn catalog_of(stories: Size) -> Catalog {
+  var catalog = Catalog.new()
+  for _ in 0..stories { _ = catalog.publish() }
+  catalog
+}
+
 test "stories are numbered from 1, and retiring one twice counts once" {
   var catalog = Catalog.new()
   expect catalog.live_after(0) == 0 and not catalog.has(0) and not catalog.has(1)
@@ -70,15 +77,13 @@ test "counts are right on both sides of a block's, a group's and a region's edge
 }
 
 test "whole blocks can be retired" {
-  var catalog = Catalog.new()
-  for _ in 1..=9000 { _ = catalog.publish() }
+  var catalog = catalog_of(9000)
   for story in 1..=8999 { catalog.retire(u32(story)) }
   for cutoff in 0..=8999 { expect catalog.live_after(u32(cutoff)) == 1 }
 }
 
 test "a mask of retired stories can start anywhere in a word" {
-  var catalog = Catalog.new()
-  for _ in 1..=191 { _ = catalog.publish() }
+  var catalog = catalog_of(191)
   for story in [1, 63, 64, 65, 100, 127, 128, 191] { catalog.retire(u32(story)) }
   start = each(1..=128)
   for bit in 0..64 {

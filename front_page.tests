@@ -1,9 +1,7 @@
-fn page_from(oldest: Int, size: Size) -> List<Story> {
-  List.filled_by(size, back => Story(oldest + size - 1 - back))
-}
+import ./tests/helpers { falling_page }
 
 test "only the very same page is copied" {
-  var front = FrontPage.new(), page = page_from(100, each(8, 9, 16, 30, 64))
+  var front = FrontPage.new(), page = falling_page(99 + each(8, 9, 16, 30, 64), 100)
   expect front.copy_if_unread(page, 0) is none and front.copy_if_unread([], 0) is none
   front.offer(page, 100)
   expect front.copy_if_unread(page, 99) == page and front.copy_if_unread(page, 100) is none
@@ -16,14 +14,14 @@ test "only the very same page is copied" {
 
 test "an older page doesn't replace the front page" {
   var front = FrontPage.new()
-  for oldest in [100, 101, 50] { front.offer(page_from(oldest, 30), u32(oldest)) }
-  expect front.copy_if_unread(page_from(101, 30), 0) is not none
+  for oldest in [100, 101, 50] { front.offer(falling_page(oldest + 29, oldest), u32(oldest)) }
+  expect front.copy_if_unread(falling_page(130, 101), 0) is not none
 }
 
 test "the front page is forgotten when one of its stories is retired" {
   var front = FrontPage.new()
-  front.offer(page_from(100, 30), 100)
+  front.offer(falling_page(129, 100), 100)
   retired = each(99, 100, 129)
   front.retire(u32(retired))
-  expect (front.copy_if_unread(page_from(100, 30), 0) is none) == (retired >= 100)
+  expect (front.copy_if_unread(falling_page(129, 100), 0) is none) == (retired >= 100)
 }

@@ -1,16 +1,6 @@
 import ./sets/handle { Inline }
 import ./sets/narrow { Limit }
-
-const ann = Reader(1)
-const bo = Reader(2)
-
-// Two readers, and stories numbered from 1.
-fn site(stories: Size) -> ReadMarks {
-  var marks = ReadMarks.new()
-  for _ in 0..2 { _ = marks.add_reader() }
-  for _ in 0..stories { _ = marks.publish() }
-  marks
-}
+import ./tests/helpers { ann, bo, falling_page, page_of, site }
 
 fn ReadMarks.unread_numbers(self, reader: Reader) -> List<Int> {
   List.filled_by(@catalog.newest, i => i + 1).filter(number => @is_unread(reader, Story(number)))
@@ -33,7 +23,7 @@ test "readers and stories are numbered from 1" {
 }
 
 test "a story is read only for the reader who opened it" {
-  var marks = site(3)
+  var marks = site(readers: 2, stories: 3)
   marks.mark_read(ann, Story(2))
   marks.mark_read(ann, Story(2))
   expect not marks.is_unread(ann, Story(2)) and marks.unread_count(ann) == 2
@@ -45,7 +35,7 @@ test "a story is read only for the reader who opened it" {
 }
 
 test "a reader's first mark is counted, whatever kind it is" {
-  var marks = site(3)
+  var marks = site(readers: 2, stories: 3)
   match each(0..4) {
     0 => for number in 1..=3 { marks.mark_read(ann, Story(number)) }
     1 => marks.mark_read_through(ann, Story(3))
@@ -57,7 +47,7 @@ test "a reader's first mark is counted, whatever kind it is" {
 }
 
 test "marking everything as read leaves a cutoff and an empty set" {
-  var marks = site(100)
+  var marks = site(readers: 2, stories: 100)
   for number in 1..=40 { marks.mark_read(ann, Story(number)) }
   marks.mark_all_read(ann)
   expect marks.set_of(ann).unpack() == Inline { cutoff: 100, members: [0, 0, 0, 0] }
@@ -68,7 +58,7 @@ test "marking everything as read leaves a cutoff and an empty set" {
 }
 
 test "the count has the stories that were marked unread after a cutoff" {
-  var marks = site(100)
+  var marks = site(readers: 2, stories: 100)
   marks.mark_all_read(ann)
   for _ in 0..3 { _ = marks.publish() }
   marks.mark_read(ann, Story(101))
@@ -84,7 +74,7 @@ test "the count has the stories that were marked unread after a cutoff" {
 }
 
 test "marking through a story leaves the newer ones as they were" {
-  var marks = site(8)
+  var marks = site(readers: 2, stories: 8)
   for number in [2, 7] { marks.mark_read(ann, Story(number)) }
   marks.mark_read_through(ann, Story(5))
   expect marks.unread_numbers(ann) == [6, 8]
@@ -96,7 +86,7 @@ test "marking through a story leaves the newer ones as they were" {
 }
 
 test "a retired story isn't unread for anyone, however it was or is marked" {
-  var marks = site(2)
+  var marks = site(readers: 2, stories: 2)
   if each(false, true) { marks.mark_all_read(ann) }
   marks.mark_unread(ann, Story(2))
   marks.mark(ann, Story(1), is_read: each(false, true))
@@ -110,7 +100,7 @@ test "a retired story isn't unread for anyone, however it was or is marked" {
 }
 
 test "retired stories stay in a set until it's touched" {
-  var marks = site(100)
+  var marks = site(readers: 2, stories: 100)
   (opened, retired) = each((4, 1), (4, 3), (90, 2), (90, 80))
   for reader in [ann, bo] {
     for number in 11..11 + opened { marks.mark_read(reader, Story(number)) }
@@ -133,7 +123,7 @@ test "retired stories stay in a set until it's touched" {
 }
 
 test "a story that's retired between two calls for one reader leaves their set" {
-  var marks = site(3)
+  var marks = site(readers: 2, stories: 3)
   marks.mark_read(ann, Story(1))
   marks.retire(Story(1))
   marks.mark_read(ann, Story(2))
@@ -141,7 +131,7 @@ test "a story that's retired between two calls for one reader leaves their set" 
 }
 
 test "a full set stays where it is if a retired story makes room" {
-  var marks = site(500)
+  var marks = site(readers: 2, stories: 500)
   (full, next) = each((4, 7), (7, 14), (14, 28), (28, 56), (112, 224), (224, 384), (384, 768))
   for number in 1..=full { marks.mark_read(ann, Story(number)) }
   before = marks.set_of(ann)
@@ -158,7 +148,7 @@ test "a full set stays where it is if a retired story makes room" {
 test "a set leaves a table before it's down to two sevenths full, however it shrinks" {
   // The table is narrow, or wide for being too far apart, or wide for being too many.
   (opened, stride) = each((200, 1), (200, 400), (2000, 1))
-  var marks = site(opened * stride)
+  var marks = site(readers: 2, stories: opened * stride)
   stories = List.filled_by(opened, at => Story((at + 1) * stride))
   for story in stories { marks.mark_read(ann, story) }
 
@@ -181,19 +171,19 @@ test "a set leaves a table before it's down to two sevenths full, however it shr
 }
 
 test "a page keeps its order and its repeats, and loses read and retired stories" {
-  var marks = site(6)
+  var marks = site(readers: 2, stories: 6)
   marks.mark_read_through(ann, Story(3))
   marks.mark_unread(ann, Story(2))
   marks.mark_read(ann, Story(5))
   marks.retire(Story(4))
-  page = [6, 1, 2, 5, 4, 6, 3].map(number => Story(number))
+  page = page_of([6, 1, 2, 5, 4, 6, 3])
   expect marks.filter_unread(ann, page) == [Story(6), Story(2), Story(6)]
   expect marks.filter_unread(bo, page) == page.filter(story => story != Story(4))
   expect marks.filter_unread(ann, []).is_empty()
 }
 
 test "a long page is filtered in any order, however far apart its stories are" {
-  var marks = site(300)
+  var marks = site(readers: 2, stories: 300)
   marks.mark_read_through(ann, Story(each(1, 110, 300)))
   for number in [100, 104, 140, 300] { marks.mark(ann, Story(number), is_read: number != 104) }
   marks.retire(Story(120))
@@ -201,13 +191,13 @@ test "a long page is filtered in any order, however far apart its stories are" {
   var numbers = List.filled_by(30, at => 100 + at)
   numbers[each(0, 15, 29)] = each(1, 99, 104, 140, 163, 164, 300)
   if each(false, true) { numbers.reverse() }
-  page = numbers.map(number => Story(number))
+  page = page_of(numbers)
   expect marks.filter_unread(ann, page) == page.filter(story => marks.is_unread(ann, story))
 }
 
 test "a page that has been filtered before is filtered afresh after a change" {
-  var marks = site(100)
-  page = List.filled_by(30, back => Story(100 - back))
+  var marks = site(readers: 2, stories: 100)
+  page = falling_page(100, 71)
   expect marks.filter_unread(ann, page) == page and marks.filter_unread(ann, page) == page
 
   changed = Story(each(71, 100))
@@ -225,17 +215,17 @@ test "a page that has been filtered before is filtered afresh after a change" {
 }
 
 test "an unknown story is refused wherever it is on a long page" {
-  var marks = site(100)
-  var page = List.filled_by(30, back => Story(100 - back))
+  var marks = site(readers: 2, stories: 100)
+  var page = falling_page(100, 71)
   unknown = Story(each(Int.min_value(), 0, 101, (1 << 32) + 90, Int.max_value()))
   page[each(0, 7, 8, 23, 29)] = unknown
   expect marks.filter_unread(ann, page) fails :unknown_story(_)
   expect marks.mark_page_read(ann, page) fails :unknown_story(_)
-  expect marks == site(100)
+  expect marks == site(readers: 2, stories: 100)
 }
 
 test "a refused call doesn't even clear out retired stories" {
-  var marks = site(3)
+  var marks = site(readers: 2, stories: 3)
   marks.mark_read(ann, Story(1))
   marks.retire(Story(1))
   before = marks
@@ -247,7 +237,7 @@ test "a refused call doesn't even clear out retired stories" {
 }
 
 test "only a set that outgrows its handle takes memory from the slabs" {
-  var marks = site(7)
+  var marks = site(readers: 2, stories: 7)
   for number in 1..=4 { marks.mark_read(ann, Story(number)) }
   expect marks.set_usage(ann) == SetUsage { size: 4, table_capacity: 0 } and marks.slab_bytes() == 0
   for number in 5..=7 { marks.mark_read(ann, Story(number)) }
@@ -260,7 +250,7 @@ test "only a set that outgrows its handle takes memory from the slabs" {
 }
 
 test "an unknown reader is refused" {
-  var marks = site(3)
+  var marks = site(readers: 2, stories: 3)
   stranger = Reader(each(Int.min_value(), -1, 0, 3, Int.max_value()))
   expect marks.mark_read(stranger, Story(1)) fails :unknown_reader(_)
   expect marks.mark_unread(stranger, Story(1)) fails :unknown_reader(_)
@@ -272,11 +262,11 @@ test "an unknown reader is refused" {
   expect marks.mark_page_read(stranger, [Story(4)]) fails :unknown_reader(_)
   expect marks.set_usage(stranger) fails :unknown_reader(_)
   expect marks.unread_count(stranger) fails :unknown_reader(_)
-  expect marks == site(3)
+  expect marks == site(readers: 2, stories: 3)
 }
 
 test "an unknown story is refused" {
-  var marks = site(3)
+  var marks = site(readers: 2, stories: 3)
   unknown = Story(each(Int.min_value(), -1, 0, 4, (1 << 32) + 1, Int.max_value()))
   expect marks.mark_read(ann, unknown) fails :unknown_story(_)
   expect marks.mark_unread(ann, unknown) fails :unknown_story(_)
@@ -284,11 +274,11 @@ test "an unknown story is refused" {
   expect marks.retire(unknown) fails :unknown_story(_)
   expect marks.filter_unread(ann, [unknown]) fails :unknown_story(_)
   expect marks.is_unread(ann, unknown) fails :unknown_story(_)
-  expect marks == site(3)
+  expect marks == site(readers: 2, stories: 3)
 }
 
 test "a retired story can't push a set from a narrow table to a wide one" {
-  var marks = site(100_000)
+  var marks = site(readers: 2, stories: 100_000)
   for number in 20_001..=20_005 { marks.mark_read(ann, Story(number)) }
   marks.mark_read(ann, Story(1))
   is_retired = each(false, true)
@@ -311,7 +301,7 @@ test "a refusal to load says why" {
 }
 
 test "a loaded reader is blank in the directory if they have no marks" {
-  var saved = site(3)
+  var saved = site(readers: 2, stories: 3)
   saved.mark_all_read(bo)
   marks = ReadMarks.load(saved.save())
   expect marks.directory.is_blank(0) and not marks.directory.is_blank(1)

@@ -1,4 +1,4 @@
-fn page_of(numbers: [Int]) -> List<Story> { numbers.map(number => Story(number)) }
+import ./tests/helpers { page_of }
 
 test "a page's mask has just its stories, wherever they are on it" {
   var numbers = List.filled(each(8, 9, 16, 30, 33), 100)

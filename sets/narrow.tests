@@ -1,8 +1,4 @@
-fn catalog_of(stories: Size) -> Catalog {
-  var catalog = Catalog.new()
-  for _ in 0..stories { _ = catalog.publish() }
-  catalog
-}
+import ../catalog { catalog_of }
 
 test "a table is made only if a slot can reach every member and the cutoff" {
   var slab = NarrowSlab.new()

@@ -100,7 +100,7 @@ test "a set keeps its members and cutoff as it goes from narrow to wide and back
   expect pool.cutoff(set) == 100_000 and pool.is_shared_out_among([set])
 }
 
-fn Pool.set_of(edit self, first: Int, last: Int) -> Handle {
+fn Pool.new_set(edit self, first: Int, last: Int) -> Handle {
   var set = Handle.empty()
   for member in first..=last { @add(edit set, u32(member)) }
   set
@@ -108,13 +108,13 @@ fn Pool.set_of(edit self, first: Int, last: Int) -> Handle {
 
 test "once the narrow slab is full, sets take wide tables until a narrow one is free" {
   var pool = Pool.new(narrow_limit: 3), sets = List<Handle>()
-  for at in 0..5 { sets.push(pool.set_of(at + 1, at + 7)) }
+  for at in 0..5 { sets.push(pool.new_set(at + 1, at + 7)) }
   expect sets.map(set => set.is_narrow()) == [true, true, true, false, false]
 
   // This outgrows its table, which the next set takes.
   pool.add(edit sets[0], 100)
   pool.remove(edit sets[0], 100)
-  sets.push(pool.set_of(6, 12))
+  sets.push(pool.new_set(6, 12))
   expect sets.map(set => set.is_narrow()) == [false, true, true, false, false, true]
 
   expect pool.narrow.bytes() == 3 * 16 and pool.is_shared_out_among(sets)
@@ -124,8 +124,8 @@ test "once the narrow slab is full, sets take wide tables until a narrow one is 
 }
 
 test "a set that shrinks doesn't take a wide table because the narrow slab is full" {
-  var pool = Pool.new(narrow_limit: 4), sets = [pool.set_of(1, 14)].map(set => set)
-  for _ in 0..3 { sets.push(pool.set_of(1, 5)) }
+  var pool = Pool.new(narrow_limit: 4), sets = [pool.new_set(1, 14)].map(set => set)
+  for _ in 0..3 { sets.push(pool.new_set(1, 5)) }
   expect sets.map(set => set.is_narrow()) == [true, true, true, false]
 
   pool.mark_through(edit sets[0], 9)
@@ -135,7 +135,7 @@ test "a set that shrinks doesn't take a wide table because the narrow slab is fu
 
 test "a set that shrinks doesn't take a wide table because it's past the last base" {
   var pool = Pool.new()
-  var set = pool.set_of(1 << 26, (1 << 26) + 4)
+  var set = pool.new_set(1 << 26, (1 << 26) + 4)
   expect set.is_narrow()
   pool.remove(edit set, 1 << 26)
   expect set.is_narrow() and pool.size(set) == 4

@@ -1,3 +1,5 @@
+import ../catalog { catalog_of }
+
 test "a header keeps count as members come and go" {
   var slab = WideSlab.new()
   place = slab.store(0, 50, [49, 50, 51])
@@ -28,8 +30,7 @@ test "a full table refuses only a new member" {
 }
 
 test "retired stories are removed, whether few or many were missed" {
-  var catalog = Catalog.new(), slab = WideSlab.new()
-  for _ in 1..=100 { _ = catalog.publish() }
+  var catalog = catalog_of(100), slab = WideSlab.new()
   place = slab.store(3, 30, List.filled_by(40, at => u32(21 + at)))
   retired = each(1, 19, 20, 40)
   for story in 21..21 + retired { catalog.retire(u32(story)) }

@@ -1,5 +1,5 @@
 import ../tinysets { ReadMarks, Reader, Story }
-import ./sites { counts, example_site, site }
+import ./helpers { counts, example_site, site }
 
 test "a number that was issued after the last save isn't issued again" {
   var crashed = site(readers: 1, stories: 3)

@@ -2,21 +2,19 @@
 // would take far more if each call read the whole set. So don't give them a `set_time_limit`, which
 // lifts that limit.
 
-import ../tinysets { ReadMarks, Reader, Story }
+import ../tinysets { ReadMarks, Story }
+import ./helpers { ann, rising_page, site }
 
 // This many stories just fill a table, so one more moves them.
 const set_size = 49_152
 const story_count = 2 * set_size
 const page_size = 8
-const ann = Reader(1)
 
 type Call = mark_read | mark_unread | read_through | retire | count | filter | mark_page
 
 // Ann has marked every other story: as unread up to her cutoff, and as read after it.
 fn site_with_large_set(cutoff: Int) -> ReadMarks {
-  var marks = ReadMarks.new()
-  _ = marks.add_reader()
-  for _ in 0..story_count { _ = marks.publish() }
+  var marks = site(readers: 1, stories: story_count)
   if cutoff > 0 { marks.mark_read_through(ann, Story(cutoff)) }
   for number in 2..=story_count by 2 {
     make(edit marks, if number <= cutoff { :mark_unread } else { :mark_read }, number)
@@ -32,12 +30,10 @@ fn make(edit marks: ReadMarks, call: Call, number: Int) {
     :read_through => marks.mark_read_through(ann, Story(number))
     :retire => marks.retire(Story(number))
     :count => _ = marks.unread_count(ann)
-    :filter => _ = marks.filter_unread(ann, page_from(number))
-    :mark_page => marks.mark_page_read(ann, page_from(number))
+    :filter => _ = marks.filter_unread(ann, rising_page(number, number + page_size - 1))
+    :mark_page => marks.mark_page_read(ann, rising_page(number, number + page_size - 1))
   }
 }
-
-fn page_from(number: Int) -> List<Story> { List.filled_by(page_size, at => Story(number + at)) }
 
 test "a reader with a large set can mark through it a story at a time" {
   var marks = site_with_large_set(cutoff: 0)

@@ -2,7 +2,7 @@
 // take far more if either call's work grew with the site. So don't give it a `set_time_limit`.
 
 import ../tinysets { ReadMarks, Story }
-import ./sites { ann }
+import ./helpers { ann }
 
 const story_count = 100_000_000
 const retired_count = 400_000

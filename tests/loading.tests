@@ -1,15 +1,13 @@
 import ../saves/format { sealed }
 import ../tinysets { ReadMarks, Reader, SetUsage, Story }
-import ./sites { ann, bo, counts, example_site, site }
-
-fn stories(numbers: [Int]) -> List<Story> { numbers.map(number => Story(number)) }
+import ./helpers { ann, bo, counts, example_site, page_of, site }
 
 test "a site goes on after a restart" {
   var marks = ReadMarks.load(example_site().save())
-  page = stories([6, 5, 4, 3, 2, 1])
-  expect marks.filter_unread(ann, page) == stories([6, 4, 3])
-  expect marks.filter_unread(bo, page) == stories([5, 3])
-  expect marks.filter_unread(Reader(3), page) == stories([6, 5, 4, 3, 2])
+  page = page_of([6, 5, 4, 3, 2, 1])
+  expect marks.filter_unread(ann, page) == page_of([6, 4, 3])
+  expect marks.filter_unread(bo, page) == page_of([5, 3])
+  expect marks.filter_unread(Reader(3), page) == page_of([6, 5, 4, 3, 2])
   expect counts(edit marks, readers: 3) == [3, 2, 5]
 
   expect marks.unread_count(Reader(4)) fails :unknown_reader(_)

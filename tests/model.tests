@@ -5,6 +5,7 @@ import ../saves/format { sealed_numbers }
 import ../sets/handle { narrow_positions }
 import ../sets/pool { fits_in_handle }
 import ../tinysets { ReadMarks, Reader, Story, has_wide_table, with_narrow_limit }
+import ./helpers { page_of }
 
 // Each reader has a Set of their unread stories, and there are no cutoffs.
 type PlainMarks { unread: List<Set<Int>> }
@@ -133,7 +134,7 @@ fn Trial.act(edit self, action: Action, who: Size, story: Int) {
     }
     :read_page => {
       page = @page_with(story)
-      @marks.mark_page_read(reader, page.map(number => Story(number)))
+      @marks.mark_page_read(reader, page_of(page))
       for number in page { _ = @plain.unread[who].swap_remove(number) }
     }
     :count => expect @marks.unread_count(reader) == @plain.unread[who].size
@@ -152,7 +153,7 @@ fn Trial.page_with(self, story: Int) -> List<Int> {
 }
 
 fn Trial.expect_page(edit self, who: Size, numbers: [Int]) {
-  page = numbers.map(number => Story(number))
+  page = page_of(numbers)
   expect @marks.filter_unread(Reader(readers[who]), page)
     == page.filter(story => @plain.unread[who].has(Int(story)))
 }

@@ -1,13 +1,7 @@
 // Marks whole pages as read.
 
 import ../tinysets { ReadMarks, SetUsage, Story }
-import ./sites { ann, bo, counts, site }
-
-fn page_of(numbers: [Int]) -> List<Story> { numbers.map(number => Story(number)) }
-
-fn stories(first: Int, last: Int) -> List<Story> {
-  List.filled_by(last - first + 1, at => Story(first + at))
-}
+import ./helpers { ann, bo, counts, falling_page, page_of, rising_page, site }
 
 fn open_each(edit marks: ReadMarks, page: [Story]) {
   for story in page { marks.mark_read(ann, story) }
@@ -15,7 +9,7 @@ fn open_each(edit marks: ReadMarks, page: [Story]) {
 
 test "a page takes a new reader's set to its table in one move" {
   var marks = site(readers: 2, stories: 40), in_turn = site(readers: 2, stories: 40)
-  page = stories(11, 40).reversed()
+  page = falling_page(40, 11)
   marks.mark_page_read(ann, page)
   open_each(edit in_turn, page)
   expect marks.set_usage(ann) == SetUsage { size: 30, table_capacity: 56 }
@@ -26,12 +20,12 @@ test "a page takes a new reader's set to its table in one move" {
 
 test "a set stays in a table that has just room for a page, and leaves one that hasn't" {
   var marks = site(readers: 1, stories: 100)
-  open_each(edit marks, stories(1, 10))
+  open_each(edit marks, rising_page(1, 10))
   marks.mark_page_read(ann, page_of([20, 12, 17, 15]))
   expect marks.set_usage(ann) == SetUsage { size: 14, table_capacity: 14 }
   expect marks.unread_count(ann) == 86
 
-  marks.mark_page_read(ann, stories(21, 70))
+  marks.mark_page_read(ann, rising_page(21, 70))
   expect marks.set_usage(ann) == SetUsage { size: 64, table_capacity: 112 }
   expect marks.unread_count(ann) == 36
 }
@@ -50,8 +44,8 @@ test "a page can have stories on both sides of a cutoff, repeats and retired sto
   var marks = site(readers: 1, stories: 60)
   marks.retire(Story(50))
   marks.mark_read_through(ann, Story(20))
-  for story in stories(5, 6) { marks.mark_unread(ann, story) }
-  open_each(edit marks, stories(31, 44))
+  for story in rising_page(5, 6) { marks.mark_unread(ann, story) }
+  open_each(edit marks, rising_page(31, 44))
   expect marks.set_usage(ann) == SetUsage { size: 16, table_capacity: 28 }
   expect marks.unread_count(ann) == 27
 
@@ -92,11 +86,11 @@ test "a long page takes just one wide table" {
 test "a page needs no room for repeats, or for stories that are read or retired" {
   var marks = site(readers: 1, stories: 500)
   full = each(4, 7, 14, 224, 384)
-  open_each(edit marks, stories(2, full))
+  open_each(edit marks, rising_page(2, full))
   marks.retire(Story(500))
   (table_capacity, bytes) = (marks.set_usage(ann).table_capacity, marks.slab_bytes())
 
-  marks.mark_page_read(ann, page_of([1, 500, 1]) + stories(1, full))
+  marks.mark_page_read(ann, page_of([1, 500, 1]) + rising_page(1, full))
   expect marks.set_usage(ann) == SetUsage { size: full, table_capacity }
   expect marks.slab_bytes() == bytes
 }
@@ -105,14 +99,14 @@ test "a full set stays where it is if it loses as many stories as a page adds" {
   var marks = site(readers: 1, stories: 1000)
   full = each(7, 56, 224, 384)
   marks.mark_read_through(ann, Story(500))
-  for story in stories(1, full) { marks.mark_unread(ann, story) }
+  for story in rising_page(1, full) { marks.mark_unread(ann, story) }
 
   // This leaves no free table, so a move to a smaller one would show in the slabs.
   marks = ReadMarks.load(marks.save())
   bytes = marks.slab_bytes()
 
-  lost = stories(1, each(1, full - 5, full))
-  var page = stories(501, 500 + lost.size)
+  lost = rising_page(1, each(1, full - 5, full))
+  var page = rising_page(501, 500 + lost.size)
   if each(false, true) {
     page += lost
   } else {
@@ -127,19 +121,19 @@ test "a full set stays where it is if it loses as many stories as a page adds" {
 test "a page that clears unread marks takes a set down in one move" {
   var marks = site(readers: 1, stories: 1000)
   marks.mark_all_read(ann)
-  for story in stories(1, 1000) { marks.mark_unread(ann, story) }
+  for story in rising_page(1, 1000) { marks.mark_unread(ann, story) }
   marks = ReadMarks.load(marks.save())
   bytes = marks.slab_bytes()
 
   (size, table_capacity, table_bytes) = each((0, 0, 0), (2, 0, 0), (3, 7, 16), (30, 56, 128))
-  marks.mark_page_read(ann, stories(1, 1000 - size))
+  marks.mark_page_read(ann, rising_page(1, 1000 - size))
   expect marks.set_usage(ann) == SetUsage { size, table_capacity }
   expect marks.slab_bytes() == bytes + table_bytes and marks.unread_count(ann) == size
 }
 
 test "a page that a narrow table can't reach makes a set wide only if it has to be" {
   var marks = site(readers: 1, stories: 200_000)
-  marks.mark_page_read(ann, stories(100_001, 100_005))
+  marks.mark_page_read(ann, rising_page(100_001, 100_005))
   (far, bytes) = each((90_000, 16), (1, 16 + 64), (200_000, 16 + 64))
   page = page_of([100_006, far])
   marks.mark_page_read(ann, page)

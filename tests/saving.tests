@@ -1,6 +1,6 @@
 import codec
 import ../tinysets { ReadMarks, Story }
-import ./sites { ann, bo, counts, example_site, site }
+import ./helpers { ann, bo, counts, example_site, site }
 
 test "the example in FORMAT.md is saved as it says" {
   expect codec.hex(example_site().save())

@@ -1,10 +1,11 @@
-// Sites that the tests of saving and loading share.
+// The readers, sites and pages that tests share.
 
 import ../tinysets { ReadMarks, Reader, Story }
 
 pub const ann = Reader(1)
 pub const bo = Reader(2)
 
+// A site on which nobody has marked anything, and no story is retired.
 pub fn site(readers: Size, stories: Size) -> ReadMarks {
   var marks = ReadMarks.new()
   for _ in 0..readers { _ = marks.add_reader() }
@@ -23,6 +24,16 @@ pub fn example_site() -> ReadMarks {
   marks
 }
 
+// The unread counts of the first few readers.
 pub fn counts(edit marks: ReadMarks, readers: Size) -> List<Int> {
   List.filled_by(readers, at => Int(marks.unread_count(Reader(at + 1))))
 }
+
+pub fn page_of(numbers: [Int]) -> List<Story> { numbers.map(number => Story(number)) }
+
+// These two have every story from `first` to `last`, including both.
+pub fn rising_page(first: Int, last: Int) -> List<Story> {
+  List.filled_by(last - first + 1, at => Story(first + at))
+}
+
+pub fn falling_page(first: Int, last: Int) -> List<Story> { rising_page(last, first).reversed() }
