@@ -6,7 +6,6 @@ must terminate
 
 part rules, proofs/catching_up, proofs/pages, proofs/restarts
 
-import crc
 import ./catalog { Catalog }
 import ./directory { Directory }
 import ./front_page { FrontPage }

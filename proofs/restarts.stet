@@ -2,6 +2,8 @@
 
 part of tinysets
 
+import crc
+
 // Every site's save loads, as a site with the same readers, stories and unread marks. The other
 // calls' claims give their answers, and the marks that they leave, in just those terms.
 pub proof fn restart_changes_no_answer(site: ReadMarks) {

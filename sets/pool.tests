@@ -124,7 +124,7 @@ test "once the narrow slab is full, sets take wide tables until a narrow one is 
 }
 
 test "a set that shrinks doesn't take a wide table because the narrow slab is full" {
-  var pool = Pool.new(narrow_limit: 4), sets = [pool.new_set(1, 14)].map(set => set)
+  var pool = Pool.new(narrow_limit: 4), sets: List<Handle> = [pool.new_set(1, 14)]
   for _ in 0..3 { sets.push(pool.new_set(1, 5)) }
   expect sets.map(set => set.is_narrow()) == [true, true, true, false]
 

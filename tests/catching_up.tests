@@ -1,31 +1,21 @@
 import ../tinysets { ReadMarks, Reader, Story }
-import ./helpers { counts, example_site, site }
+import ./helpers { ann, bo, counts, example_site, site }
 
-test "a number that was issued after the last save isn't issued again" {
+test "after a crash, no number is issued again, and a new reader's marks aren't an earlier one's" {
   var crashed = site(readers: 1, stories: 3)
+  crashed.mark_read_through(ann, Story(2))
   bytes = crashed.save()
-  (reader, story) = (crashed.add_reader(), crashed.publish())
+  expect crashed.add_reader() == bo
+  expect crashed.publish() == Story(4) and crashed.publish() == Story(5)
 
   var marks = ReadMarks.load(bytes)
-  marks.catch_up(reader, story)
-  expect marks.add_reader() != reader and marks.publish() != story
-}
-
-test "after a crash, a new reader's marks aren't an earlier one's" {
-  var crashed = site(readers: 1, stories: 3)
-  crashed.mark_read_through(Reader(1), Story(2))
-  bytes = crashed.save()
-  ann = crashed.add_reader()
-  expect ann == Reader(2) and crashed.publish() == Story(4) and crashed.publish() == Story(5)
-
-  var marks = ReadMarks.load(bytes)
-  marks.catch_up(Reader(2), Story(5))
+  marks.catch_up(bo, Story(5))
   expect counts(edit marks, readers: 2) == [3, 5]
 
-  bo = marks.add_reader()
-  expect bo == Reader(3) and marks.publish() == Story(6)
-  marks.mark_read(bo, Story(4))
-  expect counts(edit marks, readers: 3) == [4, 6, 5] and marks.is_unread(ann, Story(4))
+  newcomer = marks.add_reader()
+  expect newcomer == Reader(3) and marks.publish() == Story(6)
+  marks.mark_read(newcomer, Story(4))
+  expect counts(edit marks, readers: 3) == [4, 6, 5] and marks.is_unread(bo, Story(4))
 }
 
 test "numbers that are no higher than the site's own add nothing" {
