@@ -1,5 +1,5 @@
-import ../tinysets { ReadMarks, Reader, Story }
-import ./helpers { ann, bo, counts, example_site, site }
+import ../tinysets { ReadMarks, Reader, SetUsage, Story }
+import ./helpers { ann, bo, counts, example_site, falling_page, rising_page, site }
 
 test "after a crash, no number is issued again, and a new reader's marks aren't an earlier one's" {
   var crashed = site(readers: 1, stories: 3)
@@ -48,4 +48,33 @@ test "catching up makes the same site as adding and publishing in turn" {
   for _ in 0..readers { _ = in_turn.add_reader() }
   for _ in 0..stories { _ = in_turn.publish() }
   expect at_once == in_turn
+}
+
+test "catching up touches no set" {
+  var marks = site(readers: 1, stories: 10)
+  marks.mark_page_read(ann, rising_page(1, 6))
+  for story in rising_page(1, 2) { marks.retire(story) }
+  marks.catch_up(bo, Story(12))
+
+  untouched = SetUsage { size: 6, table_capacity: 7 }
+  expect marks.set_usage(ann) == untouched
+  expect not marks.is_unread(ann, Story(3))
+  expect marks.set_usage(ann) == untouched
+
+  expect marks.unread_count(ann) == 6
+  expect marks.set_usage(ann) == SetUsage { size: 4, table_capacity: 0 }
+  expect marks.unread_count(bo) == 10
+}
+
+test "the stories that catching up adds are unread for a reader who marked everything" {
+  var marks = site(readers: 1, stories: 100)
+  marks.mark_all_read(ann)
+  marks.catch_up(ann, Story(130))
+  expect marks.filter_unread(ann, falling_page(115, 86)) == falling_page(115, 101)
+  expect marks.unread_count(ann) == 30
+
+  marks.mark_all_read(ann)
+  marks.catch_up(ann, Story(131))
+  expect marks.unread_count(ann) == 1
+  expect marks.filter_unread(ann, falling_page(131, 102)) == [Story(131)]
 }
