@@ -56,12 +56,12 @@ spec fn has_valid_class(bits: u64) -> Bool {
 pub data Inline { cutoff: u32, members: Members }
 
 // Says where in its slab a wide table starts, and how long it is.
-pub data Place { class: Class, position: Size }
+pub data Wide { class: Class, position: Size }
 
 // The bucket after a wide table and its header.
-pub spec fn Place.end(self) -> Int { @position + 1 + (1 << @class) }
+pub spec fn Wide.end(self) -> Int { @position + 1 + (1 << @class) }
 
-pub spec fn Place.is_apart_from(self, other: Place) -> Bool {
+pub spec fn Wide.is_apart_from(self, other: Wide) -> Bool {
   @end() <= other.position or other.end() <= @position
 }
 
@@ -212,16 +212,16 @@ pub inline fn Handle.short_with(self, member: u32) -> Handle? {
   Handle { bits: (@bits << 16) | u64(member) }
 }
 
-pub inline fn Handle.at(place: Place) -> Handle {
-  require place.position < 1 << position_bits
+pub inline fn Handle.of_wide(set: Wide) -> Handle {
+  require set.position < 1 << position_bits
 
-  Handle.tagged(table_tag, (u64(place.class) << position_bits) | u64(place.position))
+  Handle.tagged(table_tag, (u64(set.class) << position_bits) | u64(set.position))
 }
 
-pub inline fn Handle.place(self) -> Place {
+pub inline fn Handle.wide(self) -> Wide {
   require @is_wide()
 
-  Place { class: Int(@field(position_bits, 5)), position: Int(@bits % (1 << position_bits)) }
+  Wide { class: Int(@field(position_bits, 5)), position: Int(@bits % (1 << position_bits)) }
 }
 
 pub inline fn Handle.of_narrow(set: Narrow) -> Handle {
@@ -271,11 +271,11 @@ inline fn Handle.field(self, shift: Int, width: Int) -> u32 {
 
 pub inline fn Inline.size(self) -> Size { @members.count(member => member != vacant) }
 
-// A handle gives back the place that it was given, so it can't be mistaken for another table's.
-pub proof fn place_comes_back(place: Place) {
-  require place.position < 1 << position_bits
+// A handle gives back the wide table that it was given, so it can't be mistaken for another's.
+pub proof fn wide_comes_back(set: Wide) {
+  require set.position < 1 << position_bits
 
-  claim Handle.at(place).is_wide() and Handle.at(place).place() == place
+  claim Handle.of_wide(set).is_wide() and Handle.of_wide(set).wide() == set
 }
 
 // The same for a narrow table, with its size, base and cutoff.

@@ -44,9 +44,9 @@ test "a short handle takes members until it has four" {
   expect three.is_short() and three.short_with(3) is none
 }
 
-test "a table's place comes back" {
-  place = Place { class: each(0..=max_class), position: each(0, 1, (1 << 52) - 1) }
-  expect Handle.at(place).is_wide() and Handle.at(place).place() == place
+test "a wide table's handle gives back what it was given" {
+  set = Wide { class: each(0..=max_class), position: each(0, 1, (1 << 52) - 1) }
+  expect Handle.of_wide(set).is_wide() and Handle.of_wide(set).wide() == set
 }
 
 test "a narrow table's handle gives back what it was given, and can be resized" {

@@ -49,8 +49,8 @@ pub spec fn Pool.marks(self, set: Handle) -> Marks {
     return Marks { cutoff: set.narrow().cutoff(), stories: @narrow.stories(set.narrow()) }
   }
 
-  Header { cutoff, retirements_seen, .. } = @wide.header_of(set.place())
-  Marks { cutoff, stories: @wide.stories(set.place()), retirements_seen }
+  Header { cutoff, retirements_seen, .. } = @wide.header_of(set.wide())
+  Marks { cutoff, stories: @wide.stories(set.wide()), retirements_seen }
 }
 
 // Whether a handle has a set inside it, or the place of a table that's in use.
@@ -60,14 +60,14 @@ pub spec fn Pool.holds(self, set: Handle) -> Bool {
   claim if result { is_set(@marks(set).stories) }
 
   if set.is_inline() { return is_tidy(set.unpack().members) }
-  if set.is_narrow() { @narrow.holds(set.narrow()) } else { @wide.holds(set.place()) }
+  if set.is_narrow() { @narrow.holds(set.narrow()) } else { @wide.holds(set.wide()) }
 }
 
 // Whether two sets share no memory.
 pub spec fn are_apart(a: Handle, b: Handle) -> Bool {
   opaque
   if a.is_narrow() and b.is_narrow() { return a.narrow().is_apart_from(b.narrow()) }
-  not (a.is_wide() and b.is_wide()) or a.place().is_apart_from(b.place())
+  not (a.is_wide() and b.is_wide()) or a.wide().is_apart_from(b.wide())
 }
 
 // Whether one set has changed, from `was` to `set`, and every other has been left alone.
@@ -169,7 +169,7 @@ pub fn table_capacity(set: Handle) -> Size {
 }
 
 inline fn class_of(set: Handle) -> Size {
-  if set.is_narrow() { set.narrow().class } else { set.place().class }
+  if set.is_narrow() { set.narrow().class } else { set.wide().class }
 }
 
 pub fn Pool.size(self, set: Handle) -> Size {
@@ -177,7 +177,7 @@ pub fn Pool.size(self, set: Handle) -> Size {
   claim result == @marks(set).stories.size
 
   if set.is_inline() { return set.unpack().size() }
-  if set.is_narrow() { set.narrow().size } else { @wide.header(set.place()).size }
+  if set.is_narrow() { set.narrow().size } else { @wide.header(set.wide()).size }
 }
 
 pub inline fn Pool.cutoff(self, set: Handle) -> u32 {
@@ -186,7 +186,7 @@ pub inline fn Pool.cutoff(self, set: Handle) -> u32 {
   claim result == @marks(set).cutoff
 
   if set.is_narrow() { return set.narrow().cutoff() }
-  if set.is_inline() { set.unpack().cutoff } else { @wide.header(set.place()).cutoff }
+  if set.is_inline() { set.unpack().cutoff } else { @wide.header(set.wide()).cutoff }
 }
 
 pub inline fn Pool.has(self, set: Handle, member: u32) -> Bool {
@@ -194,7 +194,7 @@ pub inline fn Pool.has(self, set: Handle, member: u32) -> Bool {
   claim result == @marks(set).stories.has(member)
 
   if set.is_inline() { return is_among(set.unpack().members, member) }
-  if set.is_narrow() { @narrow.has(set.narrow(), member) } else { @wide.has(set.place(), member) }
+  if set.is_narrow() { @narrow.has(set.narrow(), member) } else { @wide.has(set.wide(), member) }
 }
 
 // Looks up each of a page's stories, having worked out just once how the set is stored. It reports
@@ -215,8 +215,8 @@ pub inline fn Pool.look_up_each<T>(
     narrow = set.narrow()
     for at, story in page { report(at, story, @narrow.has(narrow, number_of(story))) }
   } else {
-    place = set.place()
-    for at, story in page { report(at, story, @wide.has(place, number_of(story))) }
+    wide = set.wide()
+    for at, story in page { report(at, story, @wide.has(wide, number_of(story))) }
   }
 }
 
@@ -229,7 +229,7 @@ pub inline fn Pool.mask_from(self, set: Handle, start: u32) -> u64 {
   }
 
   if set.is_narrow() { return @narrow.mask_from(set.narrow(), start) }
-  if set.is_wide() { return @wide.mask_from(set.place(), start) }
+  if set.is_wide() { return @wide.mask_from(set.wide(), start) }
 
   var mask: u64 = 0
   for member in set.unpack().members { mask |= window.bit_of(member, start) }
@@ -245,7 +245,7 @@ pub fn Pool.members(self, set: Handle) -> List<u32> {
     return set.unpack().members.filter(member => member != vacant)
   }
 
-  if set.is_narrow() { @narrow.members(set.narrow()) } else { @wide.members(set.place()) }
+  if set.is_narrow() { @narrow.members(set.narrow()) } else { @wide.members(set.wide()) }
 }
 
 // Returns the summary of a short handle that has no retired story, or else none.
@@ -311,7 +311,7 @@ inline fn Pool.summary_if_clear(self, set: Handle, catalog: Catalog) -> Summary?
     proof count_inside_handle(marks.members, marks.cutoff)
     summarize(catalog, marks.cutoff, marks.size(), marked_unread, newest_of(marks.members))
   } else {
-    header = @wide.header(set.place())
+    header = @wide.header(set.wide())
     if header.retirements_seen < catalog.retired.size { return none }
     prove header.agrees_with(@marks(set).stories),
       @marks(set).retirements_seen == catalog.retired.size
@@ -358,7 +358,7 @@ inline fn Pool.clear_in_place(edit self, edit set: Handle, catalog: Catalog) -> 
     set = set.resized_by(-@narrow.remove_retired(set.narrow(), catalog))
     true
   } else {
-    has_shrunk = @wide.remove_retired(set.place(), catalog)
+    has_shrunk = @wide.remove_retired(set.wide(), catalog)
     proof {
       lists.subset_is_no_larger(@marks(set).stories, before.stories)
       if not has_shrunk {
@@ -378,7 +378,7 @@ inline fn Pool.note_clear(edit self, set: Handle, catalog: Catalog) {
   claim @marks(set).stories == (old self).marks(set).stories
   claim @marks(set).retirements_seen == catalog.retired.size
 
-  @wide.note_clear(set.place(), catalog)
+  @wide.note_clear(set.wide(), catalog)
 }
 
 inline fn summarize(
@@ -541,8 +541,8 @@ pub fn Pool.mark_through(edit self, edit set: Handle, story: u32) {
 
   claim @is_sparing(old self, old set, set), @is_compact(set)
 
-  if set.is_wide() and @wide.has_few_through(set.place(), story) {
-    @wide.mark_through(set.place(), story)
+  if set.is_wide() and @wide.has_few_through(set.wide(), story) {
+    @wide.mark_through(set.wide(), story)
     return @shrink(edit set)
   }
 
@@ -609,7 +609,7 @@ inline fn Pool.add_in_place(edit self, edit set: Handle, member: u32) -> Bool {
     set = Handle.pack(Inline { ..marks, members: [member, a, b, c] }) else return false
     true
   } else {
-    @wide.add(set.place(), member)
+    @wide.add(set.wide(), member)
   }
 }
 
@@ -648,7 +648,7 @@ inline fn Pool.remove_in_place(edit self, edit set: Handle, member: u32) -> Bool
     if was_there { set = set.resized_by(-1) }
     was_there
   } else {
-    @wide.remove(set.place(), member)
+    @wide.remove(set.wide(), member)
   }
 }
 
@@ -754,9 +754,9 @@ pub inline fn Pool.store(edit self, cutoff: u32, members: [u32]) -> Handle {
     return Handle.of_narrow(narrow)
   }
 
-  place = @wide.store(table.class_for(members.size), cutoff, members)
-  proof handle.place_comes_back(place)
-  Handle.at(place)
+  wide = @wide.store(table.class_for(members.size), cutoff, members)
+  proof handle.wide_comes_back(wide)
+  Handle.of_wide(wide)
 }
 
 inline fn Pool.release(edit self, set: Handle) {
@@ -767,7 +767,7 @@ inline fn Pool.release(edit self, set: Handle) {
   }
 
   if set.is_narrow() { @narrow.release(set.narrow()) }
-  if set.is_wide() { @wide.release(set.place()) }
+  if set.is_wide() { @wide.release(set.wide()) }
 }
 
 // Packs members that are in any order, or returns none if no order fits.

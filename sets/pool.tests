@@ -11,7 +11,7 @@ fn Pool.is_shared_out_among(self, sets: [Handle]) -> Bool {
     }
 
     if set.is_wide() {
-      wide.push((set.place().position, 1 + (1 << set.place().class)))
+      wide.push((set.wide().position, 1 + (1 << set.wide().class)))
     }
   }
 

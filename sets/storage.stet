@@ -9,7 +9,7 @@ pub spec type Storage = in_handle | narrow(NarrowClass) | wide(Class)
 
 pub spec fn storage_of(set: Handle) -> Storage {
   if set.is_inline() { return :in_handle }
-  if set.is_narrow() { :narrow(set.narrow().class) } else { :wide(set.place().class) }
+  if set.is_narrow() { :narrow(set.narrow().class) } else { :wide(set.wide().class) }
 }
 
 spec fn Storage.bytes(self) -> Int {
