@@ -13,10 +13,12 @@ import ./proofs/lists { in_order, is_rising, same_stories }
 import ./saves/fields { Entry }
 import ./saves/format { Bookmark, Contents, Save }
 import ./sets/handle { Handle }
+import ./sets/in_handle { short_summary }
 import ./sets/marks { Marks }
 import ./sets/narrow { extent_of }
-import ./sets/pool { Pool, Summary, are_apart, short_summary, table_capacity }
+import ./sets/pool { Pool, are_apart, table_capacity }
 import ./sets/storage { fits_narrow, storage_of }
+import ./sets/summary { Summary }
 import ./window
 
 // Readers and stories are numbers that can go in a link or a database, as `Int(story)`, and come
@@ -581,7 +583,7 @@ fn ReadMarks.of(save: Save) -> ReadMarks {
     }
 
     (entry, next) = save.entry_at(bookmark)
-    if pool.pack(entry.cutoff, entry.exceptions) is none {
+    if in_handle.pack(entry.cutoff, entry.exceptions) is none {
       waiting.push((entry.exceptions.size, bookmark))
     } else {
       site.restore(at, entry)

@@ -11,35 +11,16 @@ import ../catalog { Catalog }
 import ../proofs/lists { count_through, is_set, is_union, is_with, is_without, same_stories }
 import ../window { window_size }
 import ./bucket { vacant }
-import ./handle { Handle, Inline, Members, max_inline, narrow_positions }
+import ./handle { Handle, Inline, max_inline, narrow_positions }
+import ./in_handle { inline_marks, is_among, is_tidy }
 import ./marks as model { Marks }
 import ./narrow { Extent, Limit, NarrowSlab }
 import ./storage { Storage, fits_handle, fits_narrow, part_fits, storage_of }
+import ./summary { Summary, summarize }
 import ./table
 import ./wide { Header, WideSlab }
 
 pub type Pool { narrow: NarrowSlab, wide: WideSlab }
-
-// What's learned about a reader's marks while they're cleared of retired stories.
-pub data Summary {
-  unread_count: Size,
-
-  // Neither the cutoff nor any member is newer than this, so the stories after it are unread.
-  newest_mark: u32,
-}
-
-// Whether it's the summary of these marks, and they have no retired story.
-pub spec fn Summary.describes(self, marks: Marks, catalog: Catalog) -> Bool {
-  catalog.are_live(marks.stories)
-    and marks.has_none_after(@newest_mark)
-    and @unread_count == marks.unread_through(catalog.newest, catalog)
-}
-
-pub spec fn inline_marks(set: Handle) -> Marks {
-  require set.is_inline()
-
-  Marks { cutoff: set.unpack().cutoff, stories: stories_of(set.unpack().members) }
-}
 
 // What a handle stands for.
 pub spec fn Pool.marks(self, set: Handle) -> Marks {
@@ -230,10 +211,7 @@ pub inline fn Pool.mask_from(self, set: Handle, start: u32) -> u64 {
 
   if set.is_narrow() { return @narrow.mask_from(set.narrow(), start) }
   if set.is_wide() { return @wide.mask_from(set.wide(), start) }
-
-  var mask: u64 = 0
-  for member in set.unpack().members { mask |= window.bit_of(member, start) }
-  mask
+  in_handle.mask_from(set.unpack().members, start)
 }
 
 pub fn Pool.members(self, set: Handle) -> List<u32> {
@@ -246,24 +224,6 @@ pub fn Pool.members(self, set: Handle) -> List<u32> {
   }
 
   if set.is_narrow() { @narrow.members(set.narrow()) } else { @wide.members(set.wide()) }
-}
-
-// Returns the summary of a short handle that has no retired story, or else none.
-pub inline fn short_summary(set: Handle, catalog: Catalog) -> Summary? {
-  proved require not set.is_inline() or is_tidy(set.unpack().members)
-  proved require not set.is_inline() or inline_marks(set).agrees_with(catalog)
-  claim never panics
-  claim if result is some(summary) {
-    set.is_inline() and summary.describes(inline_marks(set), catalog)
-  }
-
-  if not set.is_short() { return none }
-
-  members = set.short_members()
-  if any_retired(members, catalog.retired_flags(0)) { return none }
-  prove set.short_size() == stories_of(members).size
-  proof model.count_by_exceptions(inline_marks(set), catalog, catalog.newest)
-  Summary { unread_count: catalog.live_count() - set.short_size(), newest_mark: newest_of(members) }
 }
 
 // Takes the retired stories out of a set.
@@ -304,12 +264,7 @@ inline fn Pool.summary_if_clear(self, set: Handle, catalog: Catalog) -> Summary?
     if scan.has_retired { return none }
     summarize(catalog, narrow.cutoff(), narrow.size, scan.marked_unread, scan.newest)
   } else if set.is_inline() {
-    marks = set.unpack()
-    proof retired_inside_handle(marks.members, catalog)
-    if any_retired(marks.members, catalog.flags) { return none }
-    marked_unread = marks.members.count(member => member -% 1 < marks.cutoff)
-    proof count_inside_handle(marks.members, marks.cutoff)
-    summarize(catalog, marks.cutoff, marks.size(), marked_unread, newest_of(marks.members))
+    in_handle.summary_if_clear(set, catalog)
   } else {
     header = @wide.header(set.wide())
     if header.retirements_seen < catalog.retired.size { return none }
@@ -351,7 +306,7 @@ inline fn Pool.clear_in_place(edit self, edit set: Handle, catalog: Catalog) -> 
   claim result or @is_compact(set)
 
   if set.is_inline() {
-    set = packed_without(set.unpack(), member => catalog.is_retired(member))
+    set = in_handle.packed_without(set.unpack(), member => catalog.is_retired(member))
     false
   } else if set.is_narrow() {
     prove before.stories.size > 0, set.narrow().base < before.stories[0]
@@ -379,18 +334,6 @@ inline fn Pool.note_clear(edit self, set: Handle, catalog: Catalog) {
   claim @marks(set).retirements_seen == catalog.retired.size
 
   @wide.note_clear(set.wide(), catalog)
-}
-
-inline fn summarize(
-  catalog: Catalog,
-  cutoff: u32,
-  size: Size,
-  marked_unread: Size,
-  newest_member: u32,
-) -> Summary {
-  marked_read = size - marked_unread
-  unread_count = catalog.live_after(cutoff) - marked_read + marked_unread
-  Summary { unread_count, newest_mark: max(cutoff, newest_member) }
 }
 
 // Marks one story. The set should have been cleared of retired stories, or it may grow needlessly.
@@ -548,7 +491,7 @@ pub fn Pool.mark_through(edit self, edit set: Handle, story: u32) {
 
   cutoff = max(@cutoff(set), story)
   if set.is_inline() {
-    kept = without(set.unpack(), member => member <= story)
+    kept = in_handle.without(set.unpack(), member => member <= story)
     return @rebuild(edit set, cutoff, kept.members[..kept.size()])
   }
 
@@ -601,12 +544,7 @@ inline fn Pool.add_in_place(edit self, edit set: Handle, member: u32) -> Bool {
     set = set.resized_by(added)
     true
   } else if set.is_inline() {
-    marks = set.unpack()
-    if is_among(marks.members, member) { return true }
-
-    [a, b, c, last] = marks.members
-    if last != vacant { return false }
-    set = Handle.pack(Inline { ..marks, members: [member, a, b, c] }) else return false
+    set = in_handle.with_member(set, member) else return false
     true
   } else {
     @wide.add(set.wide(), member)
@@ -641,7 +579,7 @@ inline fn Pool.remove_in_place(edit self, edit set: Handle, member: u32) -> Bool
   claim result == (before.stories.has(member) and not set.is_inline())
 
   if set.is_inline() {
-    set = packed_without(set.unpack(), other => other == member)
+    set = in_handle.packed_without(set.unpack(), other => other == member)
     false
   } else if set.is_narrow() {
     was_there = @narrow.remove(set.narrow(), member)
@@ -747,7 +685,7 @@ pub inline fn Pool.store(edit self, cutoff: u32, members: [u32]) -> Handle {
     if result.is_narrow() { result.narrow().class + 1 } else { -1 },
   )
 
-  if pack(cutoff, members) is some(packed) { return packed }
+  if in_handle.pack(cutoff, members) is some(packed) { return packed }
   proof lists.size_fits_u32(members)
   if @narrow.store(cutoff, members) is some(narrow) {
     proof handle.narrow_comes_back(narrow)
@@ -768,62 +706,4 @@ inline fn Pool.release(edit self, set: Handle) {
 
   if set.is_narrow() { @narrow.release(set.narrow()) }
   if set.is_wide() { @wide.release(set.wide()) }
-}
-
-// Packs members that are in any order, or returns none if no order fits.
-pub fn pack(cutoff: u32, members: [u32]) -> Handle? {
-  proved require is_set(members)
-  claim never panics
-  claim (result is not none) == fits_handle(cutoff, members)
-  claim if result is some(set) {
-    set.is_inline()
-      and is_tidy(set.unpack().members)
-      and set.unpack().cutoff == cutoff
-      and same_stories(stories_of(set.unpack().members), members)
-  }
-
-  if members.size > max_inline { return none }
-
-  var sorted: Members = [vacant; max_inline]
-  for member in members { sorted[members.count(other => other > member)] = member }
-  Handle.pack(Inline { cutoff, members: sorted })
-}
-
-inline fn packed_without(marks: Inline, is_unwanted: fn(u32) -> Bool) -> Handle {
-  Handle.pack(without(marks, is_unwanted)) else panic("fewer members never need more room")
-}
-
-inline fn without(marks: Inline, is_unwanted: fn(u32) -> Bool) -> Inline {
-  proved require is_tidy(marks.members)
-  claim is_tidy(result.members), result.cutoff == marks.cutoff
-  claim if marks.fits() { result.fits() }
-  claim every story: u32 {
-    stories_of(result.members).has(story)
-      == (stories_of(marks.members).has(story) and not is_unwanted(story))
-  }
-
-  var kept: Members = [vacant; max_inline], size = 0
-  for member in marks.members {
-    is_kept = not is_unwanted(member)
-    kept[size] = if is_kept { member } else { vacant }
-    size += Int(is_kept)
-  }
-
-  Inline { ..marks, members: kept }
-}
-
-// These look at every member, since stopping early would often be mispredicted.
-inline fn is_among(members: Members, member: u32) -> Bool {
-  [a, b, c, d] = members
-  (a == member) | (b == member) | (c == member) | (d == member)
-}
-
-inline fn any_retired(members: Members, flags: [u8]) -> Bool {
-  [a, b, c, d] = members
-  (flags[a] | flags[b] | flags[c] | flags[d]) != 0
-}
-
-inline fn newest_of(members: Members) -> u32 {
-  [a, b, c, d] = members
-  max(max(a, b), max(c, d))
 }

@@ -1,35 +1,6 @@
-// What the pool's proofs need to know about handles, and mostly about a set that's inside one.
+// What the proofs of the pool's callers need to know about handles.
 
 part of pool
-
-// The members are all different, and come before the vacant places.
-spec fn is_tidy(members: Members) -> Bool {
-  [a, b, c, d] = members
-  (b == 0 or (a != 0 and b != a))
-    and (c == 0 or (b != 0 and c != a and c != b))
-    and (d == 0 or (c != 0 and d != a and d != b and d != c))
-}
-
-spec fn stories_of(members: Members) -> [u32] {
-  claim if is_tidy(members) {
-    is_set(result)
-      and result.size == members.count(member => member != vacant)
-      and every story: u32 {
-        result.has(story) == (story != 0 and is_among(members, story))
-      }
-  }
-
-  [a, b, c, d] = members
-  members[..Int(a != 0) + Int(b != 0) + Int(c != 0) + Int(d != 0)]
-}
-
-proof fn count_inside_handle(members: Members, cutoff: u32) {
-  require is_tidy(members)
-
-  claim members.count(member => member -% 1 < cutoff) == count_through(stories_of(members), cutoff)
-
-  cases members[0] == 0, members[1] == 0, members[2] == 0, members[3] == 0
-}
 
 pub proof fn apart_both_ways(set: Handle) {
   claim every other: Handle { are_apart(set, other) == are_apart(other, set) }
@@ -42,11 +13,4 @@ pub proof fn short_with_adds(pool: Pool, set: Handle, story: u32, longer: Handle
   claim longer.is_inline(), pool.holds(longer)
   claim pool.marks(longer).cutoff == 0, pool.marks(set).cutoff == 0
   claim is_with(pool.marks(longer).stories, pool.marks(set).stories, story)
-}
-
-proof fn retired_inside_handle(members: Members, catalog: Catalog) {
-  require is_tidy(members), catalog.has_all(stories_of(members))
-
-  claim every member in members { member <= catalog.newest }
-  claim any_retired(members, catalog.flags) == not catalog.are_live(stories_of(members))
 }
