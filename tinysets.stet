@@ -378,7 +378,7 @@ pub fn ReadMarks.unread_count(edit self, reader: Reader) -> Size fails Problem {
     result == range_list(1, @catalog.newest + 1).count(story => @has_unread(reader, story))
   }
 
-  @clear_retired(@position_of(reader))
+  @touch_and_count(@position_of(reader))
 }
 
 // Returns the stories of a page that are unread, in the page's order.
@@ -705,12 +705,12 @@ fn ReadMarks.switch_to(edit self, at: Size) {
   if @catalog.retired.is_empty() {
     (@current, @newest_mark) = (at, @catalog.newest)
   } else {
-    _ = @clear_retired(at)
+    _ = @touch_and_count(at)
   }
 }
 
 // Makes a reader the current one, and returns their unread count.
-inline fn ReadMarks.clear_retired(edit self, at: Size) -> Size {
+inline fn ReadMarks.touch_and_count(edit self, at: Size) -> Size {
   proved require at < @readers.size
   claim never panics
   claim @current == at, @has_only_cleared(old self, at)
@@ -724,20 +724,21 @@ inline fn ReadMarks.clear_retired(edit self, at: Size) -> Size {
   }
 
   if @directory.likely_table(at) is some(extent) { @pool.prefetch(extent) }
-  summary = short_summary(@readers[at], @catalog) else @clear_longer(at)
+  summary = short_summary(@readers[at], @catalog) else @clear_and_summarize(at)
   (@current, @newest_mark) = (at, summary.newest_mark)
   summary.unread_count
 }
 
-// Handles whatever `short_summary` doesn't.
-fn ReadMarks.clear_longer(edit self, at: Size) -> Summary {
+// Takes any retired stories out of a set, and sums it up. This is the slower way, for a set that
+// has a table, a cutoff, a retired story, or stories that are too high to take 16 bits each.
+fn ReadMarks.clear_and_summarize(edit self, at: Size) -> Summary {
   proved require at < @readers.size, @directory.is_noted(at)
   claim never panics
   claim @has_only_cleared(old self, at), result.describes(@marks_at(at), @catalog)
 
   edit set = @readers[at]
   if set.is_narrow() { @directory.note_table(at, extent_of(set.narrow())) }
-  summary = @pool.clear_retired(edit set, @catalog)
+  summary = @pool.clear_if_needed(edit set, @catalog)
   proof pool.apart_both_ways(set)
   summary
 }

@@ -22,6 +22,12 @@ import ./wide { Header, WideSlab }
 
 pub type Pool { narrow: NarrowSlab, wide: WideSlab }
 
+// What a set needs after an edit that leaves it where it is.
+type NextMove =
+  | stay
+  | must_grow   // There was no room, so nothing has changed.
+  | may_shrink  // It has a table, which may now be too large.
+
 // Tests lower the limit, to fill the narrow slab with less than 512 MB.
 pub fn Pool.new(narrow_limit: Limit = narrow_positions) -> Pool {
   Pool { narrow: NarrowSlab.new(narrow_limit), wide: WideSlab.new() }
@@ -113,8 +119,8 @@ pub fn Pool.members(self, set: Handle) -> List<u32> {
   if set.is_narrow() { @narrow.members(set.narrow()) } else { @wide.members(set.wide()) }
 }
 
-// Takes the retired stories out of a set.
-pub inline fn Pool.clear_retired(edit self, edit set: Handle, catalog: Catalog) -> Summary {
+// Takes any retired stories out of a set, and sums it up. Most sets have none, and are only read.
+pub inline fn Pool.clear_if_needed(edit self, edit set: Handle, catalog: Catalog) -> Summary {
   spec before = (old self).marks(old set)
 
   proved require @holds(set), before.agrees_with(catalog), @is_compact(set)
@@ -125,7 +131,7 @@ pub inline fn Pool.clear_retired(edit self, edit set: Handle, catalog: Catalog) 
   claim @marks(set).agrees_with(catalog), result.describes(@marks(set), catalog)
   claim @is_within(set, storage_of(old set)), @is_compact(set)
 
-  @summary_if_clear(set, catalog) else @remove_retired(edit set, catalog)
+  @summary_if_clear(set, catalog) else @clear_and_shrink(edit set, catalog)
 }
 
 // Returns none if the set may have a retired story.
@@ -162,7 +168,8 @@ inline fn Pool.summary_if_clear(self, set: Handle, catalog: Catalog) -> Summary?
   }
 }
 
-fn Pool.remove_retired(edit self, edit set: Handle, catalog: Catalog) -> Summary {
+// Takes the retired stories out of a set, and moves it if that leaves it far too much room.
+fn Pool.clear_and_shrink(edit self, edit set: Handle, catalog: Catalog) -> Summary {
   spec before = (old self).marks(old set)
 
   proved require @holds(set), before.agrees_with(catalog), @is_compact(set)
@@ -173,43 +180,24 @@ fn Pool.remove_retired(edit self, edit set: Handle, catalog: Catalog) -> Summary
   claim @marks(set).agrees_with(catalog), result.describes(@marks(set), catalog)
   claim @is_within(set, storage_of(old set)), @is_compact(set)
 
-  if @clear_in_place(edit set, catalog) { @shrink(edit set) }
-  if set.is_wide() { @note_clear(set, catalog) }
-  prove catalog.are_live(@marks(set).stories)
-  @summary_if_clear(set, catalog) else panic("the retired stories have just been removed")
+  if @remove_retired_in_place(edit set, catalog) == :may_shrink { @shrink(edit set) }
+  @finish_clearing(set, catalog)
 }
 
-// Returns whether the set has a table that may now be too large.
-inline fn Pool.clear_in_place(edit self, edit set: Handle, catalog: Catalog) -> Bool {
-  spec before = (old self).marks(old set)
+// Sums up a set whose retired stories have just been removed. A wide table also records that, so
+// that it isn't searched for them again.
+inline fn Pool.finish_clearing(edit self, set: Handle, catalog: Catalog) -> Summary {
+  spec before = (old self).marks(set)
 
   proved require @holds(set), before.agrees_with(catalog), @is_compact(set)
+  proved require catalog.are_live(before.stories)
   claim never panics
-  claim @holds(set), @keeps_others(old self, old set, set)
-  claim @marks(set).cutoff == before.cutoff
-  claim @marks(set).retirements_seen <= before.retirements_seen
-  claim catalog.is_live_part(@marks(set).stories, before.stories)
-  claim storage_of(set) == storage_of(old set), not (result and set.is_inline())
-  claim result or @is_compact(set)
+  claim @holds(set), @keeps_others(old self, set, set), identical(@narrow, old @narrow)
+  claim @marks(set).cutoff == before.cutoff, @marks(set).stories == before.stories
+  claim @marks(set).agrees_with(catalog), result.describes(@marks(set), catalog)
 
-  if set.is_inline() {
-    set = in_handle.packed_without(set.unpack(), member => catalog.is_retired(member))
-    false
-  } else if set.is_narrow() {
-    prove before.stories.size > 0, set.narrow().base < before.stories[0]
-    set = set.resized_by(-@narrow.remove_retired(set.narrow(), catalog))
-    true
-  } else {
-    has_shrunk = @wide.remove_retired(set.wide(), catalog)
-    proof {
-      lists.subset_is_no_larger(@marks(set).stories, before.stories)
-      if not has_shrunk {
-        part_fits(before.stories, @marks(set).stories, before.cutoff)
-      }
-    }
-
-    has_shrunk
-  }
+  if set.is_wide() { @note_clear(set, catalog) }
+  @summary_if_clear(set, catalog) else panic("the retired stories have just been removed")
 }
 
 inline fn Pool.note_clear(edit self, set: Handle, catalog: Catalog) {
@@ -221,6 +209,38 @@ inline fn Pool.note_clear(edit self, set: Handle, catalog: Catalog) {
   claim @marks(set).retirements_seen == catalog.retired.size
 
   @wide.note_clear(set.wide(), catalog)
+}
+
+inline fn Pool.remove_retired_in_place(edit self, edit set: Handle, catalog: Catalog) -> NextMove {
+  spec before = (old self).marks(old set)
+
+  proved require @holds(set), before.agrees_with(catalog), @is_compact(set)
+  claim never panics
+  claim @holds(set), @keeps_others(old self, old set, set)
+  claim @marks(set).cutoff == before.cutoff
+  claim @marks(set).retirements_seen <= before.retirements_seen
+  claim catalog.is_live_part(@marks(set).stories, before.stories)
+  claim storage_of(set) == storage_of(old set), result != :must_grow
+  claim if result == :may_shrink { not set.is_inline() } else { @is_compact(set) }
+
+  if set.is_inline() {
+    set = in_handle.packed_without(set.unpack(), member => catalog.is_retired(member))
+    :stay
+  } else if set.is_narrow() {
+    prove before.stories.size > 0, set.narrow().base < before.stories[0]
+    set = set.resized_by(-@narrow.remove_retired(set.narrow(), catalog))
+    :may_shrink
+  } else {
+    has_shrunk = @wide.remove_retired(set.wide(), catalog)
+    proof {
+      lists.subset_is_no_larger(@marks(set).stories, before.stories)
+      if not has_shrunk {
+        part_fits(before.stories, @marks(set).stories, before.cutoff)
+      }
+    }
+
+    if has_shrunk { :may_shrink } else { :stay }
+  }
 }
 
 // Marks one story. The set should have been cleared of retired stories, or it may grow needlessly.
@@ -269,11 +289,10 @@ pub fn Pool.mark_page(edit self, edit set: Handle, page: [u32], catalog: Catalog
   claim Pool.store.calls.size <= 1
 
   cutoff = @cutoff(set)
-  _ = @clear_in_place(edit set, catalog)
+  _ = @remove_retired_in_place(edit set, catalog)
   @remove_all_in_place(edit set, page.filter(story => story <= cutoff))
   @add_all(edit set, page.filter(story => story > cutoff and not catalog.is_retired(story)))
-  if set.is_wide() { @note_clear(set, catalog) }
-  @summary_if_clear(set, catalog) else panic("the retired stories have just been removed")
+  @finish_clearing(set, catalog)
 }
 
 // Leaves the set where it is, even if that's now too large.
@@ -410,31 +429,31 @@ inline fn Pool.add(edit self, edit set: Handle, member: u32) {
   claim @is_sparing(old self, old set, set)
   claim if (old self).is_compact(old set) { @is_compact(set) }
 
-  if not @add_in_place(edit set, member) { return @grow(edit set, member) }
+  if @add_in_place(edit set, member) == :must_grow { return @grow(edit set, member) }
   proof part_fits(before.stories, @marks(set).stories, before.cutoff)
 }
 
-// Returns false if the set would have to move to take the member.
-inline fn Pool.add_in_place(edit self, edit set: Handle, member: u32) -> Bool {
+inline fn Pool.add_in_place(edit self, edit set: Handle, member: u32) -> NextMove {
   spec before = (old self).marks(old set)
 
   proved require @holds(set), member != vacant
   claim never panics
-  claim if result {
+  claim result != :may_shrink
+  claim if result == :stay {
     @has_edited(old self, old set, set) and is_with(@marks(set).stories, before.stories, member)
   } else {
     identical(self, old self) and set == old set and not before.stories.has(member)
   }
 
   if set.is_narrow() {
-    added = @narrow.add(set.narrow(), member) else return false
+    added = @narrow.add(set.narrow(), member) else return :must_grow
     set = set.resized_by(added)
-    true
+    :stay
   } else if set.is_inline() {
-    set = in_handle.with_member(set, member) else return false
-    true
+    set = in_handle.with_member(set, member) else return :must_grow
+    :stay
   } else {
-    @wide.add(set.wide(), member)
+    if @wide.add(set.wide(), member) { :stay } else { :must_grow }
   }
 }
 
@@ -450,30 +469,30 @@ fn Pool.remove(edit self, edit set: Handle, member: u32) {
   claim not storage_of(set).is_larger_than(storage_of(old set))
   claim if (old self).is_compact(old set) { @is_compact(set) }
 
-  if @remove_in_place(edit set, member) { @shrink(edit set) }
+  if @remove_in_place(edit set, member) == :may_shrink { @shrink(edit set) }
   proof if not before.stories.has(member) {
     part_fits(before.stories, @marks(set).stories, before.cutoff)
   }
 }
 
-// Returns whether the set has a table that may now be too large.
-inline fn Pool.remove_in_place(edit self, edit set: Handle, member: u32) -> Bool {
+inline fn Pool.remove_in_place(edit self, edit set: Handle, member: u32) -> NextMove {
   spec before = (old self).marks(old set)
 
   proved require @holds(set), member != vacant
   claim never panics
   claim @has_edited(old self, old set, set), is_without(@marks(set).stories, before.stories, member)
-  claim result == (before.stories.has(member) and not set.is_inline())
+  claim result
+    == if before.stories.has(member) and not set.is_inline() { :may_shrink } else { :stay }
 
   if set.is_inline() {
     set = in_handle.packed_without(set.unpack(), other => other == member)
-    false
+    :stay
   } else if set.is_narrow() {
-    was_there = @narrow.remove(set.narrow(), member)
-    if was_there { set = set.resized_by(-1) }
-    was_there
+    if not @narrow.remove(set.narrow(), member) { return :stay }
+    set = set.resized_by(-1)
+    :may_shrink
   } else {
-    @wide.remove(set.wide(), member)
+    if @wide.remove(set.wide(), member) { :may_shrink } else { :stay }
   }
 }
 
