@@ -4,8 +4,11 @@
 //
 // A handle owns its table, so there must be only one copy of it, and it's only good for its own
 // pool. That's why this module isn't part of the package's interface.
+//
+// This file reads and marks sets. in_handle.stet, narrow.stet and wide.stet each store them one
+// way.
 
-part pool/rules, proofs/pool
+part pool/clearing, pool/moving, pool/rules, proofs/pool
 
 import ../catalog { Catalog }
 import ../proofs/lists { count_through, is_set, is_union, is_with, is_without, same_stories }
@@ -117,130 +120,6 @@ pub fn Pool.members(self, set: Handle) -> List<u32> {
   }
 
   if set.is_narrow() { @narrow.members(set.narrow()) } else { @wide.members(set.wide()) }
-}
-
-// Takes any retired stories out of a set, and sums it up. Most sets have none, and are only read.
-pub inline fn Pool.clear_if_needed(edit self, edit set: Handle, catalog: Catalog) -> Summary {
-  spec before = (old self).marks(old set)
-
-  proved require @holds(set), before.agrees_with(catalog), @is_compact(set)
-  claim never panics
-  claim @holds(set), @keeps_others(old self, old set, set)
-  claim @marks(set).cutoff == before.cutoff
-  claim catalog.is_live_part(@marks(set).stories, before.stories)
-  claim @marks(set).agrees_with(catalog), result.describes(@marks(set), catalog)
-  claim @is_within(set, storage_of(old set)), @is_compact(set)
-
-  @summary_if_clear(set, catalog) else @clear_and_shrink(edit set, catalog)
-}
-
-// Returns none if the set may have a retired story.
-inline fn Pool.summary_if_clear(self, set: Handle, catalog: Catalog) -> Summary? {
-  proved require @holds(set), @marks(set).agrees_with(catalog), @is_compact(set)
-  claim never panics
-  claim if catalog.are_live(@marks(set).stories) {
-    result is not none or (set.is_wide() and @marks(set).retirements_seen < catalog.retired.size)
-  }
-
-  claim if result is some(summary) { summary.describes(@marks(set), catalog) }
-
-  proof if catalog.are_live(@marks(set).stories) {
-    model.count_by_exceptions(@marks(set), catalog, catalog.newest)
-  }
-
-  prove count_through(@marks(set).stories, catalog.newest) == @marks(set).stories.size
-
-  if set.is_narrow() {
-    narrow = set.narrow()
-    prove @marks(set).stories.size > 0, narrow.base < @marks(set).stories[0]
-    scan = @narrow.scan(narrow, catalog)
-    if scan.has_retired { return none }
-    summarize(catalog, narrow.cutoff(), narrow.size, scan.marked_unread, scan.newest)
-  } else if set.is_inline() {
-    in_handle.summary_if_clear(set, catalog)
-  } else {
-    header = @wide.header(set.wide())
-    if header.retirements_seen < catalog.retired.size { return none }
-    prove header.agrees_with(@marks(set).stories),
-      @marks(set).retirements_seen == catalog.retired.size
-    prove catalog.are_live(@marks(set).stories)
-    summarize(catalog, header.cutoff, header.size, header.marked_unread, header.newest)
-  }
-}
-
-// Takes the retired stories out of a set, and moves it if that leaves it far too much room.
-fn Pool.clear_and_shrink(edit self, edit set: Handle, catalog: Catalog) -> Summary {
-  spec before = (old self).marks(old set)
-
-  proved require @holds(set), before.agrees_with(catalog), @is_compact(set)
-  claim never panics
-  claim @holds(set), @keeps_others(old self, old set, set)
-  claim @marks(set).cutoff == before.cutoff
-  claim catalog.is_live_part(@marks(set).stories, before.stories)
-  claim @marks(set).agrees_with(catalog), result.describes(@marks(set), catalog)
-  claim @is_within(set, storage_of(old set)), @is_compact(set)
-
-  if @remove_retired_in_place(edit set, catalog) == :may_shrink { @shrink(edit set) }
-  @finish_clearing(set, catalog)
-}
-
-// Sums up a set whose retired stories have just been removed. A wide table also records that, so
-// that it isn't searched for them again.
-inline fn Pool.finish_clearing(edit self, set: Handle, catalog: Catalog) -> Summary {
-  spec before = (old self).marks(set)
-
-  proved require @holds(set), before.agrees_with(catalog), @is_compact(set)
-  proved require catalog.are_live(before.stories)
-  claim never panics
-  claim @holds(set), @keeps_others(old self, set, set), identical(@narrow, old @narrow)
-  claim @marks(set).cutoff == before.cutoff, @marks(set).stories == before.stories
-  claim @marks(set).agrees_with(catalog), result.describes(@marks(set), catalog)
-
-  if set.is_wide() { @note_clear(set, catalog) }
-  @summary_if_clear(set, catalog) else panic("the retired stories have just been removed")
-}
-
-inline fn Pool.note_clear(edit self, set: Handle, catalog: Catalog) {
-  proved require @holds(set), set.is_wide()
-  claim never panics
-  claim @holds(set), @keeps_others(old self, set, set)
-  claim @marks(set).cutoff == (old self).marks(set).cutoff
-  claim @marks(set).stories == (old self).marks(set).stories
-  claim @marks(set).retirements_seen == catalog.retired.size
-
-  @wide.note_clear(set.wide(), catalog)
-}
-
-inline fn Pool.remove_retired_in_place(edit self, edit set: Handle, catalog: Catalog) -> NextMove {
-  spec before = (old self).marks(old set)
-
-  proved require @holds(set), before.agrees_with(catalog), @is_compact(set)
-  claim never panics
-  claim @holds(set), @keeps_others(old self, old set, set)
-  claim @marks(set).cutoff == before.cutoff
-  claim @marks(set).retirements_seen <= before.retirements_seen
-  claim catalog.is_live_part(@marks(set).stories, before.stories)
-  claim storage_of(set) == storage_of(old set), result != :must_grow
-  claim if result == :may_shrink { not set.is_inline() } else { @is_compact(set) }
-
-  if set.is_inline() {
-    set = in_handle.packed_without(set.unpack(), member => catalog.is_retired(member))
-    :stay
-  } else if set.is_narrow() {
-    prove before.stories.size > 0, set.narrow().base < before.stories[0]
-    set = set.resized_by(-@narrow.remove_retired(set.narrow(), catalog))
-    :may_shrink
-  } else {
-    has_shrunk = @wide.remove_retired(set.wide(), catalog)
-    proof {
-      lists.subset_is_no_larger(@marks(set).stories, before.stories)
-      if not has_shrunk {
-        part_fits(before.stories, @marks(set).stories, before.cutoff)
-      }
-    }
-
-    if has_shrunk { :may_shrink } else { :stay }
-  }
 }
 
 // Marks one story. The set should have been cleared of retired stories, or it may grow needlessly.
@@ -494,122 +373,4 @@ inline fn Pool.remove_in_place(edit self, edit set: Handle, member: u32) -> Next
   } else {
     if @wide.remove(set.wide(), member) { :may_shrink } else { :stay }
   }
-}
-
-// Adds a member that doesn't fit in the set as it's stored now.
-fn Pool.grow(edit self, edit set: Handle, member: u32) {
-  spec before = (old self).marks(old set)
-
-  proved require @holds(set), member != vacant, not before.stories.has(member)
-  claim never panics
-  claim @holds(set), @keeps_others(old self, old set, set)
-  claim @marks(set).cutoff == before.cutoff
-  claim @marks(set).retirements_seen <= before.retirements_seen
-  claim is_with(@marks(set).stories, before.stories, member)
-  claim @is_sparing(old self, old set, set), @is_compact(set)
-
-  if set.is_inline() {
-    marks = set.unpack()
-    [a, b, c, d] = marks.members
-    return @rebuild(edit set, marks.cutoff, [member, a, b, c, d][..marks.size() + 1])
-  }
-
-  var members = @members(set)
-  members.push(member)
-  @rebuild(edit set, @cutoff(set), members)
-}
-
-// Moves a set that has lost some members, if it may fit in its handle or takes far too much room. A
-// large table waits until it's a quarter full, so that adding and removing one member can't copy it
-// each time.
-fn Pool.shrink(edit self, edit set: Handle) {
-  spec before = (old self).marks(old set)
-
-  proved require @holds(set), not set.is_inline()
-  claim never panics
-  claim @holds(set), @keeps_others(old self, old set, set)
-  claim @marks(set).cutoff == before.cutoff
-  claim @marks(set).retirements_seen <= before.retirements_seen
-  claim same_stories(@marks(set).stories, before.stories)
-  claim @is_within(set, storage_of(old set)), @is_compact(set)
-  claim @has_moved_sparingly(old set, set)
-
-  if @size(set) <= max(max_inline, 2 << class_of(set)) {
-    @rebuild(edit set, @cutoff(set), @members(set))
-    proof part_fits(@marks(set).stories, before.stories, before.cutoff)
-  }
-}
-
-// Replaces a reader's marks, and stores them in the smallest form that they fit.
-fn Pool.rebuild(edit self, edit set: Handle, cutoff: u32, members: [u32]) {
-  spec adds_at_most_one = members.size <= (old self).marks(old set).stories.size + 1
-
-  proved require @holds(set), is_set(members)
-  claim never panics
-  claim @holds(set), @keeps_others(old self, old set, set)
-  claim @marks(set).cutoff == cutoff, @marks(set).retirements_seen == 0
-  claim same_stories(@marks(set).stories, members)
-  claim @is_compact(set), @marks(set).stories.size == members.size
-  claim @has_moved_sparingly(old set, set)
-  claim if adds_at_most_one { @is_sparing(old self, old set, set) }
-
-  // A narrow table that it gave up is still free, unless it took all or half of one like it.
-  claim if storage_of(old set) is :narrow(class) {
-    @narrow.has_free(class) or (set.is_narrow() and set.narrow().class + 1 >= class)
-  }
-
-  @release(set)
-
-  // Releasing first leaves a table that's large enough, even if the narrow slab is full.
-  prove every room: Storage {
-    if adds_at_most_one and (old self).is_within(set, room) { @can_spare(room, members.size) }
-  }
-
-  set = @store(cutoff, members)
-  proof part_fits(members, @marks(set).stories, cutoff)
-  proof lists.counts_of_same(members, @marks(set).stories, cutoff)
-}
-
-// Makes a new set, in the smallest form that it fits.
-pub inline fn Pool.store(edit self, cutoff: u32, members: [u32]) -> Handle {
-  proved require is_set(members)
-  claim never panics
-  claim @holds(result), @keeps_others(old self, Handle.empty(), result)
-  claim @marks(result).cutoff == cutoff, @marks(result).retirements_seen == 0
-  claim same_stories(@marks(result).stories, members)
-  claim result.is_inline() == fits_handle(cutoff, members)
-  claim storage_of(result).is_least_for(cutoff, members)
-  claim @has_stored_in_turn(old self, result, cutoff, members)
-  claim every room: Storage {
-    if room.has_room_for(cutoff, members) and (old self).can_spare(room, members.size) {
-      not storage_of(result).is_larger_than(room)
-    }
-  }
-
-  claim @narrow.keeps_free_above(
-    old @narrow,
-    if result.is_narrow() { result.narrow().class + 1 } else { -1 },
-  )
-
-  if in_handle.pack(cutoff, members) is some(packed) { return packed }
-  proof lists.size_fits_u32(members)
-  if @narrow.store(cutoff, members) is some(narrow) {
-    proof handle.narrow_comes_back(narrow)
-    return Handle.of_narrow(narrow)
-  }
-
-  wide = @wide.store(table.class_for(members.size), cutoff, members)
-  proof handle.wide_comes_back(wide)
-  Handle.of_wide(wide)
-}
-
-inline fn Pool.release(edit self, set: Handle) {
-  proved require @holds(set)
-  claim @keeps_others(old self, set, Handle.empty())
-  claim every class in 0..=handle.max_narrow_class {
-    @narrow.has_free(class) == ((old @narrow).has_free(class) or storage_of(set) == :narrow(class))
-  }
-
-  if set.is_narrow() { @narrow.release(set.narrow()) }
-  if set.is_wide() { @wide.release(set.wide()) }
 }
