@@ -108,7 +108,7 @@ Saving and loading take time about in proportion to the readers, stories and mar
 ## How it works
 - **A reader takes eight bytes and two bits.** The bytes are a handle for their cutoff and their set. Stories up to the cutoff are read, and later ones are unread. The set has the exceptions.
 - **A small set lives in its handle.** That has room for four stories numbered below 2^16 (if the oldest is below 45,056), three below 2^20, two of which the older is below 2^28, or any one. A cutoff takes the place of one story, and leaves room for two if all three are below 2^20, or else for one below 2^28.
-- **A larger set is a hash table** for 7, 14, 28, … stories, in a shared slab. It's searched eight slots at a time. A set moves back down once its table is about a third full. The table that it leaves goes to the next set that needs one of that size and width. The slabs themselves never shrink.
+- **A larger set is a hash table** for 7, 14, 28, 56, 112, 224, 384, 768, … stories, in a shared slab. It's searched eight slots at a time. Stories can fill seven eighths of a table's slots up to a capacity of 224, and three quarters beyond. A set moves back down once it's down to a quarter of the slots. The table that it leaves goes to the next set that needs one of that size and width. The slabs themselves never shrink.
 - **A new table is narrow if it can be,** with two bytes a slot. It can then have up to 224 stories, which have to be numbered below about 2^26, and within about 50,000 of each other and of the cutoff. Any other is wide, with four bytes a slot and a 32-byte header. So is a new one once the narrow tables take 512 MB, unless one of its size or the next is free. A wide table stays wide until its set next moves.
 - **Retiring a story visits no reader.** Marking, counting and filtering first clear the retired stories out of that reader's set, which is why they all edit the `ReadMarks`. Only the first of a run of calls for one reader has to look, apart from counting and marking a page.
 - **Marking a page moves a set at most once,** straight to its handle or the smallest table that holds the result. Repeats, and stories that are read or retired, need no room. The retired stories and unread marks that the call clears out leave room for others.

@@ -1,6 +1,6 @@
 import ./sets/handle { Inline }
 import ./sets/narrow { Limit }
-import ./tests/helpers { ann, bo, falling_page, page_of, site }
+import ./tests/helpers { ann, bo, falling_page, page_of, site, slots_for }
 
 fn ReadMarks.unread_numbers(self, reader: Reader) -> List<Int> {
   List.filled_by(@catalog.newest, i => i + 1).filter(number => @is_unread(reader, Story(number)))
@@ -145,7 +145,7 @@ test "a full set stays where it is if a retired story makes room" {
   expect marks.set_usage(ann).table_capacity == next
 }
 
-test "a set leaves a table before it's down to two sevenths full, however it shrinks" {
+test "a set leaves a table once it's down to a quarter of its slots, however it shrinks" {
   // The table is narrow, or wide for being too far apart, or wide for being too many.
   (opened, stride) = each((200, 1), (200, 400), (2000, 1))
   var marks = site(readers: 2, stories: opened * stride)
@@ -164,7 +164,7 @@ test "a set leaves a table before it's down to two sevenths full, however it shr
 
     _ = marks.unread_count(ann)
     usage = marks.set_usage(ann)
-    expect usage.table_capacity <= 7 or 7 * usage.size > 2 * usage.table_capacity
+    expect usage.table_capacity <= 7 or 4 * usage.size > slots_for(usage.table_capacity)
   }
 
   expect marks.set_usage(ann) == SetUsage { size: 0, table_capacity: 0 }

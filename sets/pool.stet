@@ -13,7 +13,7 @@ part pool/clearing, pool/moving, pool/rules, proofs/pool
 import ../catalog { Catalog }
 import ../proofs/lists { count_through, is_set, is_union, is_with, is_without, same_stories }
 import ../window { window_size }
-import ./bucket { vacant }
+import ./bucket { bucket_slots, vacant }
 import ./handle { Handle, Inline, max_inline, narrow_positions }
 import ./in_handle { inline_marks, is_among, is_tidy }
 import ./marks as model { Marks }

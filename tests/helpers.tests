@@ -37,3 +37,8 @@ pub fn rising_page(first: Int, last: Int) -> List<Story> {
 }
 
 pub fn falling_page(first: Int, last: Int) -> List<Story> { rising_page(last, first).reversed() }
+
+// How many slots a table of this capacity has, as README.md gives it.
+pub fn slots_for(capacity: Size) -> Size {
+  if capacity <= 224 { capacity / 7 * 8 } else { capacity / 3 * 4 }
+}

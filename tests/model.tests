@@ -5,7 +5,7 @@ import ../saves/format { sealed_numbers }
 import ../sets/handle { narrow_positions }
 import ../sets/pool { fits_in_handle }
 import ../tinysets { ReadMarks, Reader, Story, has_wide_table, with_narrow_limit }
-import ./helpers { page_of }
+import ./helpers { page_of, slots_for }
 
 // Each reader has a Set of their unread stories, and there are no cutoffs.
 type PlainMarks { unread: List<Set<Int>> }
@@ -22,7 +22,7 @@ fn PlainMarks.retire(edit self, story: Int) {
 data Storage { size: Size, capacity: Size, is_wide: Bool }
 
 fn Storage.bytes(self) -> Size {
-  slots = if @capacity <= 224 { @capacity / 7 * 8 } else { @capacity / 3 * 4 }
+  slots = slots_for(@capacity)
   if @is_wide { 32 + 4 * slots } else { 2 * slots }
 }
 

@@ -25,9 +25,10 @@ fn Pool.grow(edit self, edit set: Handle, member: u32) {
   @rebuild(edit set, @cutoff(set), members)
 }
 
-// Moves a set that has lost some members, if it may fit in its handle or takes far too much room. A
-// large table waits until it's a quarter full, so that adding and removing one member can't copy it
-// each time.
+// Moves a set that has lost some members, if it may fit in its handle or is down to a quarter of
+// its table's slots. Waiting that long means that adding and removing one member can't copy it each
+// time. Some slots are always kept vacant, so a quarter of them is two sevenths of a capacity up to
+// 224, and a third of a larger one.
 fn Pool.shrink(edit self, edit set: Handle) {
   spec before = (old self).marks(old set)
 
@@ -40,7 +41,8 @@ fn Pool.shrink(edit self, edit set: Handle) {
   claim @is_within(set, storage_of(old set)), @is_compact(set)
   claim @has_moved_sparingly(old set, set)
 
-  if @size(set) <= max(max_inline, 2 << class_of(set)) {
+  slots = bucket_slots << class_of(set)
+  if @size(set) <= max(max_inline, slots / 4) {
     @rebuild(edit set, @cutoff(set), @members(set))
     proof part_fits(@marks(set).stories, before.stories, before.cutoff)
   }
