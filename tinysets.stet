@@ -1,25 +1,24 @@
 // Records which stories each reader has opened, for millions of readers who mostly open only a few.
+//
+// This file has the public calls and their claims. rules.stet defines the words in those, and the
+// longer workings are in workings/.
 
 pub module
 
 must terminate
 
 part rules, proofs/catching_up, proofs/pages, proofs/restarts
+part workings/filtering, workings/marking, workings/saves, workings/touching
 
 import ./catalog { Catalog }
 import ./directory { Directory }
 import ./front_page { FrontPage }
 import ./proofs/lists { in_order, is_rising, same_stories }
-import ./saves/fields { Entry }
 import ./saves/format { Bookmark, Contents, Save }
 import ./sets/handle { Handle }
-import ./sets/in_handle { short_summary }
 import ./sets/marks { Marks }
-import ./sets/narrow { extent_of }
 import ./sets/pool { Pool, are_apart, table_capacity }
 import ./sets/storage { fits_narrow, storage_of }
-import ./sets/summary { Summary }
-import ./window
 
 // Readers and stories are numbers that can go in a link or a database, as `Int(story)`, and come
 // back, as `Story(n)`. Every call checks the ones that it's given. Each kind is numbered from 1.
@@ -399,95 +398,6 @@ pub fn ReadMarks.filter_unread(edit self, reader: Reader, page: [Story]) -> List
   @filter_by_masks(at, page)
 }
 
-fn ReadMarks.filter_by_masks(edit self, at: Size, page: [Story]) -> List<Story> fails Problem {
-  proved require at < @readers.size
-  claim never panics
-  claim fails == not page.all(it => (old self).has_story(it))
-  claim if fails problem { @is_true_problem(problem, Reader(at + 1), page) }
-  claim if fails { identical(self, old self) }
-  claim if succeeds { @has_only_cleared(old self, at) }
-  claim if succeeds { result == page.filter(it => @has_unread_at(at, Int(it))) }
-
-  start = window.likely_start(page, @catalog.newest) else return @filter_scattered(at, page)
-  on_page = window.page_mask(page, start)
-  if on_page == 0 { return @filter_scattered(at, page) }
-
-  @touch(at)
-  var unread = on_page & ~@catalog.retired_from(start)
-  oldest = start + u32(on_page.trailing_zeros())
-  if unread == on_page { @front_page.offer(page, oldest) }
-  if oldest <= @newest_mark {
-    set = @readers[at]
-    unread &= window.after(@pool.cutoff(set), start) ^ @pool.mask_from(set, start)
-  }
-
-  prove every story in page {
-    has_bit(unread, Int(story) - start) == @has_unread_at(at, Int(story))
-  }
-
-  stories_in_mask(page, start, unread, on_page)
-}
-
-// Returns the stories of a page whose bits are in `unread`.
-inline fn stories_in_mask(page: [Story], start: u32, unread: u64, on_page: u64) -> List<Story> {
-  proved require start + window.window_size <= 1 << 32
-  proved require every story in page { has_bit(on_page, Int(story) - start) }
-  claim never panics
-  claim result == page.filter(story => has_bit(unread, Int(story) - start))
-
-  if unread == on_page { return copy page }
-  if unread == 0 { return [] }
-
-  // Each story is written to the next place, which only an unread one keeps. A branch would often
-  // be mispredicted.
-  var kept = copy page, count = 0
-  for done, story in page {
-    invariant 0 <= count <= done
-      and kept[..count] == page[..done].filter(it => has_bit(unread, Int(it) - start))
-
-    kept[count] = story
-    count += Int((unread & window.bit_of(story.number(), start)) != 0)
-  }
-
-  kept.truncate(count)
-  kept
-}
-
-// Filters a page that isn't within a window, by looking up each of its stories.
-fn ReadMarks.filter_scattered(edit self, at: Size, page: [Story]) -> List<Story> fails Problem {
-  proved require at < @readers.size
-  claim never panics
-  claim fails == not page.all(it => (old self).has_story(it))
-  claim if fails problem { @is_true_problem(problem, Reader(at + 1), page) }
-  claim if fails { identical(self, old self) }
-  claim if succeeds { @has_only_cleared(old self, at) }
-  claim if succeeds { result == page.filter(it => @has_unread_at(at, Int(it))) }
-
-  for story in page { _ = @number_of(story) }
-  @touch(at)
-  set = @readers[at]
-  cutoff = @pool.cutoff(set)
-  var kept = copy page, count = 0
-  @pool.look_up_each(
-    set,
-    page,
-    story => story.number(),
-    (_done, story, is_exception) => {
-      invariant 0 <= count <= _done <= page.size
-
-      // The first `count` places have the unread stories so far.
-      invariant kept[..count] == page[.._done].filter(it => @has_unread_at(at, Int(it)))
-
-      prove story == page[_done], is_exception == @marks_at(at).stories.has(story.number())
-      kept[count] = story
-      count += Int(@is_unread_given(story.number(), cutoff, is_exception))
-    },
-  )
-
-  kept.truncate(count)
-  kept
-}
-
 // This only looks, so it leaves any retired stories in the reader's set.
 pub fn ReadMarks.set_usage(self, reader: Reader) -> SetUsage fails Problem {
   claim never panics
@@ -527,19 +437,6 @@ pub fn ReadMarks.save(self) -> List<u8> {
   out
 }
 
-inline fn ReadMarks.entry_at(self, at: Size) -> Entry {
-  proved require at < @readers.size
-  claim never panics
-  claim result == saved_entry(@marks_at(at), @catalog)
-
-  set = @readers[at]
-  var exceptions = @pool.members(set)
-  exceptions.retain(story => not @catalog.is_retired(story))
-  exceptions.sort_by_int(story => Int(story))
-  proof lists.only_one_order(exceptions, saved_entry(@marks_at(at), @catalog).exceptions)
-  Entry { cutoff: @pool.cutoff(set), exceptions }
-}
-
 // Makes a new site from the bytes that `save` returned. Each set takes the least room that it can.
 pub fn ReadMarks.load(bytes: [u8]) -> ReadMarks fails LoadProblem {
   claim never panics
@@ -555,192 +452,6 @@ pub fn ReadMarks.load(bytes: [u8]) -> ReadMarks fails LoadProblem {
 
   // Nothing is built until all of the save has been checked, so that a refusal is cheap.
   ReadMarks.of(format.read(bytes))
-}
-
-fn ReadMarks.of(save: Save) -> ReadMarks {
-  claim never panics
-  claim result.contents() == save.contents(), result.gives_narrow_to_largest(save.entries)
-
-  var site = ReadMarks { ..ReadMarks.new(), catalog: Catalog.of(save.newest, save.retired) }
-  spec catalog = site.catalog
-  for _added in 0..save.reader_count {
-    invariant identical(site.catalog, catalog)
-      and site.readers.size == _added
-      and site.current == nobody
-    invariant site.has_no_tables()
-
-    _ = site.add_reader()
-  }
-
-  var waiting = List<(Size, Bookmark)>(), bookmark = Bookmark {}
-  for at in 0..save.reader_count {
-    invariant save.has(bookmark) and bookmark.reader == at
-    invariant every item in waiting { save.has(item.1) and item.1.reader < at }
-    invariant every item in waiting { item.0 == save.entries[item.1.reader].exceptions.size }
-    invariant site.has_no_tables()
-    invariant every done in 0..at {
-      site.has_entry(done, save.entries[done]) or any item in waiting { item.1.reader == done }
-    }
-
-    (entry, next) = save.entry_at(bookmark)
-    if in_handle.pack(entry.cutoff, entry.exceptions) is none {
-      waiting.push((entry.exceptions.size, bookmark))
-    } else {
-      site.restore(at, entry)
-    }
-
-    bookmark = next
-  }
-
-  // The largest sets come first, so that they get the narrow tables. A narrow one starts at a
-  // multiple of its length, so in any other order there would also be free ones in the gaps.
-  waiting.sort_by_int(((size, _)) => -size)
-  for _done, (_, place) in waiting {
-    invariant every at in 0..save.reader_count {
-      site.has_entry(at, save.entries[at])
-        or any later in _done..waiting.size { waiting[later].1.reader == at }
-    }
-
-    // A set is only denied once the narrow slab is full, and no later one is larger.
-    invariant site.gives_narrow_to_largest(save.entries)
-    invariant every later in _done..waiting.size {
-      site.pool.is_gapless_for(waiting[later].0)
-        and site.has_no_narrow_below(waiting[later].0, save.entries)
-    }
-
-    site.restore(place.reader, save.entry_at(place).0)
-  }
-
-  proof entries_settle_contents(site, save.contents())
-  site
-}
-
-// Gives their saved marks to a reader who has none.
-fn ReadMarks.restore(edit self, at: Size, entry: Entry) {
-  proved require at < @readers.size, @current == nobody
-  proved require format.is_possible_entry(entry, @catalog.newest, @catalog.retired)
-  claim never panics
-  claim @has_entry(at, entry), @has_touched(old self, at), @current == nobody
-  claim @pool.has_stored_in_turn(old @pool, @set_at(at), entry.cutoff, entry.exceptions)
-
-  set = @pool.store(entry.cutoff, entry.exceptions)
-  if set != Handle.empty() { @directory.note_mark(at) }
-  @readers[at] = set
-  proof pool.apart_both_ways(set)
-  proof storage.part_fits(entry.exceptions, @pool.marks(set).stories, entry.cutoff)
-}
-
-inline fn ReadMarks.is_unread_given(self, story: u32, cutoff: u32, is_exception: Bool) -> Bool {
-  ((story <= cutoff) == is_exception) & (not @catalog.is_retired(story))
-}
-
-inline fn ReadMarks.mark(edit self, reader: Reader, story: Story, is_read: Bool) fails Problem {
-  claim never panics
-  claim fails == not ((old self).has_reader(reader) and (old self).has_story(story))
-  claim if fails problem { @is_true_problem(problem, reader, [story]) }
-  claim if fails { identical(self, old self) }
-  claim if succeeds {
-    @has_touched(old self, reader.position()) and @has_same_cutoffs(old self)
-  }
-
-  claim if succeeds {
-    every it: Int {
-      @has_unread(reader, it)
-        == if it == Int(story) {
-          @catalog.is_live(it) and not is_read
-        } else {
-          (old self).has_unread(reader, it)
-        }
-    }
-  }
-
-  at = @position_of(reader)
-  number = @number_of(story)
-
-  // This comes first, so that a retired story's slot is free before the set can outgrow its table.
-  @touch(at)
-  if not @catalog.is_retired(number) { @mark_current(at, number, is_read) }
-}
-
-inline fn ReadMarks.mark_current(edit self, at: Size, number: u32, is_read: Bool) {
-  proved require at == @current, @catalog.is_live(number)
-  claim never panics
-  claim @has_touched(old self, at), @has_same_cutoffs(old self)
-  claim @pool.is_sparing(old @pool, (old self).set_at(at), @set_at(at))
-  claim every it: Int {
-    @has_unread_at(at, it)
-      == if it == number { not is_read } else { (old self).has_unread_at(at, it) }
-  }
-
-  @directory.note_mark(at)
-  if is_read and number > @newest_mark and @readers[at].short_with(number) is some(longer) {
-    proof pool.short_with_adds(@pool, @readers[at], number, longer)
-    @readers[at] = longer
-  } else {
-    @pool.mark(edit @readers[at], number, is_read)
-  }
-
-  @newest_mark = max(@newest_mark, number)
-  proof pool.apart_both_ways(@readers[at])
-  prove @catalog.are_live(@pool.marks(@readers[at]).stories)
-  prove @pool.marks(@readers[at]).agrees_with(@catalog)
-}
-
-// Makes a reader the current one.
-inline fn ReadMarks.touch(edit self, at: Size) {
-  proved require at < @readers.size
-  claim never panics
-  claim @current == at, @has_only_cleared(old self, at)
-
-  if at != @current { @switch_to(at) }
-}
-
-// This is apart from `touch`, and not inline, since most calls are for the current reader.
-fn ReadMarks.switch_to(edit self, at: Size) {
-  proved require at < @readers.size
-  claim never panics
-  claim @current == at, @has_only_cleared(old self, at)
-
-  // Until a story is retired there's nothing to clear.
-  if @catalog.retired.is_empty() {
-    (@current, @newest_mark) = (at, @catalog.newest)
-  } else {
-    _ = @touch_and_count(at)
-  }
-}
-
-// Makes a reader the current one, and returns their unread count.
-inline fn ReadMarks.touch_and_count(edit self, at: Size) -> Size {
-  proved require at < @readers.size
-  claim never panics
-  claim @current == at, @has_only_cleared(old self, at)
-  claim result == @marks_at(at).unread_through(@catalog.newest, @catalog)
-
-  // Even a blank handle is wanted soon, if the reader goes on to open a story.
-  @readers.prefetch(at)
-  if @directory.is_blank(at) {
-    (@current, @newest_mark) = (at, 0)
-    return @catalog.live_count()
-  }
-
-  if @directory.likely_table(at) is some(extent) { @pool.prefetch(extent) }
-  summary = short_summary(@readers[at], @catalog) else @clear_and_summarize(at)
-  (@current, @newest_mark) = (at, summary.newest_mark)
-  summary.unread_count
-}
-
-// Takes any retired stories out of a set, and sums it up. This is the slower way, for a set that
-// has a table, a cutoff, a retired story, or stories that are too high to take 16 bits each.
-fn ReadMarks.clear_and_summarize(edit self, at: Size) -> Summary {
-  proved require at < @readers.size, @directory.is_noted(at)
-  claim never panics
-  claim @has_only_cleared(old self, at), result.describes(@marks_at(at), @catalog)
-
-  edit set = @readers[at]
-  if set.is_narrow() { @directory.note_table(at, extent_of(set.narrow())) }
-  summary = @pool.clear_if_needed(edit set, @catalog)
-  proof pool.apart_both_ways(set)
-  summary
 }
 
 inline fn ReadMarks.position_of(self, reader: Reader) -> Size fails Problem {
