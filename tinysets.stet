@@ -11,6 +11,7 @@ part rules, proofs/catching_up, proofs/pages, proofs/restarts
 part workings/filtering, workings/marking, workings/saves, workings/touching
 
 import ./catalog { Catalog }
+import ./current_reader { CurrentReader }
 import ./directory { Directory }
 import ./front_page { FrontPage }
 import ./proofs/lists { in_order, is_rising, same_stories }
@@ -62,13 +63,7 @@ pub type ReadMarks {
   readers: List<Handle>,
   directory: Directory,
   pool: Pool,
-
-  // Calls come in runs for one reader, and only the first has to look for retired stories. This is
-  // the position of the reader whose set was last cleared of them, or `nobody` after a retirement.
-  current: Int,
-
-  // The current reader has no mark on any story that's newer than this.
-  newest_mark: u32,
+  current: CurrentReader,
 }
   // The front page needn't be checked again. Its stories are published, and while it's in use, none
   // is retired or older than `oldest`.
@@ -86,11 +81,11 @@ pub type ReadMarks {
   // A reader who is blank in the directory has an empty handle.
   claim @directory.is_for(@readers.size)
   claim every at, set in @readers { @directory.is_noted(at) or set == Handle.empty() }
-  // The current reader's set has no retired story, and no mark after `newest_mark`.
-  claim @current == nobody
-    or (0 <= @current < @readers.size
-      and @catalog.are_live(@pool.marks(@readers[@current]).stories)
-      and @pool.marks(@readers[@current]).has_none_after(@newest_mark))
+  // The current reader's set has no retired story, and no mark after their `newest_mark`.
+  claim @current.is_nobody()
+    or (0 <= @current.at < @readers.size
+      and @catalog.are_live(@pool.marks(@readers[@current.at]).stories)
+      and @pool.marks(@readers[@current.at]).has_none_after(@current.newest_mark))
   // A set that's small enough for its handle takes no other memory.
   claim every set in @readers { @pool.is_compact(set) }
   // A set moves to a larger table only if it still doesn't fit once retired stories are removed.
@@ -117,8 +112,6 @@ pub type ReadMarks {
     @readers.size >= old @readers.size and @catalog.newest >= old @catalog.newest
   }
 
-const nobody = -1
-
 pub fn ReadMarks.new() -> ReadMarks {
   claim never panics
   claim result.readers.size == 0, result.catalog.newest == 0, result.has_no_tables()
@@ -129,8 +122,7 @@ pub fn ReadMarks.new() -> ReadMarks {
     readers: [],
     directory: Directory.new(),
     pool: Pool.new(),
-    current: nobody,
-    newest_mark: 0,
+    current: CurrentReader.new(),
   }
 }
 
@@ -226,7 +218,7 @@ pub fn ReadMarks.retire(edit self, story: Story) fails Problem {
   number = @number_of(story)
   @catalog.retire(number)
   @front_page.retire(number)
-  @current = nobody
+  @current.forget()
 }
 
 pub fn ReadMarks.mark_read(edit self, reader: Reader, story: Story) fails Problem {
@@ -298,7 +290,7 @@ pub fn ReadMarks.mark_page_read(edit self, reader: Reader, page: [Story]) fails 
   // There's no `touch` first, since that could move the set out of a table that the page needs.
   summary = @pool.mark_page(edit @readers[at], numbers, @catalog)
   if @readers[at] != Handle.empty() { @directory.note_mark(at) }
-  (@current, @newest_mark) = (at, summary.newest_mark)
+  @current.change_to(at, summary.newest_mark)
   proof pool.apart_both_ways(@readers[at])
 }
 
@@ -321,7 +313,7 @@ pub fn ReadMarks.mark_all_read(edit self, reader: Reader) fails Problem {
   at = @position_of(reader)
   @directory.note_mark(at)
   @pool.reset(edit @readers[at], @catalog.newest)
-  (@current, @newest_mark) = (at, @catalog.newest)
+  @current.change_to(at, @catalog.newest)
 }
 
 // Marks a story and all the older ones as read, and leaves the newer ones as they are. Give it the
@@ -346,7 +338,7 @@ pub fn ReadMarks.mark_read_through(edit self, reader: Reader, story: Story) fail
   @touch(at)
   @directory.note_mark(at)
   @pool.mark_through(edit @readers[at], number)
-  @newest_mark = max(@newest_mark, number)
+  @current.note_mark(number)
   proof pool.apart_both_ways(@readers[at])
   prove @catalog.are_live(@pool.marks(@readers[at]).stories)
   prove @pool.marks(@readers[at]).agrees_with(@catalog)
@@ -394,7 +386,10 @@ pub fn ReadMarks.filter_unread(edit self, reader: Reader, page: [Story]) -> List
   claim if succeeds { result == page.filter(it => @has_unread(reader, Int(it))) }
 
   at = @position_of(reader)
-  if at == @current and @front_page.copy_if_unread(page, @newest_mark) is some(all) { return all }
+  if at == @current.at and @front_page.copy_if_unread(page, @current.newest_mark) is some(all) {
+    return all
+  }
+
   @filter_by_masks(at, page)
 }
 

@@ -21,7 +21,7 @@ fn ReadMarks.filter_by_masks(edit self, at: Size, page: [Story]) -> List<Story> 
   var unread = on_page & ~@catalog.retired_from(start)
   oldest = start + u32(on_page.trailing_zeros())
   if unread == on_page { @front_page.offer(page, oldest) }
-  if oldest <= @newest_mark {
+  if oldest <= @current.newest_mark {
     set = @readers[at]
     unread &= window.after(@pool.cutoff(set), start) ^ @pool.mask_from(set, start)
   }

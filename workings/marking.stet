@@ -31,7 +31,7 @@ inline fn ReadMarks.mark(edit self, reader: Reader, story: Story, is_read: Bool)
 }
 
 inline fn ReadMarks.mark_current(edit self, at: Size, number: u32, is_read: Bool) {
-  proved require at == @current, @catalog.is_live(number)
+  proved require at == @current.at, @catalog.is_live(number)
   claim never panics
   claim @has_touched(old self, at), @has_same_cutoffs(old self)
   claim @pool.is_sparing(old @pool, (old self).set_at(at), @set_at(at))
@@ -41,14 +41,14 @@ inline fn ReadMarks.mark_current(edit self, at: Size, number: u32, is_read: Bool
   }
 
   @directory.note_mark(at)
-  if is_read and number > @newest_mark and @readers[at].short_with(number) is some(longer) {
+  if is_read and number > @current.newest_mark and @readers[at].short_with(number) is some(longer) {
     proof pool.short_with_adds(@pool, @readers[at], number, longer)
     @readers[at] = longer
   } else {
     @pool.mark(edit @readers[at], number, is_read)
   }
 
-  @newest_mark = max(@newest_mark, number)
+  @current.note_mark(number)
   proof pool.apart_both_ways(@readers[at])
   prove @catalog.are_live(@pool.marks(@readers[at]).stories)
   prove @pool.marks(@readers[at]).agrees_with(@catalog)

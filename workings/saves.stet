@@ -26,7 +26,7 @@ fn ReadMarks.of(save: Save) -> ReadMarks {
   for _added in 0..save.reader_count {
     invariant identical(site.catalog, catalog)
       and site.readers.size == _added
-      and site.current == nobody
+      and site.current.is_nobody()
     invariant site.has_no_tables()
 
     _ = site.add_reader()
@@ -77,10 +77,10 @@ fn ReadMarks.of(save: Save) -> ReadMarks {
 
 // Gives their saved marks to a reader who has none.
 fn ReadMarks.restore(edit self, at: Size, entry: Entry) {
-  proved require at < @readers.size, @current == nobody
+  proved require at < @readers.size, @current.is_nobody()
   proved require format.is_possible_entry(entry, @catalog.newest, @catalog.retired)
   claim never panics
-  claim @has_entry(at, entry), @has_touched(old self, at), @current == nobody
+  claim @has_entry(at, entry), @has_touched(old self, at), @current.is_nobody()
   claim @pool.has_stored_in_turn(old @pool, @set_at(at), entry.cutoff, entry.exceptions)
 
   set = @pool.store(entry.cutoff, entry.exceptions)

@@ -10,20 +10,20 @@ import ../sets/summary { Summary }
 inline fn ReadMarks.touch(edit self, at: Size) {
   proved require at < @readers.size
   claim never panics
-  claim @current == at, @has_only_cleared(old self, at)
+  claim @current.at == at, @has_only_cleared(old self, at)
 
-  if at != @current { @switch_to(at) }
+  if at != @current.at { @switch_to(at) }
 }
 
 // This is apart from `touch`, and not inline, since most calls are for the current reader.
 fn ReadMarks.switch_to(edit self, at: Size) {
   proved require at < @readers.size
   claim never panics
-  claim @current == at, @has_only_cleared(old self, at)
+  claim @current.at == at, @has_only_cleared(old self, at)
 
   // Until a story is retired there's nothing to clear.
   if @catalog.retired.is_empty() {
-    (@current, @newest_mark) = (at, @catalog.newest)
+    @current.change_to(at, @catalog.newest)
   } else {
     _ = @touch_and_count(at)
   }
@@ -33,19 +33,19 @@ fn ReadMarks.switch_to(edit self, at: Size) {
 inline fn ReadMarks.touch_and_count(edit self, at: Size) -> Size {
   proved require at < @readers.size
   claim never panics
-  claim @current == at, @has_only_cleared(old self, at)
+  claim @current.at == at, @has_only_cleared(old self, at)
   claim result == @marks_at(at).unread_through(@catalog.newest, @catalog)
 
   // Even a blank handle is wanted soon, if the reader goes on to open a story.
   @readers.prefetch(at)
   if @directory.is_blank(at) {
-    (@current, @newest_mark) = (at, 0)
+    @current.change_to(at, newest_mark: 0)
     return @catalog.live_count()
   }
 
   if @directory.likely_table(at) is some(extent) { @pool.prefetch(extent) }
   summary = short_summary(@readers[at], @catalog) else @clear_and_summarize(at)
-  (@current, @newest_mark) = (at, summary.newest_mark)
+  @current.change_to(at, summary.newest_mark)
   summary.unread_count
 }
 
