@@ -1,4 +1,4 @@
-// The words that the claims in tinysets.stet use. None of this is compiled.
+// The words that the claims in tinysets.stet and its parts use. None of this is compiled.
 
 part of tinysets
 
@@ -126,9 +126,36 @@ spec fn saved_entry(marks: Marks, catalog: Catalog) -> Entry {
   Entry { cutoff: marks.cutoff, exceptions: in_order(live, catalog.newest) }
 }
 
+// The rest are for the claims about loading.
+
+// Whether a site has a save's readers and stories, and is being given its marks.
+spec fn ReadMarks.is_loading(self, save: Save) -> Bool {
+  @readers.size == save.reader_count
+    and @catalog.newest == save.newest
+    and @catalog.retired == save.retired
+    and @current.is_nobody()
+}
+
+spec fn ReadMarks.has_no_tables(self) -> Bool {
+  every set in @readers { set.is_inline() }
+}
+
 // Whether a reader has just the cutoff and the exceptions of an entry.
 spec fn ReadMarks.has_entry(self, at: Int, entry: Entry) -> Bool {
   @marks_at(at).cutoff == entry.cutoff and same_stories(@marks_at(at).stories, entry.exceptions)
+}
+
+// Whether a reader has their saved marks, or their set is among those that are still to come.
+spec fn ReadMarks.has_entry_or_awaits(self, at: Int, save: Save, sets: [LargeSet]) -> Bool {
+  (save.entries.get(at) is some(entry) and @has_entry(at, entry))
+    or any set in sets { set.bookmark.reader == at }
+}
+
+// Whether a save has an entry of this size at the bookmark.
+spec fn LargeSet.is_in(self, save: Save) -> Bool {
+  save.has(@bookmark)
+    and @bookmark.reader < save.reader_count
+    and @size == save.entries[@bookmark.reader].exceptions.size
 }
 
 // Whether a reader's set is wide, though a narrow table could hold their entry.
@@ -140,11 +167,6 @@ spec fn ReadMarks.has_no_narrow_below(self, size: Int, entries: [Entry]) -> Bool
   every at, entry in entries {
     if @set_at(at).is_narrow() { entry.exceptions.size >= size }
   }
-}
-
-// Whether every set is in its handle, and the narrow slab is ready for the largest tables.
-spec fn ReadMarks.has_no_tables(self) -> Bool {
-  @pool.is_gapless_for(224) and every set in @readers { set.is_inline() }
 }
 
 // A set is only denied a narrow table if all 512 MB have gone to sets that are at least as large.

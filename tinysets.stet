@@ -114,7 +114,7 @@ pub type ReadMarks {
 
 pub fn ReadMarks.new() -> ReadMarks {
   claim never panics
-  claim result.readers.size == 0, result.catalog.newest == 0, result.has_no_tables()
+  claim result.readers.size == 0, result.catalog.newest == 0, identical(result.pool, Pool.new())
 
   ReadMarks {
     catalog: Catalog.new(),
@@ -129,9 +129,8 @@ pub fn ReadMarks.new() -> ReadMarks {
 // Adds a reader, who hasn't read anything.
 pub fn ReadMarks.add_reader(edit self) -> Reader {
   claim never panics
-  claim Int(result) == @readers.size, @readers.size == old @readers.size + 1
-  claim identical(@catalog, old @catalog)
-  claim if (old self).has_no_tables() { @has_no_tables() }
+  claim Int(result) == @readers.size, @readers == old @readers + [Handle.empty()]
+  claim identical(@catalog, old @catalog), identical(@pool, old @pool)
   claim every who: Reader {
     every story: Int {
       @has_unread(who, story)

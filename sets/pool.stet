@@ -18,7 +18,7 @@ import ./handle { Handle, Inline, max_inline, narrow_positions }
 import ./in_handle { inline_marks, is_among, is_tidy }
 import ./marks as model { Marks }
 import ./narrow { Extent, Limit, NarrowSlab }
-import ./storage { Storage, fits_handle, fits_narrow, part_fits, storage_of }
+import ./storage { Storage, fits_handle, fits_narrow, max_narrow_size, part_fits, storage_of }
 import ./summary { Summary, summarize }
 import ./table
 import ./wide { Header, WideSlab }

@@ -5,6 +5,9 @@ import ../proofs/lists { is_set, subset_is_no_larger }
 import ./handle { Class, Handle, NarrowClass }
 import ./narrow { can_be_narrow }
 
+// The capacity of the largest narrow table.
+pub const max_narrow_size = 224
+
 pub spec type Storage = in_handle | narrow(NarrowClass) | wide(Class)
 
 pub spec fn storage_of(set: Handle) -> Storage {
@@ -51,7 +54,7 @@ pub spec fn Storage.is_least_for(self, cutoff: u32, stories: [u32]) -> Bool {
 
 pub spec fn fits_narrow(cutoff: u32, stories: [u32]) -> Bool {
   opaque
-  stories.size <= 224 and can_be_narrow(cutoff, stories)
+  stories.size <= max_narrow_size and can_be_narrow(cutoff, stories)
 }
 
 // The rule that README.md gives for what fits in a handle.

@@ -17,9 +17,24 @@ inline fn ReadMarks.entry_at(self, at: Size) -> Entry {
   Entry { cutoff: @pool.cutoff(set), exceptions }
 }
 
+// A set that's too large for its handle, and where its entry is in a save.
+data LargeSet { size: Size, bookmark: Bookmark }
+
 fn ReadMarks.of(save: Save) -> ReadMarks {
   claim never panics
   claim result.contents() == save.contents(), result.gives_narrow_to_largest(save.entries)
+
+  var site = ReadMarks.unmarked(save)
+  large_sets = site.restore_small_sets(save)
+  site.restore_large_sets(save, large_sets)
+  proof entries_settle_contents(site, save.contents())
+  site
+}
+
+// Makes a site that has a save's readers and stories, but none of its marks.
+fn ReadMarks.unmarked(save: Save) -> ReadMarks {
+  claim never panics
+  claim result.is_loading(save), result.has_no_tables(), result.pool.is_ready_for_load()
 
   var site = ReadMarks { ..ReadMarks.new(), catalog: Catalog.of(save.newest, save.retired) }
   spec catalog = site.catalog
@@ -27,52 +42,70 @@ fn ReadMarks.of(save: Save) -> ReadMarks {
     invariant identical(site.catalog, catalog)
       and site.readers.size == _added
       and site.current.is_nobody()
-    invariant site.has_no_tables()
+    invariant site.has_no_tables() and site.pool.is_ready_for_load()
 
     _ = site.add_reader()
   }
 
-  var waiting = List<(Size, Bookmark)>(), bookmark = Bookmark {}
+  site
+}
+
+// Restores each set that fits in its handle, and returns the others.
+fn ReadMarks.restore_small_sets(edit self, save: Save) -> List<LargeSet> {
+  proved require @is_loading(save), @has_no_tables(), @pool.is_ready_for_load()
+  claim never panics
+  claim @is_loading(save), @has_no_tables(), @pool.is_ready_for_load()
+  claim every set in result { set.is_in(save) }
+  claim every at in 0..save.reader_count { @has_entry_or_awaits(at, save, result) }
+
+  var large_sets = List<LargeSet>(), bookmark = Bookmark {}
   for at in 0..save.reader_count {
     invariant save.has(bookmark) and bookmark.reader == at
-    invariant every item in waiting { save.has(item.1) and item.1.reader < at }
-    invariant every item in waiting { item.0 == save.entries[item.1.reader].exceptions.size }
-    invariant site.has_no_tables()
-    invariant every done in 0..at {
-      site.has_entry(done, save.entries[done]) or any item in waiting { item.1.reader == done }
-    }
+    invariant @is_loading(save) and @has_no_tables() and @pool.is_ready_for_load()
+    invariant every set in large_sets { set.is_in(save) }
+    invariant every done in 0..at { @has_entry_or_awaits(done, save, large_sets) }
 
     (entry, next) = save.entry_at(bookmark)
     if in_handle.pack(entry.cutoff, entry.exceptions) is none {
-      waiting.push((entry.exceptions.size, bookmark))
+      large_sets.push(LargeSet { size: entry.exceptions.size, bookmark })
     } else {
-      site.restore(at, entry)
+      @restore(at, entry)
     }
 
     bookmark = next
   }
 
+  large_sets
+}
+
+fn ReadMarks.restore_large_sets(edit self, save: Save, take sets: List<LargeSet>) {
+  proved require @is_loading(save), @has_no_tables(), @pool.is_ready_for_load()
+  proved require every set in sets { set.is_in(save) }
+  proved require every at in 0..save.reader_count { @has_entry_or_awaits(at, save, sets) }
+  claim never panics
+  claim @is_loading(save), @gives_narrow_to_largest(save.entries)
+  claim every at, entry in save.entries { @has_entry(at, entry) }
+
   // The largest sets come first, so that they get the narrow tables. A narrow one starts at a
   // multiple of its length, so in any other order there would also be free ones in the gaps.
-  waiting.sort_by_int(((size, _)) => -size)
-  for _done, (_, place) in waiting {
+  sets.sort_by_int(set => -set.size)
+  for _done, set in sets {
+    invariant @is_loading(save)
     invariant every at in 0..save.reader_count {
-      site.has_entry(at, save.entries[at])
-        or any later in _done..waiting.size { waiting[later].1.reader == at }
+      @has_entry(at, save.entries[at])
+        or any later in _done..sets.size { sets[later].bookmark.reader == at }
     }
 
     // A set is only denied once the narrow slab is full, and no later one is larger.
-    invariant site.gives_narrow_to_largest(save.entries)
-    invariant every later in _done..waiting.size {
-      site.pool.is_gapless_for(waiting[later].0)
-        and site.has_no_narrow_below(waiting[later].0, save.entries)
+    invariant @gives_narrow_to_largest(save.entries)
+    invariant every later in _done..sets.size {
+      @pool.is_gapless_for(sets[later].size)
+        and @has_no_narrow_below(sets[later].size, save.entries)
     }
 
-    site.restore(place.reader, save.entry_at(place).0)
+    (entry, _) = save.entry_at(set.bookmark)
+    @restore(set.bookmark.reader, entry)
   }
-
-  proof entries_settle_contents(site, save.contents())
-  site
 }
 
 // Gives their saved marks to a reader who has none.

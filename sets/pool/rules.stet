@@ -122,6 +122,9 @@ pub spec fn Pool.is_narrow_full(self) -> Bool {
 
 pub spec fn Pool.is_gapless_for(self, size: Int) -> Bool { @narrow.is_gapless_for(size) }
 
+// Whether a load can begin, with a set of any size.
+pub spec fn Pool.is_ready_for_load(self) -> Bool { @is_gapless_for(max_narrow_size) }
+
 // What's true of a new set, if no smaller one came before it. It's narrow if it can be and the
 // narrow slab wasn't full, and it leaves no gap there.
 pub spec fn Pool.has_stored_in_turn(
