@@ -32,7 +32,7 @@ fn ReadMarks.of(save: Save) -> ReadMarks {
 }
 
 // Makes a site that has a save's readers and stories, but none of its marks.
-fn ReadMarks.unmarked(save: Save) -> ReadMarks {
+inline fn ReadMarks.unmarked(save: Save) -> ReadMarks {
   claim never panics
   claim result.is_loading(save), result.has_no_tables(), result.pool.is_ready_for_load()
 
@@ -51,7 +51,7 @@ fn ReadMarks.unmarked(save: Save) -> ReadMarks {
 }
 
 // Restores each set that fits in its handle, and returns the others.
-fn ReadMarks.restore_small_sets(edit self, save: Save) -> List<LargeSet> {
+inline fn ReadMarks.restore_small_sets(edit self, save: Save) -> List<LargeSet> {
   proved require @is_loading(save), @has_no_tables(), @pool.is_ready_for_load()
   claim never panics
   claim @is_loading(save), @has_no_tables(), @pool.is_ready_for_load()
@@ -78,7 +78,7 @@ fn ReadMarks.restore_small_sets(edit self, save: Save) -> List<LargeSet> {
   large_sets
 }
 
-fn ReadMarks.restore_large_sets(edit self, save: Save, take sets: List<LargeSet>) {
+inline fn ReadMarks.restore_large_sets(edit self, save: Save, take sets: List<LargeSet>) {
   proved require @is_loading(save), @has_no_tables(), @pool.is_ready_for_load()
   proved require every set in sets { set.is_in(save) }
   proved require every at in 0..save.reader_count { @has_entry_or_awaits(at, save, sets) }

@@ -41,12 +41,13 @@ fn Pool.shrink(edit self, edit set: Handle) {
   claim @is_within(set, storage_of(old set)), @is_compact(set)
   claim @has_moved_sparingly(old set, set)
 
-  slots = bucket_slots << class_of(set)
-  if @size(set) <= max(max_inline, slots / 4) {
+  if @size(set) <= max(max_inline, quarter_of_slots(set)) {
     @rebuild(edit set, @cutoff(set), @members(set))
     proof part_fits(@marks(set).stories, before.stories, before.cutoff)
   }
 }
+
+inline fn quarter_of_slots(set: Handle) -> Size { (bucket_slots / 4) << class_of(set) }
 
 // Replaces a reader's marks, and stores them in the smallest form that they fit.
 fn Pool.rebuild(edit self, edit set: Handle, cutoff: u32, members: [u32]) {
