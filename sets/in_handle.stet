@@ -42,6 +42,8 @@ pub inline fn with_member(set: Handle, member: u32) -> Handle? {
 }
 
 pub inline fn packed_without(marks: Inline, is_unwanted: fn(u32) -> Bool) -> Handle {
+  proved require is_tidy(marks.members)
+
   Handle.pack(without(marks, is_unwanted)) else panic("fewer members never need more room")
 }
 
