@@ -12,11 +12,7 @@ fn catching_up_is_like_each_in_turn(
 
   var at_once = copy site, in_turn = copy site
   at_once.catch_up(reader, story)
-  while in_turn.readers.size < Int(reader) {
-    invariant in_turn.has_only_gained(site)
-
-    _ = in_turn.add_reader()
-  }
+  while in_turn.readers.size < Int(reader) { _ = in_turn.add_reader() }
 
   while in_turn.catalog.newest < Int(story) {
     invariant in_turn.has_only_gained(site)

@@ -37,15 +37,7 @@ inline fn ReadMarks.unmarked(save: Save) -> ReadMarks {
   claim result.is_loading(save), result.has_no_tables(), result.pool.is_ready_for_load()
 
   var site = ReadMarks { ..ReadMarks.new(), catalog: Catalog.of(save.newest, save.retired) }
-  spec catalog = site.catalog
-  for _added in 0..save.reader_count {
-    invariant identical(site.catalog, catalog)
-      and site.readers.size == _added
-      and site.current.is_nobody()
-    invariant site.has_no_tables() and site.pool.is_ready_for_load()
-
-    _ = site.add_reader()
-  }
+  for _ in 0..save.reader_count { _ = site.add_reader() }
 
   site
 }
@@ -60,9 +52,9 @@ inline fn ReadMarks.restore_small_sets(edit self, save: Save) -> List<LargeSet> 
 
   var large_sets = List<LargeSet>(), bookmark = Bookmark {}
   for at in 0..save.reader_count {
-    invariant save.has(bookmark) and bookmark.reader == at
     invariant @is_loading(save) and @has_no_tables() and @pool.is_ready_for_load()
-    invariant every set in large_sets { set.is_in(save) }
+
+    // Each reader so far has been restored or put aside.
     invariant every done in 0..at { @has_entry_or_awaits(done, save, large_sets) }
 
     (entry, next) = save.entry_at(bookmark)

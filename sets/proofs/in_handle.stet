@@ -33,8 +33,6 @@ proof fn count_inside_handle(members: Members, cutoff: u32) {
   require is_tidy(members)
 
   claim count_up_to(members, cutoff) == count_through(stories_of(members), cutoff)
-
-  cases members[0] == 0, members[1] == 0, members[2] == 0, members[3] == 0
 }
 
 proof fn retired_inside_handle(members: Members, catalog: Catalog) {
