@@ -17,6 +17,4 @@
 - Only marking, counting and filtering touch a set. They do so even if the page is empty.
 - A story that's on a page twice is in the filtered page twice.
 - A cutoff never moves back, so marking through an older story only clears the unread marks up to that story. It's kept when all its stories are retired, in a save too, and still takes room.
-- Readers can't be removed, so a number never passes to someone else. Marking everything as read frees a departed reader's table.
-- A free table isn't split or joined for a set of another size, until the narrow slab is full. Then one can be halved.
 - In a save, a reader who has never marked anything takes at most a byte, and a story that's neither retired nor marked takes none.

@@ -1,4 +1,5 @@
-// Times the package on millions of readers, beside a plain Set for each reader.
+// Times the package on millions of readers, beside a plain Set for each reader. README.md in this
+// folder describes its four runs.
 
 import random
 import tinysets { ReadMarks, Reader, Story }
